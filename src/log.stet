@@ -1,0 +1,126 @@
+// The write-ahead log, which holds the commits since the last checkpoint.
+//
+//     header: "rowroom1" | pages in the heap at the checkpoint (8) | salt (8) | checksum (4)
+//     commit: size (8) | checksum of the body (4) | seal (4) | body
+//
+// A seal covers the 12 bytes before it, the commit's offset and the file's random salt. So neither
+// a row's contents nor what's left of an older log can pass for a commit.
+import crc
+import io
+
+const magic = "rowroom1"
+const header_size = 28
+const commit_header_size = 16
+
+pub data Damaged {}
+
+Damaged is Shown {
+  fn text(self) -> LogLine { "the log is damaged" }
+}
+
+pub type Header { pub readonly page_count: Size, salt: u64 }
+
+pub type WriteAheadLog {
+  path: Path,
+  file: io.File,
+  pub readonly header: Header,
+  pub readonly size: Size,
+}
+
+// Replaces whatever is at `path` with an empty log, all at once.
+pub fn create(path: Path, page_count: Size) -> WriteAheadLog { write_anew(path, page_count, []) }
+
+// Returns the log and its commits, which are durable by then.
+pub fn open(path: Path) -> (WriteAheadLog, List<List<u8>>) {
+  contents = io.read(path)
+  header = parse_header(contents) else fail Damaged {}
+  if contents.size == header_size { return (open_at_end(path, header, header_size), []) }
+
+  // After a sync has failed, bytes can still be read that no later sync will save. Only a copy is
+  // sure to be on the disk. Making one also drops a torn end.
+  commits = parse_commits(contents, header)
+  (write_anew(path, header.page_count, commits), commits)
+}
+
+// Returns once the commit is durable. After a failure it may or may not be, and the log has to be
+// opened again before it's used.
+pub fn WriteAheadLog.append(edit self, body: [u8]) {
+  claim if succeeds {
+    after io.File.write_at(_, _, _) returned _ { io.File.sync returned _ }
+  }
+
+  framed = frame(@header, @size, body)
+  @file.write_at(@size, framed)
+  @file.sync()
+  @size += framed.size
+}
+
+// Empties the log, once the heap file has all of its changes.
+pub fn WriteAheadLog.reset(edit self, page_count: Size) { self = create(@path, page_count) }
+
+fn write_anew(path: Path, page_count: Size, commits: [List<u8>]) -> WriteAheadLog {
+  header = Header { page_count, salt: Random.bytes(8).load_le64(0) }
+  var contents = header.encode()
+  for body in commits { contents.append(frame(header, contents.size, body)) }
+  io.save(path, contents)
+  open_at_end(path, header, contents.size)
+}
+
+fn open_at_end(path: Path, header: Header, size: Size) -> WriteAheadLog {
+  // This also syncs the file's name, which the run that saved it may not have lived to do.
+  WriteAheadLog { path, file: io.open_to_write(path), header, size }
+}
+
+fn Header.encode(self) -> List<u8> {
+  var encoded = copy magic.bytes
+  encoded.put_le64(u64(@page_count))
+  encoded.put_le64(@salt)
+  encoded.put_le32(crc.crc32c(0, encoded))
+  encoded
+}
+
+fn parse_header(contents: [u8]) -> Header? {
+  header = Header { page_count: try Size.of(try contents.le_i64(8)), salt: try contents.le64(16) }
+  if contents.starts_with(header.encode()) { header } else { none }
+}
+
+fn seal(header: Header, offset: Size, size_and_checksum: [u8]) -> u32 {
+  crc.crc32c(crc.crc32c(0, (header.salt ^ u64(offset)).le_bytes()), size_and_checksum)
+}
+
+fn frame(header: Header, offset: Size, body: [u8]) -> List<u8> {
+  var framed = List<u8>()
+  framed.put_le64(u64(body.size))
+  framed.put_le32(crc.crc32c(0, body))
+  framed.put_le32(seal(header, offset, framed))
+  framed.extend(body)
+  framed
+}
+
+// Returns the body of the commit at this offset, if a whole one is there.
+fn commit_at(contents: [u8], header: Header, offset: Size) -> [u8]? {
+  start = offset + commit_header_size
+  size = try contents.le_i64(offset)
+  if not 0 <= size <= contents.size - start { return none }
+  if contents.le32(offset + 12) != seal(header, offset, contents[offset..offset + 12]) {
+    return none
+  }
+
+  body = contents[start..start + size]
+  if contents.le32(offset + 8) == crc.crc32c(0, body) { body } else { none }
+}
+
+fn parse_commits(contents: [u8], header: Header) -> List<List<u8>> {
+  var commits = List<List<u8>>(), offset = header_size
+  while commit_at(contents, header, offset) is some(body) {
+    commits.push(body)
+    offset += commit_header_size + body.size
+  }
+
+  // Each commit is synced before the next is written, so a crash can only tear the last one.
+  for later in offset + 1..contents.size {
+    if commit_at(contents, header, later) is not none { fail Damaged {} }
+  }
+
+  commits
+}

@@ -1,0 +1,59 @@
+import system { FakeDisk }
+
+with Fs, Disk, FileInfo, FileControl = FakeDisk.new()
+
+fn write_log(bodies: [Str]) {
+  var log = create("log", 5)
+  for body in bodies { log.append(body) }
+}
+
+fn read_log() -> List<Text> { open("log").1.map(body => body.utf8_lossy()) }
+
+test "commits come back in order, until the log is reset" {
+  write_log(["one", "", "three"])
+  expect read_log() == ["one", "", "three"]
+
+  var log = open("log").0
+  expect log.header.page_count == 5
+  log.reset(7)
+  expect read_log() == []
+  expect open("log").0.header.page_count == 7
+}
+
+test "a torn last commit is dropped, and the log goes on from there" {
+  write_log(["one", "two"])
+  contents = io.read("log")
+  io.save("log", contents[..contents.size - each(1..=19)])
+
+  var log = open("log").0
+  log.append("three")
+  expect read_log() == ["one", "three"]
+}
+
+test "damage before the last commit is reported, and the file is left alone" {
+  write_log(["one", "two"])
+  var contents = io.read("log")
+  contents[each(0..header_size + commit_header_size + 3)] ^= 0x10
+  io.save("log", contents)
+
+  expect read_log() fails Damaged {}
+  expect io.read("log") == contents
+}
+
+test "a commit from an older log isn't replayed" {
+  write_log(["old"])
+  older = io.read("log")
+  write_log([])
+  io.save("log", io.read("log") + older[header_size..])
+  expect read_log() == []
+}
+
+test "a commit whose sync failed is durable once it has been read back" {
+  var log = create("log", 0)
+  Disk.failing_syncs = 1
+  expect log.append("x".repeat(10_000)) fails io.Error { .. }
+  expect read_log().size == 1
+
+  Disk.restart(0)
+  expect read_log().size == 1
+}
