@@ -14,7 +14,7 @@ const commit_header_size = 16
 
 pub data Damaged {}
 
-Damaged is Shown {
+pub Damaged is Shown {
   fn text(self) -> LogLine { "the log is damaged" }
 }
 

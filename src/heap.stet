@@ -1,0 +1,182 @@
+// The file of pages, and the log that protects it. Nothing here knows about the free-space map.
+//
+// A changed page stays in memory until the next checkpoint. Its first change logs the whole page,
+// so recovery never has to read a page that a crash may have torn.
+//
+// After an `io.Error`, drop the heap. Opening it again recovers every commit that succeeded.
+import bytes { Bytes }
+import io
+import ./log { WriteAheadLog }
+import ./page { Free, Page, page_size }
+import ./row_id { RowId }
+
+// A checkpoint is due once the log is this large, or the changed pages are.
+const checkpoint_bytes = 32 << 20
+
+// One entry of a commit. An image just past the last page adds a page to the file.
+type Change =
+  | image(position: Size, contents: [u8])
+  | insert(position: Size, row: [u8])
+  | delete(position: Size, number: Size)
+
+Change is Bytes { is_saved = true }
+
+pub data DamagedPage { position: Size }
+
+pub DamagedPage is Shown {
+  fn text(self) -> LogLine { "page {@position} is damaged" }
+}
+
+pub data ForeignLog {}
+
+pub ForeignLog is Shown {
+  fn text(self) -> LogLine { "the log doesn't match the heap file" }
+}
+
+pub type HeapFile {
+  file: io.File,
+  log: WriteAheadLog,
+  pub readonly page_count: Size,
+  changed: Map<Size, Page> = Map(),  // the pages that are newer than the file's
+  uncommitted: List<u8> = [],        // encoded changes
+}
+
+pub fn create(folder: Path) { _ = log.create("{folder}/log", 0) }
+
+// Opens the heap, and finishes what a crash left in its log.
+pub fn open(folder: Path) -> HeapFile {
+  (opened_log, commits) = log.open("{folder}/log")
+  saved_pages = opened_log.header.page_count
+  file = io.open_to_write("{folder}/heap", create: saved_pages == 0)
+
+  var heap = HeapFile { file, log: opened_log, page_count: saved_pages }
+  for commit in commits { heap.replay(commit) }
+  if heap.file.size() > heap.page_count * page_size { fail ForeignLog {} }
+
+  if not commits.is_empty() {
+    // New blocks whose sync once failed may never be saved, unless they're cut off first.
+    heap.file.resize(saved_pages * page_size)
+    heap.checkpoint()
+  }
+
+  heap
+}
+
+fn HeapFile.replay(edit self, commit: [u8]) {
+  var at = 0
+  while at < commit.size {
+    match bytes.try_decode_at<Change>(commit, edit at) else fail log.Damaged {} {
+      :image(position, contents) => {
+        if position > @page_count { fail log.Damaged {} }
+        @changed[position] = page.decode(position, contents) else fail log.Damaged {}
+        if position == @page_count { @page_count += 1 }
+      }
+      :insert(position, row) => {
+        edit target = @changed.get(position) else fail log.Damaged {}
+        if page.footprint(row) > target.free() { fail log.Damaged {} }
+        _ = target.insert(row)
+      }
+      :delete(position, number) => {
+        edit target = @changed.get(position) else fail log.Damaged {}
+        if not target.delete(number) { fail log.Damaged {} }
+      }
+    }
+  }
+}
+
+// Shows `look` the page as it is now, with changes that aren't committed yet.
+pub fn HeapFile.with_page<T: Owned, E>(self, position: Size, look: fn(Page) -> T fails E) -> T {
+  require position < @page_count
+
+  if @changed.get(position) is some(changed) { look(changed) } else { look(@read_saved(position)) }
+}
+
+fn HeapFile.read_saved(self, position: Size) -> Page {
+  image = @file.read_exact(position * page_size, page_size) else fail DamagedPage { position }
+  page.decode(position, image) else fail DamagedPage { position }
+}
+
+// A page's true free space.
+pub fn HeapFile.free(self, position: Size) -> Free { @with_page(position, found => found.free()) }
+
+pub fn HeapFile.get(self, id: RowId) -> List<u8>? {
+  if id.page >= @page_count { return none }
+  @with_page(id.page, found => copy found.get(id.number))
+}
+
+// Grows the file by an empty page.
+pub fn HeapFile.add_page(edit self) {
+  claim @page_count == old @page_count + 1
+
+  @start_changing(@page_count, Page.empty())
+  @page_count += 1
+}
+
+// The page must have room for the row.
+pub fn HeapFile.insert(edit self, position: Size, row: [u8]) -> RowId {
+  require position < @page_count
+  claim @page_count == old @page_count
+  claim if succeeds { result.page == position }
+
+  if not @changed.has(position) { @start_changing(position, @read_saved(position)) }
+  number = @changed[position].insert(row)
+  @note(:insert(position, row))
+  RowId { page: position, number }
+}
+
+// Returns false if there's no such row.
+pub fn HeapFile.delete(edit self, id: RowId) -> Bool {
+  claim @page_count == old @page_count
+
+  if id.page >= @page_count { return false }
+  if not @changed.has(id.page) {
+    saved = @read_saved(id.page)
+    if saved.get(id.number) is none { return false }
+    @start_changing(id.page, saved)
+  }
+
+  if not @changed[id.page].delete(id.number) { return false }
+  @note(:delete(id.page, id.number))
+  true
+}
+
+fn HeapFile.start_changing(edit self, position: Size, take current: Page) {
+  @note(:image(position, current.encode(position)))
+  @changed[position] = current
+}
+
+fn HeapFile.note(edit self, change: Change) { bytes.encode_to(change, edit @uncommitted) }
+
+// Makes every change so far durable. A crash keeps all of a commit or none of it.
+pub fn HeapFile.commit(edit self) {
+  claim @page_count == old @page_count
+  claim if succeeds and not (old @uncommitted).is_empty() { WriteAheadLog.append returned _ }
+
+  if @uncommitted.is_empty() { return }
+  @log.append(@uncommitted)
+  @uncommitted.clear()
+}
+
+pub fn HeapFile.is_checkpoint_due(self) -> Bool {
+  @log.size >= checkpoint_bytes or @changed.size >= checkpoint_bytes / page_size
+}
+
+// Commits, moves the changed pages into the file and empties the log.
+pub fn HeapFile.checkpoint(edit self) {
+  claim @page_count == old @page_count
+  claim before HeapFile.write_page(_, _) { HeapFile.commit returned _ }
+
+  @commit()
+  if @changed.is_empty() { return }
+
+  for position in @changed.keys().sorted() { @write_page(position) }
+  @file.sync()
+  @log.reset(@page_count)
+  @changed.clear()
+}
+
+fn HeapFile.write_page(self, position: Size) {
+  var image = @changed[position].encode(position)
+  image.grow_to(page_size, 0)
+  @file.write_at(position * page_size, image)
+}

@@ -1,0 +1,90 @@
+import system { FakeDisk }
+
+with Fs, Disk, FileInfo, FileControl = FakeDisk.new()
+
+// Page 0 gets the rows "one" and "two".
+fn write_two_rows() {
+  create(".")
+  var heap = open(".")
+  heap.add_page()
+  for row in ["one", "two"] { _ = heap.insert(0, row) }
+  heap.checkpoint()
+}
+
+fn rows(heap: HeapFile) -> List<Text> {
+  var found = List<Text>()
+  for position in 0..heap.page_count {
+    heap.with_page(
+      position,
+      each_page => each_page.each_row((_, row) => found.push(row.utf8_lossy())),
+    )
+  }
+
+  found
+}
+
+test "a power cut keeps what was committed, and nothing else" {
+  write_two_rows()
+  var heap = open(".")
+  expect heap.delete(RowId { page: 0, number: 1 })
+  heap.add_page()
+  expect heap.insert(1, "three") == RowId { page: 1, number: 1 }
+  heap.commit()
+  _ = heap.insert(0, "four")
+
+  Disk.restart(each(0..5))
+  expect rows(open(".")) == ["two", "three"]
+  expect io.read("heap").size == 2 * page_size
+}
+
+test "a page that a checkpoint tore is restored from the log" {
+  write_two_rows()
+  var heap = open(".")
+  _ = heap.insert(0, "three")
+  heap.commit()
+
+  heap.file.write_at(0, "torn")
+  expect rows(open(".")) == ["one", "two", "three"]
+}
+
+test "a checkpoint whose sync failed is done again" {
+  create(".")
+  var heap = open(".")
+  heap.add_page()
+  _ = heap.insert(0, "one")
+  heap.commit()
+  Disk.failing_syncs = 1
+  expect heap.checkpoint() fails io.Error { .. }
+
+  _ = open(".")
+  Disk.restart(0)
+  expect rows(open(".")) == ["one"]
+}
+
+test "an id that names no row changes nothing" {
+  write_two_rows()
+  var heap = open(".")
+  id = each(
+    RowId { page: 0, number: 0 },
+    RowId { page: 0, number: 3 },
+    RowId { page: 1, number: 1 },
+  )
+  expect heap.get(id) is none
+  expect not heap.delete(id)
+  expect heap.uncommitted.is_empty()
+}
+
+test "a damaged page is reported" {
+  write_two_rows()
+  var heap = open(".")
+  heap.file.write_at(25, "?")
+  expect heap.get(RowId { page: 0, number: 2 }) fails DamagedPage { position: 0 }
+  expect heap.insert(0, "three") fails DamagedPage { position: 0 }
+}
+
+test "a log that's older than the heap is refused" {
+  write_two_rows()
+  create(".")
+  expect open(".") fails ForeignLog {}
+  expect io.read("heap").size == page_size
+}

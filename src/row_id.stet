@@ -1,0 +1,19 @@
+// Where a row is: its page, and its number in that page. It's written as PAGE:NUMBER.
+pub data RowId { page: Size, number: Size }
+
+pub RowId is Shown {
+  fn text(self) -> Text { "{@page}:{@number}" }
+}
+
+pub fn parse(text: [u8]) -> RowId? {
+  (page, number) = text.cut(':')
+  RowId { page: try parse_size(page), number: try parse_size(try number) }
+}
+
+fn parse_size(digits: [u8]) -> Size? { Size.of(try digits.parse_digits(10)) }
+
+test "an id reads back as it's written" (id: RowId) { expect parse("{id}") == id }
+
+test "anything else isn't an id" {
+  expect parse(each("", "3", "3:", ":1", "-3:1", "3:1:1", "3:1 ", "99999999999999999999:1")) is none
+}
