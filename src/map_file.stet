@@ -1,0 +1,49 @@
+// The map's entries on disk, one byte for each page. The file has no log and no checksum, and is
+// never synced, since any bytes at all will do.
+import io
+
+const block_size = 4096
+
+// `saved` is what the file is known to begin with.
+pub type MapFile { path: Path, saved: List<u8> }
+
+// Reads the file. One that's missing or can't be read knows of no room.
+pub fn load(path: Path, page_count: Size) -> MapFile {
+  saved = read_start(path, page_count) catch e {
+    if e.reason is not :missing { Log.line("rowroom: going on without the map: {e}") }
+    []
+  }
+
+  MapFile { path, saved }
+}
+
+fn read_start(path: Path, size: Size) -> List<u8> {
+  var start = List<u8>()
+  io.open(path).read_with(max_bytes: size, piece => start.extend(piece))
+  start
+}
+
+// Returns an entry for each page, which is zero where the file has none.
+pub fn MapFile.entries(self, page_count: Size) -> List<u8> {
+  claim result.size == page_count
+
+  var entries = copy @saved.first_items(page_count)
+  entries.grow_to(page_count, 0)
+  entries
+}
+
+// Writes the blocks that have changed.
+pub fn MapFile.save(edit self, entries: [u8]) {
+  if entries == @saved { return }
+
+  // If a write fails, nothing is known about the file any more.
+  before = replace(edit @saved, [])
+  file = io.open_to_write(@path, durable: false)
+  for start in 0..entries.size by block_size {
+    end = min(start + block_size, entries.size)
+    if before.slice(start, end) != entries[start..end] { file.write_at(start, entries[start..end]) }
+  }
+
+  file.resize(entries.size)
+  @saved = entries
+}
