@@ -1,0 +1,174 @@
+// A table: the heap file, and the map that steers inserts into it. The map only proposes a page.
+// Whether a row fits is always decided by the page itself.
+//
+// Changes are durable after `commit`. After an `io.Error`, drop the engine and open it again.
+import io
+import ./free_map { FreeMap, Room }
+import ./heap { DamagedPage, HeapFile }
+import ./map_file { MapFile }
+import ./page { Free }
+import ./row_id { RowId }
+
+// The largest entry has to cover the largest row, or no page would ever be reused for one.
+pub const max_row_size = 255 * free_map.step - page.row_overhead
+
+// How long to wait for another process to finish with the table.
+const lock_wait = 10s
+
+pub table Refusal | message: LogLine {
+  no_table        | "there's no table in that folder"
+  already_exists  | "that folder already has a table's files"
+  in_use          | "another process is using the table"
+}
+
+pub data RowTooLarge {}
+
+// Writers are numbered from 0.
+pub type Engine {
+  _lock: io.Lock,
+  pub readonly heap: HeapFile,
+  pub readonly map: FreeMap,
+  map_file: MapFile,
+  pub readonly claims: List<Size?>,  // the page that each writer is filling
+}
+  claim @map.entries.size == @heap.page_count
+  // A page is hidden from searches exactly while a writer has it.
+  claim every held in @claims {
+    if held is some(position) { position < @map.entries.size }
+  }
+  claim every position in 0..@map.entries.size {
+    @map.is_claimed[position] == @claims.has(position)
+  }
+  // No two writers have the same page.
+  claim every a in 0..@claims.size {
+    every b in 0..@claims.size { a == b or @claims[a] is none or @claims[a] != @claims[b] }
+  }
+
+pub fn create(folder: Path) {
+  io.make_folders(folder)
+  _lock = lock(folder)
+  if ["log", "heap", "map"].any(name => io.exists("{folder}/{name}")) {
+    fail Refusal.already_exists
+  }
+
+  heap.create(folder)
+}
+
+pub fn open(folder: Path, writer_count: Size) -> Engine {
+  claim if succeeds { result.claims.size == writer_count }
+
+  if not io.exists("{folder}/log") { fail Refusal.no_table }
+  folder_lock = lock(folder)
+  heap_file = heap.open(folder)
+  saved_map = map_file.load("{folder}/map", heap_file.page_count)
+  Engine {
+    _lock: folder_lock,
+    map: FreeMap.of(saved_map.entries(heap_file.page_count)),
+    heap: heap_file,
+    map_file: saved_map,
+    claims: List<Size?>.filled(writer_count, none),
+  }
+}
+
+fn lock(folder: Path) -> io.Lock {
+  io.lock("{folder}/", wait: lock_wait) catch io.Error { reason: :busy, .. } { fail Refusal.in_use }
+}
+
+// Puts a row in the writer's page, or else in one that it claims.
+pub fn Engine.insert(edit self, writer: Size, row: [u8]) -> RowId {
+  require writer < @claims.size
+  claim if row.size > 8152 { fails RowTooLarge } else { not fails RowTooLarge }
+  // Whatever the map says, the row only goes to a new page, or one just seen to have the room.
+  claim before HeapFile.insert(_, chosen, _) {
+    chosen == old @heap.page_count
+      or (last HeapFile.free(_, seen) returned free and seen == chosen and free >= row.size + 8)
+  }
+
+  // The file grows by one page at most, and only if every page that shows room is another writer's.
+  claim @heap.page_count <= old @heap.page_count + 1
+  claim if succeeds and @heap.page_count > old @heap.page_count {
+    every other in 0..old @heap.page_count {
+      Int(@map.entries[other]) * 32 < row.size + 8 or @claims.has(other)
+    }
+      and @claims[writer] == old @heap.page_count
+  }
+
+  // The row is in this writer's page, and the others keep theirs.
+  claim if succeeds { @claims[writer] == result.page }
+  claim @claims.size == old @claims.size
+  claim every other in 0..@claims.size { other == writer or @claims[other] == (old @claims)[other] }
+
+  needed = Room.of(page.footprint(row)) else fail RowTooLarge {}
+  position = @claim_room(writer, needed)
+  id = @heap.insert(position, row)
+  @map.record(position, @heap.free(position))
+  id
+}
+
+// Returns a page that the writer has claimed, and that really has the room.
+fn Engine.claim_room(edit self, writer: Size, needed: Room) -> Size {
+  require writer < @claims.size
+
+  if @claims[writer] is some(own) and @has_room(own, needed) { return own }
+  @release(writer)
+
+  position = @find_room(needed) else @grow()
+  @map.claim_page(position)
+  @claims[writer] = position
+  position
+}
+
+// Follows the map to an unclaimed page that has the room. Each page that doesn't has its entry
+// corrected, and so isn't offered again.
+fn Engine.find_room(edit self, needed: Room) -> Size? {
+  loop {
+    candidate = try @map.find(needed)
+    if @has_room(candidate, needed) { return candidate }
+  }
+}
+
+// Looks at the page itself, and corrects its entry. A damaged page has no room.
+fn Engine.has_room(edit self, position: Size, needed: Room) -> Bool {
+  free: Free = @heap.free(position) catch DamagedPage(damage) {
+    Log.line("rowroom: {damage}, so no row will go there")
+    0
+  }
+
+  @map.record(position, free)
+  free >= needed
+}
+
+fn Engine.grow(edit self) -> Size {
+  position = @heap.page_count
+  @heap.add_page()
+  @map.add_page()
+  position
+}
+
+// Lets other writers have this one's page.
+pub fn Engine.release(edit self, writer: Size) {
+  require writer < @claims.size
+
+  if @claims[writer].take() is some(position) { @map.release(position) }
+}
+
+// Returns false if there's no such row. A claim on its page doesn't stop this.
+pub fn Engine.delete(edit self, id: RowId) -> Bool {
+  if not @heap.delete(id) { return false }
+  @map.record(id.page, @heap.free(id.page))
+  true
+}
+
+pub fn Engine.commit(edit self) { @heap.commit() }
+
+pub fn Engine.checkpoint_if_due(edit self) {
+  if @heap.is_checkpoint_due() { @checkpoint() }
+}
+
+// Commits, and brings the heap file and the map's file up to date.
+pub fn Engine.checkpoint(edit self) {
+  @heap.checkpoint()
+
+  // The rows are safe without the map, so this is no reason to fail.
+  @map_file.save(@map.entries) catch e { Log.line("rowroom: the map wasn't saved: {e}") }
+}

@@ -1,0 +1,93 @@
+import system { FakeDisk, FakeLog }
+
+with Fs, Disk, FileInfo, FileControl = FakeDisk.new(), Log = FakeLog {}
+
+fn row_of(size: Size) -> List<u8> { List.filled(size, 'x') }
+
+fn Engine.page_for(edit self, writer: Size, size: Size) -> Size {
+  @insert(writer, row_of(size)).page
+}
+
+// Makes a table with one row of each size, and opens it with this map, for two writers.
+fn table_of(sizes: [Size], entries: [u8]) -> Engine {
+  write_table(sizes)
+  io.save("yard/map", entries)
+  open("yard", 2)
+}
+
+fn write_table(sizes: [Size]) {
+  create("yard")
+  var engine = open("yard", 1)
+  for size in sizes { _ = engine.insert(0, row_of(size)) }
+  engine.checkpoint()
+}
+
+test "room that a delete leaves is used again, and the id isn't" {
+  write_table([8000, 8000, 8000])
+  var engine = open("yard", 1)
+  expect engine.delete(RowId { page: 1, number: 1 })
+  expect engine.insert(0, row_of(8000)) == RowId { page: 1, number: 2 }
+  expect not engine.delete(RowId { page: 1, number: 1 })
+  expect engine.page_for(0, 8000) == 3
+}
+
+test "the largest row reuses an empty page, and a larger one is refused" {
+  write_table([8152])
+  var engine = open("yard", 1)
+  expect engine.delete(RowId { page: 0, number: 1 })
+  expect engine.insert(0, row_of(8153)) fails RowTooLarge {}
+  expect engine.page_for(0, 8152) == 0
+}
+
+test "an insert repairs the entries that are too high, and goes on" {
+  var engine = table_of([8000, 7000, 5000, 5000], [255, 255, 255, 255])
+  expect engine.page_for(0, 2000) == 2
+  expect engine.map.entries == [5, 36, 36, 255]
+}
+
+test "room that the map has forgotten isn't found by an insert" {
+  var engine = table_of([10], [0])
+  expect engine.page_for(0, 10) == 1
+}
+
+test "writers keep to their own pages, until one lets go" {
+  var engine = table_of([10], [254])
+  expect [0, 1, 0, 1].map(writer => engine.page_for(writer, 3000)) == [0, 1, 0, 1]
+  expect engine.page_for(0, 5000) == 2
+  expect engine.page_for(1, 5000) == 3
+
+  engine.release(0)
+  expect engine.page_for(1, 3100) == 3
+  expect engine.page_for(1, 3100) == 2
+}
+
+test "an insert passes over a damaged page, and leaves it as it is" {
+  var engine = table_of([5000, 5000], [255, 255])
+  io.open_to_write("yard/heap").write_at(100, "?")
+  damaged = io.read("yard/heap")[..8192]
+
+  expect engine.page_for(0, 10) == 1
+  engine.checkpoint()
+  expect io.read("yard/heap").starts_with(damaged)
+  expect Log.lines == ["rowroom: page 0 is damaged, so no row will go there"]
+}
+
+test "a map that can't be read or written doesn't fail an insert" {
+  write_table([10])
+  Fs.denied = ["yard/map"]
+  var engine = open("yard", 1)
+  id = engine.insert(0, "lift")
+  engine.checkpoint()
+  expect engine.heap.get(id) == "lift".bytes
+  expect Log.lines.size == 2
+}
+
+test "a table is created once, and opened by one process at a time" {
+  expect open("yard", 1) fails Refusal.no_table
+  create("yard")
+  expect create("yard") fails Refusal.already_exists
+
+  first = open("yard", 1)
+  expect open("yard", 1) fails Refusal.in_use
+  expect first.heap.page_count == 0
+}
