@@ -77,7 +77,8 @@ fn lock(folder: Path) -> io.Lock {
 // Puts a row in the writer's page, or else in one that it claims.
 pub fn Engine.insert(edit self, writer: Size, row: [u8]) -> RowId {
   require writer < @claims.size
-  claim if row.size > 8152 { fails RowTooLarge } else { not fails RowTooLarge }
+  claim if row.size > 8152 { fails RowTooLarge } else { never fails RowTooLarge }
+
   // Whatever the map says, the row only goes to a new page, or one just seen to have the room.
   claim before HeapFile.insert(_, chosen, _) {
     chosen == old @heap.page_count
@@ -89,8 +90,7 @@ pub fn Engine.insert(edit self, writer: Size, row: [u8]) -> RowId {
   claim if succeeds and @heap.page_count > old @heap.page_count {
     every other in 0..old @heap.page_count {
       Int(@map.entries[other]) * 32 < row.size + 8 or @claims.has(other)
-    }
-      and @claims[writer] == old @heap.page_count
+    } and @claims[writer] == old @heap.page_count
   }
 
   // The row is in this writer's page, and the others keep theirs.
@@ -171,4 +171,47 @@ pub fn Engine.checkpoint(edit self) {
 
   // The rows are safe without the map, so this is no reason to fail.
   @map_file.save(@map.entries) catch e { Log.line("rowroom: the map wasn't saved: {e}") }
+}
+
+// How many entries a sweep corrected, and the pages that it couldn't read.
+pub data Sweep { raised: Size = 0, lowered: Size = 0, damaged: List<Size> = [] }
+
+// Sets every entry from its page, and saves the map.
+pub fn Engine.sweep(edit self) -> Sweep {
+  claim identical(@heap, old @heap) and @claims == old @claims
+  claim if succeeds {
+    every position in 0..@heap.page_count {
+      if result.damaged.has(position) {
+        @map.entries[position] == 0
+      } else {
+        any HeapFile.free(_, seen) returned free {
+          seen == position and @map.entries[position] == free / 32
+        }
+      }
+    }
+  }
+
+  var report = Sweep {}
+  for position in 0..@heap.page_count {
+    invariant every damaged in report.damaged { damaged < position and @map.entries[damaged] == 0 }
+    invariant every done in 0..position {
+      report.damaged.has(done)
+        or any HeapFile.free(_, seen) returned free {
+          seen == done and @map.entries[done] == free / 32
+        }
+    }
+
+    free: Free = @heap.free(position) catch DamagedPage(_) {
+      report.damaged.push(position)
+      0
+    }
+
+    before = @map.entries[position]
+    @map.record(position, free)
+    if @map.entries[position] > before { report.raised += 1 }
+    if @map.entries[position] < before { report.lowered += 1 }
+  }
+
+  @map_file.save(@map.entries)
+  report
 }

@@ -91,3 +91,26 @@ test "a table is created once, and opened by one process at a time" {
   expect open("yard", 1) fails Refusal.in_use
   expect first.heap.page_count == 0
 }
+
+test "a crash leaves the map wrong both ways, and a sweep mends it" {
+  write_table([8000, 8000, 200])
+  var engine = open("yard", 1)
+  _ = engine.insert(0, row_of(4000))
+  expect engine.delete(RowId { page: 0, number: 1 })
+  engine.commit()
+  Disk.kill_process()
+
+  var reopened = open("yard", 1)
+  expect reopened.map.entries == [5, 5, 249]
+  expect reopened.sweep() == Sweep { raised: 1, lowered: 1 }
+  expect io.read("yard/map") == [255, 5, 123]
+  expect reopened.sweep() == Sweep {}
+  expect reopened.page_for(0, 8000) == 0
+}
+
+test "a sweep reports a damaged page, and goes on" {
+  var engine = table_of([5000, 5000], [9, 9])
+  io.open_to_write("yard/heap").write_at(100, "?")
+  expect engine.sweep() == Sweep { raised: 1, lowered: 1, damaged: [0] }
+  expect engine.map.entries == [0, 99]
+}
