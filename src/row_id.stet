@@ -5,6 +5,12 @@ pub RowId is Shown {
   fn text(self) -> Text { "{@page}:{@number}" }
 }
 
+pub RowId is FromText {
+  misfit = "must be a row id, such as 3:17"
+
+  fn read(text: Str) -> RowId? { parse(text) }
+}
+
 pub fn parse(text: [u8]) -> RowId? {
   (page, number) = text.cut(':')
   RowId { page: try parse_size(page), number: try parse_size(try number) }

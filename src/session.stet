@@ -1,0 +1,84 @@
+// Carries out writers' requests, and answers each with one line. An answer is held back until all
+// that it could have seen is committed, so many requests share one sync.
+import io
+import ./engine { Engine, RowTooLarge }
+import ./heap { DamagedPage, HeapFile }
+import ./row_id { RowId }
+
+// Answers are sent once this many bytes of them are waiting.
+const max_waiting_bytes = 1 << 20
+
+pub type Request = insert(row: [u8]) | get(RowId) | delete(RowId) | sweep
+
+pub type Session {
+  engine: Engine,
+  answers: List<u8> = [],
+  pub readonly has_setbacks: Bool = false,  // whether any request wasn't carried out in full
+}
+
+pub fn open(folder: Path, writer_count: Size) -> Session {
+  Session { engine: engine.open(folder, writer_count) }
+}
+
+pub fn Session.handle(edit self, writer: Size, request: Request) {
+  @carry_out(writer, request) catch e {
+    match e {
+      RowTooLarge(_) => @refuse("a row can't have more than {engine.max_row_size} bytes")
+      DamagedPage(damage) => @refuse("{damage}")
+      io.Error(error) => fail error
+    }
+  }
+
+  if @answers.size >= max_waiting_bytes or @engine.heap.is_checkpoint_due() { @flush() }
+}
+
+fn Session.carry_out(edit self, writer: Size, request: Request) {
+  match request {
+    :insert(row) => @answer("inserted {@engine.insert(writer, row)}")
+    :get(id) => {
+      row = @engine.heap.get(id) else return @answer_missing(id)
+      @answer(concat(["found {id} ", row]))
+    }
+    :delete(id) => if @engine.delete(id) { @answer("deleted {id}") } else { @answer_missing(id) }
+    :sweep => @sweep()
+  }
+}
+
+fn Session.sweep(edit self) {
+  report = @engine.sweep()
+  for position in report.damaged { Log.line("rowroom: {DamagedPage { position }}") }
+  if not report.damaged.is_empty() { @has_setbacks = true }
+
+  changes = "raised={report.raised} lowered={report.lowered} damaged={report.damaged.size}"
+  @answer("swept pages={@engine.heap.page_count} {changes}")
+}
+
+fn Session.answer_missing(edit self, id: RowId) {
+  @has_setbacks = true
+  @answer("missing {id}")
+}
+
+fn Session.refuse(edit self, reason: Str) {
+  @has_setbacks = true
+  @answer("refused: {reason}")
+}
+
+fn Session.answer(edit self, line: [u8]) {
+  @answers.extend(line)
+  @answers.push('\n')
+}
+
+// Commits, and then sends the answers that were waiting for it.
+pub fn Session.flush(edit self) {
+  claim before io.write_stdout(_) { HeapFile.commit returned _ }
+
+  @engine.commit()
+  io.write_stdout(@answers)
+  @answers.clear()
+  @engine.checkpoint_if_due()
+}
+
+pub fn Session.finish(edit self) {
+  @flush()
+  @engine.checkpoint()
+}
