@@ -3,6 +3,7 @@ import cli
 import io
 import system
 import ./engine
+import ./listing
 import ./row_id { RowId }
 import ./session { Request }
 
@@ -12,6 +13,8 @@ type Command =
   | insert(table: cli.File, rows: Rows)  // add rows, and print their ids
   | get(table: cli.File, ids: Ids)       // print the rows that have these ids
   | delete(table: cli.File, ids: Ids)    // remove the rows that have these ids
+  | scan(table: cli.File)                // print every row
+  | map(table: cli.File)                 // print each page's free space, and what the map shows
   | sweep(table: cli.File)               // set every map entry from its page
 
 Command is cli.Cli
@@ -33,6 +36,8 @@ fn perform(command: Command) -> Bool {
     }
     :get(folder, ids) => answer_all(folder.path(), ids.map(id => Request.get(id)))
     :delete(folder, ids) => answer_all(folder.path(), ids.map(id => Request.delete(id)))
+    :scan(folder) => listing.print_rows(engine.open(folder.path(), 0))
+    :map(folder) => listing.print_map(engine.open(folder.path(), 0))
     :sweep(folder) => answer_all(folder.path(), [:sweep])
   }
 }

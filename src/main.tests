@@ -45,8 +45,26 @@ test "a sweep recovers the room that a lost map knew of" with scenarios {
   with_table(() => {
     _ = run_command("insert yard lift")
     write_file("yard/map", "")
+    expect run_command("map yard") == printed(["page=0 free=8164 shown=0 low"])
     expect run_command("sweep yard") == printed(["swept pages=1 raised=1 lowered=0 damaged=0"])
+    expect run_command("map yard") == printed(["page=0 free=8164 shown=8160 right"])
     expect run_command("insert yard stack") == printed(["inserted 0:2"])
+  })
+}
+
+test "a scan prints every row that can be read" with scenarios {
+  with_table(() => {
+    expect run_command("scan yard") == printed([])
+    large = "x".repeat(8152)
+    _ = run_command("insert yard {large} discharge stack")
+    expect run_command("scan yard") == printed(["0:1 {large}", "1:1 discharge", "1:2 stack"])
+
+    flip_byte("yard/heap", 25)
+    expect run_command("scan yard") == CommandResult {
+      exit_code: 1,
+      stdout: "1:1 discharge\n1:2 stack\n",
+      stderr: "rowroom: page 0 is damaged\n",
+    }
   })
 }
 
