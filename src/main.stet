@@ -6,6 +6,7 @@ import ./engine
 import ./listing
 import ./row_id { RowId }
 import ./session { Request }
+import ./writers
 
 // Keeps rows in a heap file, with a map of free space that finds room for them.
 type Command =
@@ -16,6 +17,8 @@ type Command =
   | scan(table: cli.File)                // print every row
   | map(table: cli.File)                 // print each page's free space, and what the map shows
   | sweep(table: cli.File)               // set every map entry from its page
+  // run a writer for each script, or for standard input
+  | run(table: cli.File, scripts: List<cli.File>)
 
 Command is cli.Cli
 
@@ -39,6 +42,7 @@ fn perform(command: Command) -> Bool {
     :scan(folder) => listing.print_rows(engine.open(folder.path(), 0))
     :map(folder) => listing.print_map(engine.open(folder.path(), 0))
     :sweep(folder) => answer_all(folder.path(), [:sweep])
+    :run(folder, scripts) => writers.run(folder.path(), open_scripts(scripts))
   }
 }
 
@@ -47,6 +51,10 @@ fn answer_all(folder: Path, requests: [Request]) -> Bool {
   for request in requests { opened.handle(0, request) }
   opened.finish()
   not opened.has_setbacks
+}
+
+fn open_scripts(scripts: [cli.File]) -> List<io.Reader> {
+  if scripts.is_empty() { [io.stdin()] } else { scripts.map(script => io.reader(script.path())) }
 }
 
 fn main() -> u8 {

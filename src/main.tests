@@ -1,6 +1,6 @@
 // These tests run the real main on a simulated machine.
 import server/scenarios { CommandResult, check_all_or_nothing, check_concurrent, run_command }
-import server/scenarios { read_file_bytes, write_file }
+import server/scenarios { becomes_true, read_file_bytes, start_command, write_file }
 
 // Runs a test's commands on a machine that has an empty table in the folder yard.
 fn with_table(scene: fn()) {
@@ -89,6 +89,64 @@ test "a command that can't start exits with 2" with scenarios {
     expect run_command("create yard") == stopped(2, "that folder already has a table's files")
     expect run_command("sweep dock") == stopped(2, "there's no table in that folder")
     expect run_command(each("get yard 7", "get yard", "insert yard")).exit_code == 2
+  })
+}
+
+test "each line of a script gets one answer" with scenarios {
+  with_table(() => {
+    script = "insert lift MSKU1\nget 0:1\nhello\ninsert {"x".repeat(9000)}\nsweep\ndelete 0:1"
+    answers: [Str] = [
+      "inserted 0:1",
+      "found 0:1 lift MSKU1",
+      "refused: expected insert ROW, get ID, delete ID or sweep",
+      "refused: a row can't have more than 8152 bytes",
+      "swept pages=1 raised=0 lowered=0 damaged=0",
+      "refused: the last line has no line break",
+    ]
+
+    expect run_command("run yard", input: script) == printed(answers, 1)
+    expect run_command("scan yard") == printed(["0:1 lift MSKU1"])
+  })
+}
+
+test "a writer is answered while its input is open, and the answer outlasts a kill" with scenarios {
+  with_table(() => {
+    process = start_command("run yard")
+    process.type_text("insert lift\n")
+    expect becomes_true(1s, () => process.stdout() == "inserted 0:1\n")
+    expect run_command("scan yard") == stopped(2, "another process is using the table")
+
+    process.signal(:kill)
+    expect run_command("scan yard") == printed(["0:1 lift"])
+  })
+}
+
+test "writers that overlap get a page each" with scenarios {
+  with_table(() => {
+    // The line in the middle is too long to be read in one piece, so no writer can finish first.
+    for name in ["a", "b", "c"] {
+      write_file(name, "insert {name}\n{"?".repeat(200_000)}\ninsert {name}\n")
+    }
+
+    answers = run_command("run yard a b c").stdout
+      .lines()
+      .filter(line => line.contains("inserted"))
+      .sorted()
+    expect answers.join(", ")
+      == "1 inserted 0:1, 1 inserted 0:2, 2 inserted 1:1, 2 inserted 1:2, 3 inserted 2:1, 3 inserted 2:2"
+  })
+}
+
+test "a script that can't be read doesn't stop the others" with scenarios {
+  with_table(() => {
+    write_file("a", "insert lift\n")
+    result = run_command("run yard yard a")
+    expect result.exit_code == 1
+    expect result.stdout.lines().sorted() == [
+      "1 refused: the rest of the input can't be read: \"yard\": it's a folder",
+      "2 inserted 0:1",
+    ]
+    expect run_command("run yard a b") == stopped(3, `"b": no such file or folder`)
   })
 }
 

@@ -23,8 +23,8 @@ pub fn open(folder: Path, writer_count: Size) -> Session {
 pub fn Session.handle(edit self, writer: Size, request: Request) {
   @carry_out(writer, request) catch e {
     match e {
-      RowTooLarge(_) => @refuse("a row can't have more than {engine.max_row_size} bytes")
-      DamagedPage(damage) => @refuse("{damage}")
+      RowTooLarge(_) => @refuse(writer, "a row can't have more than {engine.max_row_size} bytes")
+      DamagedPage(damage) => @refuse(writer, "{damage}")
       io.Error(error) => fail error
     }
   }
@@ -34,39 +34,48 @@ pub fn Session.handle(edit self, writer: Size, request: Request) {
 
 fn Session.carry_out(edit self, writer: Size, request: Request) {
   match request {
-    :insert(row) => @answer("inserted {@engine.insert(writer, row)}")
+    :insert(row) => @answer(writer, "inserted {@engine.insert(writer, row)}")
     :get(id) => {
-      row = @engine.heap.get(id) else return @answer_missing(id)
-      @answer(concat(["found {id} ", row]))
+      row = @engine.heap.get(id) else return @answer_missing(writer, id)
+      @answer(writer, concat(["found {id} ", row]))
     }
-    :delete(id) => if @engine.delete(id) { @answer("deleted {id}") } else { @answer_missing(id) }
-    :sweep => @sweep()
+    :delete(id) => if @engine.delete(id) {
+      @answer(writer, "deleted {id}")
+    } else {
+      @answer_missing(writer, id)
+    }
+    :sweep => @sweep(writer)
   }
 }
 
-fn Session.sweep(edit self) {
+fn Session.sweep(edit self, writer: Size) {
   report = @engine.sweep()
   for position in report.damaged { Log.line("rowroom: {DamagedPage { position }}") }
   if not report.damaged.is_empty() { @has_setbacks = true }
 
   changes = "raised={report.raised} lowered={report.lowered} damaged={report.damaged.size}"
-  @answer("swept pages={@engine.heap.page_count} {changes}")
+  @answer(writer, "swept pages={@engine.heap.page_count} {changes}")
 }
 
-fn Session.answer_missing(edit self, id: RowId) {
+fn Session.answer_missing(edit self, writer: Size, id: RowId) {
   @has_setbacks = true
-  @answer("missing {id}")
+  @answer(writer, "missing {id}")
 }
 
-fn Session.refuse(edit self, reason: Str) {
+pub fn Session.refuse(edit self, writer: Size, reason: Str) {
   @has_setbacks = true
-  @answer("refused: {reason}")
+  @answer(writer, "refused: {reason}")
 }
 
-fn Session.answer(edit self, line: [u8]) {
+// If there are several writers, an answer begins with its writer's number, counting from 1.
+fn Session.answer(edit self, writer: Size, line: [u8]) {
+  if @engine.claims.size > 1 { @answers.extend("{writer + 1} ") }
   @answers.extend(line)
   @answers.push('\n')
 }
+
+// Ends a writer's claim on its page.
+pub fn Session.release(edit self, writer: Size) { @engine.release(writer) }
 
 // Commits, and then sends the answers that were waiting for it.
 pub fn Session.flush(edit self) {

@@ -1,0 +1,77 @@
+// Runs several writers at once. Each has a task that waits for its input, so a quiet writer holds
+// up nobody. One more task owns the table, and commits all that has arrived with one sync.
+import io
+import queue { Queue }
+import tasks
+import ./script { LineCutter }
+import ./session { Session }
+
+data Arrival { writer: Size, input: Input }
+type Input = piece(List<u8>) | ended | broken(reason: Text)
+
+// Serves the writers until all of their inputs have ended. Returns whether every request was
+// carried out in full.
+pub fn run(folder: Path, take inputs: List<io.Reader>) -> Bool {
+  writer_count = inputs.size
+  Queue<Arrival>.new(writer_count).with_handle(arrivals => {
+    (_, is_complete) = tasks.all(
+      () => {
+        tasks.each(edit inputs, (writer, reader) => {
+          forward(edit reader, input => queue.put(arrivals, Arrival { writer, input }))
+        })
+
+        queue.close(arrivals)
+      },
+      () => serve(folder, writer_count, () => queue.pop_many(arrivals, writer_count)),
+    )
+
+    is_complete
+  })
+}
+
+// Passes on one writer's input. `send` returns false once nobody is listening.
+fn forward(edit reader: io.Reader, send: fn(take Input) -> Bool) {
+  loop {
+    input = next_input(edit reader)
+    is_last = input is not :piece(_)
+    if not send(input) or is_last { return }
+  }
+}
+
+fn next_input(edit reader: io.Reader) -> Input {
+  piece = reader.next() catch e { return :broken("{e}") }
+  :piece(piece else return :ended)
+}
+
+fn serve(folder: Path, writer_count: Size, wait: fn() -> tasks.Next<List<Arrival>>) -> Bool {
+  var opened = session.open(folder, writer_count)
+  var cutters = List.filled(writer_count, LineCutter.new())
+  while wait() is :ok(arrivals) {
+    for arrival in arrivals { receive(edit opened, edit cutters[arrival.writer], arrival) }
+    opened.flush()
+  }
+
+  opened.finish()
+  not opened.has_setbacks
+}
+
+fn receive(edit opened: Session, edit cutter: LineCutter, arrival: Arrival) {
+  writer = arrival.writer
+  match arrival.input {
+    :piece(piece) => cutter.feed(piece, line => {
+      request = script.parse(line)
+        else return opened.refuse(writer, "expected insert ROW, get ID, delete ID or sweep")
+
+      opened.handle(writer, request)
+    })
+    :ended => {
+      // If its sender died, "delete 3:1" may be the start of "delete 3:17".
+      if cutter.is_mid_line() { opened.refuse(writer, "the last line has no line break") }
+      opened.release(writer)
+    }
+    :broken(reason) => {
+      opened.refuse(writer, "the rest of the input can't be read: {reason}")
+      opened.release(writer)
+    }
+  }
+}
