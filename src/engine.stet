@@ -176,7 +176,7 @@ pub fn Engine.checkpoint(edit self) {
 // How many entries a sweep corrected, and the pages that it couldn't read.
 pub data Sweep { raised: Size = 0, lowered: Size = 0, damaged: List<Size> = [] }
 
-// Sets every entry from its page, and saves the map.
+// Sets every entry from its page, and saves the map durably.
 pub fn Engine.sweep(edit self) -> Sweep {
   claim identical(@heap, old @heap) and @claims == old @claims
   claim if succeeds {
@@ -212,6 +212,6 @@ pub fn Engine.sweep(edit self) -> Sweep {
     if @map.entries[position] < before { report.lowered += 1 }
   }
 
-  @map_file.save(@map.entries)
+  @map_file.save_durably(@map.entries)
   report
 }

@@ -103,9 +103,11 @@ test "a crash leaves the map wrong both ways, and a sweep mends it" {
   var reopened = open("yard", 1)
   expect reopened.map.entries == [5, 5, 249]
   expect reopened.sweep() == Sweep { raised: 1, lowered: 1 }
-  expect io.read("yard/map") == [255, 5, 123]
   expect reopened.sweep() == Sweep {}
   expect reopened.page_for(0, 8000) == 0
+
+  Disk.restart(0)
+  expect io.read("yard/map") == [255, 5, 123]
 }
 
 test "a sweep reports a damaged page, and goes on" {

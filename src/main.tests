@@ -1,6 +1,6 @@
 // These tests run the real main on a simulated machine.
 import server/scenarios { CommandResult, check_all_or_nothing, check_concurrent, run_command }
-import server/scenarios { becomes_true, read_file_bytes, start_command, write_file }
+import server/scenarios { becomes_true, power_loss, read_file_bytes, start_command, write_file }
 
 // Runs a test's commands on a machine that has an empty table in the folder yard.
 fn with_table(scene: fn()) {
@@ -166,5 +166,38 @@ test "two commands at once act as if one ran after the other" (
     check_concurrent(first.arguments, second.arguments, reads: ["get yard 0:1 0:2 0:3"], busy: [
       "another process is using the table",
     ])
+  })
+}
+
+test "whatever fails, each answer that was printed stays true" with scenarios {
+  with_table(() => {
+    rows = [`a`, `b`].map(name => name.repeat(5000))
+    _ = run_command("insert yard stays leaves")
+    write_file("first", "insert {rows[0]}\ndelete 0:2\n")
+    write_file("second", "insert {rows[1]}\n")
+    answers =
+      simulate(() => run_command("run yard first second")).stdout.lines().map(line => "{line}")
+
+    expect run_command("insert yard later").exit_code == 0
+    power_loss()
+    scanned = run_command("scan yard")
+    expect scanned.exit_code == 0
+    listed = scanned.stdout.lines()
+    expect listed.has("0:1 stays") and listed.any(line => line.ends_with(" later"))
+
+    for answer in answers {
+      if answer.strip_prefix("1 inserted ") is some(id) { expect listed.has("{id} {rows[0]}") }
+      if answer.strip_prefix("2 inserted ") is some(id) { expect listed.has("{id} {rows[1]}") }
+      if answer == "1 deleted 0:2" { expect not listed.has("0:2 leaves") }
+    }
+
+    expect run_command("sweep yard").exit_code == 0
+    expect run_command("map yard").stdout.lines().all(line => line.ends_with(" right"))
+  })
+}
+
+test "whatever fails, a table is created whole or not at all" with scenarios {
+  scenarios.run(main, autostart: false, () => {
+    check_all_or_nothing("create yard", reads: ["scan yard"], ignored_files: ["yard/log"])
   })
 }

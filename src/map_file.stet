@@ -1,5 +1,5 @@
-// The map's entries on disk, one byte for each page. The file has no log and no checksum, and is
-// never synced, since any bytes at all will do.
+// The map's entries on disk, one byte for each page. The file has no log and no checksum, since
+// any bytes at all will do.
 import io
 
 const block_size = 4096
@@ -32,7 +32,7 @@ pub fn MapFile.entries(self, page_count: Size) -> List<u8> {
   entries
 }
 
-// Writes the blocks that have changed.
+// Writes the blocks that have changed, with no sync.
 pub fn MapFile.save(edit self, entries: [u8]) {
   if entries == @saved { return }
 
@@ -45,5 +45,12 @@ pub fn MapFile.save(edit self, entries: [u8]) {
   }
 
   file.resize(entries.size)
+  @saved = entries
+}
+
+// Replaces the whole file, so that a crash can't undo it.
+pub fn MapFile.save_durably(edit self, entries: [u8]) {
+  @saved.clear()
+  io.save(@path, entries)
   @saved = entries
 }

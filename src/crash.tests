@@ -1,0 +1,120 @@
+// Stops the engine at each change that it makes to the disk, and then stops its recovery too.
+import io
+import system { FakeDisk, FakeLog }
+import ./engine { Engine }
+import ./row_id { RowId }
+
+fn unkind_disk() -> FakeDisk {
+  var disk = FakeDisk.new()
+  disk.garbles_torn_writes = true
+  disk.shows_freed_blocks = true
+  disk
+}
+
+with Fs, Disk, FileInfo, FileControl = unkind_disk(), Log = FakeLog {}
+
+// More than `work` or a recovery makes, so that each also runs to its end.
+const max_changes = 30
+
+// Each row is one letter, many times over. This is what the table has after each commit of `work`.
+const states: List<Text> = ["abc", "bcde", "cdef", "cdefg"]
+
+fn row_of(letter: u8) -> List<u8> { List.filled(3000, letter) }
+
+fn set_up() {
+  engine.create("yard")
+  var opened = engine.open("yard", 1)
+  for letter in "abc".bytes { _ = opened.insert(0, row_of(letter)) }
+  opened.checkpoint()
+}
+
+fn work(edit commits: Int) {
+  var opened = engine.open("yard", 2)
+  _ = opened.insert(0, row_of('d'))
+  _ = opened.insert(1, row_of('e'))
+  expect opened.delete(RowId { page: 0, number: 1 })
+  opened.commit()
+  commits += 1
+
+  expect opened.delete(RowId { page: 0, number: 2 })
+  _ = opened.insert(0, row_of('f'))
+  opened.commit()
+  commits += 1
+
+  opened.checkpoint()
+  _ = opened.insert(1, row_of('g'))
+  opened.commit()
+  commits += 1
+}
+
+// Returns the number of commits that succeeded.
+fn try_work() -> Int {
+  var commits = 0
+  work(edit commits) catch io.Error(_) {}
+  commits
+}
+
+fn letters() -> Text {
+  opened = engine.open("yard", 0)
+  var found = List<u8>()
+  for position in 0..opened.heap.page_count {
+    opened.heap.with_page(position, page => page.each_row((_, row) => {
+      expect row == row_of(row[0])
+      found.push(row[0])
+    }))
+  }
+
+  found.sorted().utf8_lossy()
+}
+
+// The commit that was under way may have been kept or not. Whichever it was has to last, along with
+// what's written next.
+fn check_recovery(commits: Int) {
+  recovered = letters()
+  expect recovered == states[commits] or recovered == states.get(commits + 1)
+
+  var opened = engine.open("yard", 1)
+  _ = opened.insert(0, row_of('z'))
+  opened.commit()
+  Disk.restart(0)
+  expect letters() == recovered + "z"
+}
+
+test "a power cut loses no commit" {
+  set_up()
+  changes = each(0..=max_changes)
+  Disk.power_loss_after = changes
+  commits = try_work()
+  if changes == max_changes { expect commits == 3 }
+
+  Disk.restart(each(0..8))
+  check_recovery(commits)
+}
+
+test "a write or a sync that fails loses no commit" {
+  set_up()
+  Fs.failing_changes = [each(0..=max_changes)]
+  commits = try_work()
+  Fs.failing_changes = []
+  check_recovery(commits)
+}
+
+type Changes = Int where 0 <= it <= max_changes
+
+test "nor does a power cut during the recovery from either" (
+  first: Changes,
+  second: Changes,
+  is_power_cut: Bool,
+  seeds: (u8, u8),
+) {
+  set_up()
+  if is_power_cut { Disk.power_loss_after = first } else { Fs.failing_changes = [first] }
+  commits = try_work()
+  Fs.failing_changes = []
+  if is_power_cut { Disk.restart(seeds.0) }
+
+  Disk.power_loss_after = second
+  _ = letters() catch io.Error(_) { "" }
+  Disk.restart(seeds.1)
+  check_recovery(commits)
+}
