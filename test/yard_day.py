@@ -1,0 +1,97 @@
+#!/usr/bin/env python3
+"""Drives the built program, $PROGRAM, through real pipes, checkpoints and a kill."""
+import os
+import random
+import subprocess
+
+PROGRAM = os.environ["PROGRAM"]
+rng = random.Random(1)
+
+
+def rowroom(*arguments):
+    done = subprocess.run([PROGRAM, *arguments], capture_output=True, text=True, check=True)
+    return done.stdout.splitlines()
+
+
+def new_rows(count):
+    sizes = rng.choices([20, 60, 150, 400, 900, 8152], [30, 30, 20, 10, 9, 1], k=count)
+    return [f"job {rng.getrandbits(40)} ".ljust(size, "x") for size in sizes]
+
+
+def write_script(name, lines):
+    with open(name, "w") as script:
+        script.writelines(line + "\n" for line in lines)
+
+
+def scan(table):
+    return dict(line.split(" ", 1) for line in rowroom("scan", table))
+
+
+def verdicts(table):
+    return {line.split()[-1] for line in rowroom("map", table)}
+
+
+def insert_with_four_writers(table, count):
+    waiting = {name: new_rows(count // 4) for name in "1234"}
+    for name, rows in waiting.items():
+        write_script(name, ["insert " + row for row in reversed(rows)])
+
+    answers = [line.split() for line in rowroom("run", table, *waiting)]
+    assert len(answers) == count
+    return {row_id: waiting[writer].pop() for writer, _, row_id in answers}
+
+
+def the_file_stays_its_size_as_rows_come_and_go():
+    rowroom("create", "day")
+    rows = insert_with_four_writers("day", 200_000)
+    size = os.path.getsize("day/heap")
+    assert size < 1.03 * sum(8 + len(row) for row in rows.values())
+
+    for _ in range(3):
+        leaving = rng.sample(list(rows), 20_000)
+        write_script("leaving", ["delete " + row_id for row_id in leaving])
+        rowroom("run", "day", "leaving")
+        for row_id in leaving:
+            del rows[row_id]
+
+        rows.update(insert_with_four_writers("day", 20_000))
+
+    # Without reuse the file would be 30% larger by now.
+    assert os.path.getsize("day/heap") < 1.08 * size
+    assert scan("day") == rows
+    assert verdicts("day") == {"right"}
+
+    with open("day/map", "wb") as noise:
+        noise.write(rng.randbytes(20_000))
+    rows.update(insert_with_four_writers("day", 20_000))
+    assert scan("day") == rows
+    rowroom("sweep", "day")
+    assert verdicts("day") == {"right"}
+
+
+def a_kill_keeps_the_rows_and_leaves_the_map_wrong():
+    large, small = "x" * 8000, "y" * 1000
+    rowroom("create", "killed")
+    assert rowroom("insert", "killed", large, small) == ["inserted 0:1", "inserted 1:1"]
+
+    # The first writer never says anything, which mustn't hold up the second.
+    os.mkfifo("quiet")
+    os.mkfifo("busy")
+    command = [PROGRAM, "run", "killed", "quiet", "busy"]
+    with subprocess.Popen(command, stdout=subprocess.PIPE, text=True) as process:
+        try:
+            with open("busy", "w") as busy:
+                print(f"insert {small}\ndelete 0:1", file=busy, flush=True)
+                assert process.stdout.readline() == "2 inserted 1:2\n"
+                assert process.stdout.readline() == "2 deleted 0:1\n"
+        finally:
+            process.kill()
+
+    assert scan("killed") == {"1:1": small, "1:2": small}
+    assert verdicts("killed") == {"low", "high"}
+    assert rowroom("sweep", "killed") == ["swept pages=2 raised=1 lowered=1 damaged=0"]
+    assert rowroom("insert", "killed", large) == ["inserted 0:2"]
+
+
+the_file_stays_its_size_as_rows_come_and_go()
+a_kill_keeps_the_rows_and_leaves_the_map_wrong()
