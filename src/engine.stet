@@ -85,6 +85,12 @@ pub fn Engine.insert(edit self, writer: Size, row: [u8]) -> RowId {
       or (last HeapFile.free(_, seen) returned free and seen == chosen and free >= row.size + 8)
   }
 
+  // An entry is only ever set from its own page, so room can't be hidden to justify growing.
+  claim before FreeMap.record(_, position, recorded) {
+    (last HeapFile.free(_, seen) returned free and seen == position and recorded == free)
+      or (recorded == 0 and HeapFile.free(_, position) failed DamagedPage)
+  }
+
   // The file grows by one page at most, and only if every page that shows room is another writer's.
   claim @heap.page_count <= old @heap.page_count + 1
   claim if succeeds and @heap.page_count > old @heap.page_count {

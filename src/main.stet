@@ -8,6 +8,9 @@ import ./row_id { RowId }
 import ./session { Request }
 import ./writers
 
+// Answers have one way out, which commits first.
+claim never uses io.write_stdout except [session.Session.flush]
+
 // Keeps rows in a heap file, with a map of free space that finds room for them.
 type Command =
   | create(table: cli.File)              // make an empty table in the folder TABLE
