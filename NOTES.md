@@ -11,3 +11,16 @@
 4. After a full sweep, every entry equals its page's true free space, rounded down to the map's step.
 5. No writer inserts into a page that another writer has claimed.
 6. A row's id never comes to mean another row.
+
+## Other rules
+- A process waits up to 10 s for a table that's in use, and then exits with 2. That goes for `scan` and `get` too, so save a scan to a file before you feed it to `run`.
+- A writer keeps its claim while it's idle, until its input ends. Others may still read and delete rows in that page.
+- A script's last line is refused if it has no line break, since it may have been cut short. A carriage return is part of the row.
+- A script that can't be opened stops `run` before it starts. One that fails later ends only its own writer.
+- Requests aren't transactions. A crash may keep some of one command's rows and not the rest.
+- Recovery doesn't touch the map, and nothing sweeps unless it's asked to. A sweep in a script holds up the other writers until it's done.
+- A power cut can't undo a sweep that was answered. A sweep fails if it can't save the map, whereas other requests only warn.
+- A damaged page is never written over. Inserts warn and pass it by, `scan`, `map` and `sweep` report it and go on, and its entry becomes zero once an insert or a sweep has seen it.
+- Damage to the log stops every command, unless it's in the last commit. That can't be told from a write that a crash tore, so the commit is dropped.
+- After a crash, any command needs enough disk space to copy the log and finish its checkpoint.
+- The heap file never shrinks.
