@@ -50,11 +50,11 @@ A writer claims the first page that shows enough room, which hides that page fro
 - An insert adds at most one page, and succeeds in doing so only if every page that still shows enough room is another writer's.
 - No two writers hold the same page, and a row goes into its own writer's page.
 - After a sweep, each entry in memory is the free space that its page reported, rounded down to the step, or zero for a page that the sweep lists as damaged. Reading pages and saving the map are only tested.
-- Answers are printed, and pages are written to the heap file, only after a commit has succeeded. A write to the log is synced before it succeeds.
+- Answers are printed, and a checkpoint writes its pages, only after a commit has succeeded. A commit that has changes syncs the log. That the log holds the right bytes is only tested.
 
 **Only tested**
 - Answered requests survive kills, power cuts, torn writes and failed syncs, even during recovery.
 - Rows read back as they were written, and a wrong, missing or unreadable map never fails an insert.
 - An id that was printed is never used for another row.
 
-**Checked on every call:** a page refuses a row that doesn't fit, and a page that's read from the disk has to match its checksum.
+**Checked on every call:** the program would stop sooner than overfill a page, and a page that's read from the disk has to match its checksum.

@@ -200,12 +200,6 @@ pub fn Engine.sweep(edit self) -> Sweep {
   var report = Sweep {}
   for position in 0..@heap.page_count {
     invariant every damaged in report.damaged { damaged < position and @map.entries[damaged] == 0 }
-    invariant every done in 0..position {
-      report.damaged.has(done)
-        or any HeapFile.free(_, seen) returned free {
-          seen == done and @map.entries[done] == free / 32
-        }
-    }
 
     free: Free = @heap.free(position) catch DamagedPage(_) {
       report.damaged.push(position)

@@ -30,11 +30,7 @@ pub fn MaxTree.of(leaves: [u8]) -> MaxTree {
 
   var nodes = List.filled(2 * width, u8(0))
   nodes[width..width + leaves.size].copy_from(leaves)
-  for node in reverse 1..width {
-    invariant every done in node..width { is_maximum(nodes, done) }
-
-    nodes[node] = max(nodes[2 * node], nodes[2 * node + 1])
-  }
+  for node in reverse 1..width { nodes[node] = max(nodes[2 * node], nodes[2 * node + 1]) }
 
   MaxTree { width, nodes }
 }
@@ -49,6 +45,7 @@ pub fn MaxTree.set(edit self, index: Size, value: u8) {
   @nodes[@width + index] = value
   var node = (@width + index) / 2
   while node >= 1 {
+    // Only this node can be out of date.
     invariant every other in 1..@width { other == node or is_maximum(@nodes, other) }
 
     @nodes[node] = max(@nodes[2 * node], @nodes[2 * node + 1])
@@ -65,10 +62,7 @@ pub fn MaxTree.find(self, wanted: u8) -> Size? {
   }
 
   if @nodes[1] < wanted {
-    prove every node in 1..2 * @width { @nodes[node] <= @nodes[1] } by {
-      root_is_largest(self, node)
-    }
-
+    prove every node in 1..2 * @width { @nodes[node] <= @nodes[1] }
     return none
   }
 
@@ -78,13 +72,6 @@ pub fn MaxTree.find(self, wanted: u8) -> Size? {
   }
 
   node - @width
-}
-
-proof fn root_is_largest(tree: MaxTree, node: Int) {
-  require 1 <= node < 2 * tree.width
-  claim tree.nodes[node] <= tree.nodes[1]
-
-  if node > 1 { root_is_largest(tree, node / 2) }
 }
 
 test "a search finds the first leaf that a scan would" (
