@@ -154,6 +154,8 @@ fn Engine.grow(edit self) -> Size {
 // Lets other writers have this one's page.
 pub fn Engine.release(edit self, writer: Size) {
   require writer < @claims.size
+  claim @claims == (old @claims).with_item_at(writer, none)
+  claim @map.entries == old @map.entries and identical(@heap, old @heap)
 
   if @claims[writer].take() is some(position) { @map.release(position) }
 }

@@ -137,6 +137,16 @@ test "writers that overlap get a page each" with scenarios {
   })
 }
 
+test "a writer's page goes to another writer once its input has ended" with scenarios {
+  with_table(() => {
+    // The second writer only gets to its insert after several pieces of a line that's too long.
+    write_file("early", "insert lift\n" + each("", "insert cut sho"))
+    write_file("late", "{"?".repeat(400_000)}\ninsert stack\n")
+    _ = run_command("run yard early late")
+    expect run_command("scan yard") == printed(["0:1 lift", "0:2 stack"])
+  })
+}
+
 test "a script that can't be read doesn't stop the others" with scenarios {
   with_table(() => {
     write_file("a", "insert lift\n")

@@ -11,7 +11,7 @@ const max_waiting_bytes = 1 << 20
 pub type Request = insert(row: [u8]) | get(RowId) | delete(RowId) | sweep
 
 pub type Session {
-  engine: Engine,
+  pub readonly engine: Engine,
   answers: List<u8> = [],
   pub readonly has_setbacks: Bool = false,  // whether any request wasn't carried out in full
 }

@@ -56,6 +56,11 @@ fn serve(folder: Path, writer_count: Size, wait: fn() -> tasks.Next<List<Arrival
 }
 
 fn receive(edit opened: Session, edit cutter: LineCutter, arrival: Arrival) {
+  // However a writer's input ends, its claim ends too, and the other writers keep theirs.
+  claim if arrival.input is not :piece(_) {
+    opened.engine.claims == (old opened.engine.claims).with_item_at(arrival.writer, none)
+  }
+
   writer = arrival.writer
   match arrival.input {
     :piece(piece) => cutter.feed(piece, line => {

@@ -1,0 +1,22 @@
+import system { FakeDisk, FakeStdout }
+import ./engine
+
+with Fs, Disk, FileInfo, FileControl = FakeDisk.new(), Stdout = FakeStdout.new()
+
+// Serves three writers, whose input arrives in this order, and returns the answers to inserts.
+fn inserted(arrivals: [Arrival]) -> List<Text> {
+  engine.create("yard")
+  var waiting = arrivals.reversed()
+  _ = serve("yard", 3, () => :ok([waiting.pop() else return :done]))
+  Stdout.out.utf8_lossy().lines().filter(line => line.contains("inserted")).map(line => "{line}")
+}
+
+fn insert_by(writer: Size) -> Arrival {
+  Arrival { writer, input: :piece(copy "insert lift\n".bytes) }
+}
+
+test "a writer keeps its page while it's idle, and gives it up however its input ends" {
+  last = Arrival { writer: 1, input: each(Input.ended, Input.broken("the disk failed")) }
+  expect inserted([insert_by(0), insert_by(1), last, insert_by(2), insert_by(0)])
+    == ["1 inserted 0:1", "2 inserted 1:1", "3 inserted 1:2", "1 inserted 0:2"]
+}
