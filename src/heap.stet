@@ -10,7 +10,7 @@ import ./log { WriteAheadLog }
 import ./page { Free, Page, page_size }
 import ./row_id { RowId }
 
-// A checkpoint is due once the log is this large, or the changed pages are.
+// A checkpoint is due once the log is this large with its next commit, or the changed pages are.
 const checkpoint_bytes = 32 << 20
 
 // One entry of a commit. An image just past the last page adds a page to the file.
@@ -158,16 +158,25 @@ pub fn HeapFile.commit(edit self) {
 }
 
 pub fn HeapFile.is_checkpoint_due(self) -> Bool {
-  @log.size >= checkpoint_bytes or @changed.size >= checkpoint_bytes / page_size
+  @log.size + @uncommitted.size >= checkpoint_bytes or @changed.size >= checkpoint_bytes / page_size
+}
+
+// Whether the log, with what's yet to be committed, is under 32 MiB, and so are the pages in
+// memory.
+pub spec fn HeapFile.has_small_backlog(self) -> Bool {
+  @log.size + @uncommitted.size < 32 << 20 and @changed.size * 8192 < 32 << 20
 }
 
 // Commits, moves the changed pages into the file and empties the log.
 pub fn HeapFile.checkpoint(edit self) {
   claim @page_count == old @page_count
   claim before HeapFile.write_page(_, _) { HeapFile.commit returned _ }
+  claim if succeeds {
+    @log.is_empty() and @uncommitted.is_empty() and @changed.is_empty()
+  }
 
   @commit()
-  if @changed.is_empty() { return }
+  if @changed.is_empty() and @log.is_empty() { return }
 
   for position in @changed.keys().sorted() { @write_page(position) }
   @file.sync()

@@ -55,8 +55,14 @@ pub fn WriteAheadLog.append(edit self, body: [u8]) {
   @size += framed.size
 }
 
+pub fn WriteAheadLog.is_empty(self) -> Bool { @size == header_size }
+
 // Empties the log, once the heap file has all of its changes.
-pub fn WriteAheadLog.reset(edit self, page_count: Size) { self = create(@path, page_count) }
+pub fn WriteAheadLog.reset(edit self, page_count: Size) {
+  claim if succeeds { @is_empty() and @header.page_count == page_count }
+
+  self = create(@path, page_count)
+}
 
 fn write_anew(path: Path, page_count: Size, commits: [List<u8>]) -> WriteAheadLog {
   header = Header { page_count, salt: Random.bytes(8).load_le64(0) }

@@ -21,6 +21,9 @@ pub fn open(folder: Path, writer_count: Size) -> Session {
 }
 
 pub fn Session.handle(edit self, writer: Size, request: Request) {
+  // However long a session lasts, it makes the checkpoints that keep its log and its memory small.
+  claim if succeeds { @engine.heap.has_small_backlog() }
+
   @carry_out(writer, request) catch e {
     match e {
       RowTooLarge(_) => @refuse(writer, "a row can't have more than {engine.max_row_size} bytes")
@@ -80,6 +83,7 @@ pub fn Session.release(edit self, writer: Size) { @engine.release(writer) }
 // Commits, and then sends the answers that were waiting for it.
 pub fn Session.flush(edit self) {
   claim before io.write_stdout(_) { HeapFile.commit returned _ }
+  claim if succeeds { @engine.heap.has_small_backlog() }
 
   @engine.commit()
   io.write_stdout(@answers)
