@@ -4,7 +4,7 @@
 // Changes are durable after `commit`. After an `io.Error`, drop the engine and open it again.
 import io
 import ./free_map { FreeMap, Room }
-import ./heap { DamagedPage, HeapFile }
+import ./heap { Backlog, DamagedPage, HeapFile }
 import ./map_file { MapFile }
 import ./page { Free }
 import ./row_id { RowId }
@@ -54,12 +54,12 @@ pub fn create(folder: Path) {
   heap.create(folder)
 }
 
-pub fn open(folder: Path, writer_count: Size) -> Engine {
+pub fn open(folder: Path, writer_count: Size, backlog: Backlog = heap.max_backlog) -> Engine {
   claim if succeeds { result.claims.size == writer_count }
 
   if not io.exists("{folder}/log") { fail Refusal.no_table }
   folder_lock = lock(folder)
-  heap_file = heap.open(folder)
+  heap_file = heap.open(folder, backlog)
   saved_map = map_file.load("{folder}/map", heap_file.page_count)
   Engine {
     _lock: folder_lock,

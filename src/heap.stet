@@ -11,7 +11,9 @@ import ./page { Free, Page, page_size }
 import ./row_id { RowId }
 
 // A checkpoint is due once the log is this large with its next commit, or the changed pages are.
-const checkpoint_bytes = 32 << 20
+// Only tests ask for less than the most.
+pub const max_backlog = 32 << 20
+pub type Backlog = Int where page_size <= it <= max_backlog
 
 // One entry of a commit. An image just past the last page adds a page to the file.
 type Change =
@@ -36,6 +38,7 @@ pub ForeignLog is Shown {
 pub type HeapFile {
   file: io.File,
   log: WriteAheadLog,
+  backlog: Backlog,
   pub readonly page_count: Size,
   changed: Map<Size, Page> = Map(),  // the pages that are newer than the file's
   uncommitted: List<u8> = [],        // encoded changes
@@ -44,12 +47,12 @@ pub type HeapFile {
 pub fn create(folder: Path) { _ = log.create("{folder}/log", 0) }
 
 // Opens the heap, and finishes what a crash left in its log.
-pub fn open(folder: Path) -> HeapFile {
+pub fn open(folder: Path, backlog: Backlog = max_backlog) -> HeapFile {
   (opened_log, commits) = log.open("{folder}/log")
   saved_pages = opened_log.header.page_count
   file = io.open_to_write("{folder}/heap", create: saved_pages == 0)
 
-  var heap = HeapFile { file, log: opened_log, page_count: saved_pages }
+  var heap = HeapFile { file, log: opened_log, backlog, page_count: saved_pages }
   for commit in commits { heap.replay(commit) }
   if heap.file.size() > heap.page_count * page_size { fail ForeignLog {} }
 
@@ -158,7 +161,7 @@ pub fn HeapFile.commit(edit self) {
 }
 
 pub fn HeapFile.is_checkpoint_due(self) -> Bool {
-  @log.size + @uncommitted.size >= checkpoint_bytes or @changed.size >= checkpoint_bytes / page_size
+  @log.size + @uncommitted.size >= @backlog or @changed.size >= @backlog / page_size
 }
 
 // Whether the log, with what's yet to be committed, is under 32 MiB, and so are the pages in

@@ -2,7 +2,7 @@
 // that it could have seen is committed, so many requests share one sync.
 import io
 import ./engine { Engine, RowTooLarge }
-import ./heap { DamagedPage, HeapFile }
+import ./heap { Backlog, DamagedPage, HeapFile }
 import ./row_id { RowId }
 
 // Answers are sent once this many bytes of them are waiting.
@@ -16,8 +16,8 @@ pub type Session {
   pub readonly has_setbacks: Bool = false,  // whether any request wasn't carried out in full
 }
 
-pub fn open(folder: Path, writer_count: Size) -> Session {
-  Session { engine: engine.open(folder, writer_count) }
+pub fn open(folder: Path, writer_count: Size, backlog: Backlog = heap.max_backlog) -> Session {
+  Session { engine: engine.open(folder, writer_count, backlog) }
 }
 
 pub fn Session.handle(edit self, writer: Size, request: Request) {

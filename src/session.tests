@@ -1,0 +1,100 @@
+// Runs a session that's long enough to make checkpoints by itself, since its backlog is small.
+import system { FakeDisk, FakeLog, FakeStdout }
+
+fn unkind_disk() -> FakeDisk {
+  var disk = FakeDisk.new()
+  disk.garbles_torn_writes = true
+  disk.shows_freed_blocks = true
+  disk
+}
+
+with Fs, Disk, FileInfo, FileControl = unkind_disk(), Stdout = FakeStdout.new(), Log = FakeLog {}
+
+const backlog = 3 * 8192
+
+// More than `work` makes, so that it also runs to its end.
+const max_changes = 60
+
+// Each letter is inserted as a row, and "-" deletes the oldest row.
+const requests = "ab-cde-f-gh--ijk-l"
+
+fn row_of(letter: u8) -> List<u8> { List.filled(4000, letter) }
+
+// Never flushes or finishes, so each commit and checkpoint is the session's own idea.
+fn work() {
+  var opened = open("yard", 1, backlog), ids = List<RowId>()
+  for request in requests.bytes {
+    if request == '-' {
+      opened.handle(0, :delete(ids.remove(0)))
+    } else {
+      opened.handle(0, :insert(row_of(request)))
+      ids = rows_in(opened.engine).sorted_by(((_, letter)) => letter).map(((id, _)) => id)
+    }
+
+    expect Fs.files["yard/log"].size < backlog
+  }
+}
+
+fn rows_in(source: Engine) -> List<(RowId, u8)> {
+  var rows = List<(RowId, u8)>()
+  for position in 0..source.heap.page_count {
+    source.heap.with_page(position, found => found.each_row((number, row) => {
+      expect row == row_of(row[0])
+      rows.push((RowId { page: position, number }, row[0]))
+    }))
+  }
+
+  rows
+}
+
+// The letters that the table has after its first `count` requests.
+fn letters_after(count: Size) -> List<u8> {
+  done = requests.bytes[..count]
+  done.filter(request => request != '-')[done.count(request => request == '-')..]
+}
+
+// The table has to be as it was after the last answer, or after some later request. A row that's
+// still there has the id that it was answered with.
+fn check_recovery() {
+  answers = Stdout.out.utf8_lossy().lines().map(line => "{line}")
+  rows = rows_in(engine.open("yard", 0))
+  letters = rows.map(((_, letter)) => letter).sorted()
+  expect any count in answers.size..=requests.size { letters == letters_after(count) }
+
+  for (id, letter) in rows {
+    if answers.get(requests.find(letter) else panic("unknown row")) is some(answer) {
+      expect answer == "inserted {id}"
+    }
+  }
+}
+
+test "a power cut around a session's own checkpoints loses no answered request" {
+  engine.create("yard")
+  changes = each(0..=max_changes)
+  Disk.power_loss_after = changes
+  work() catch io.Error(_) { expect changes < max_changes }
+
+  Disk.restart(each(0..4))
+  check_recovery()
+}
+
+test "nor does a kill, when a write or a sync has just failed" {
+  engine.create("yard")
+  Fs.failing_changes = [each(0..=max_changes)]
+  work() catch io.Error(_) {}
+
+  Fs.failing_changes = []
+  Disk.kill_process()
+  check_recovery()
+}
+
+test "a session makes a checkpoint each time that its backlog is full" {
+  engine.create("yard")
+  work()
+
+  // The last request is still waiting for a commit.
+  expect Stdout.out.utf8_lossy().lines().size == requests.size - 1
+
+  // A page holds two rows, and there are never more than six.
+  expect Fs.files["yard/heap"].size == 3 * 8192
+}
