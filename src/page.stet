@@ -7,6 +7,8 @@
 // Every number is little-endian.
 import crc
 
+part proofs/page
+
 pub const page_size = 8192
 const header_size = 16
 pub const capacity = page_size - header_size
@@ -20,6 +22,63 @@ type RowNumber = Int where 1 <= it < 1 << 47
 
 pub type Page { pub readonly next_number: RowNumber = 1, pub readonly records: List<u8> = [] }
   where records.size <= capacity
+  claim are_whole(@records)
+  claim are_numbered_below(rows_in(@records), @next_number)
+
+// A row as the claims see it.
+pub spec data Row { number: Int, bytes: [u8] }
+
+pub spec fn Page.rows(self) -> [Row] { rows_in(@records) }
+
+// The true free space of a page that has these rows, as README.md gives it.
+pub spec fn room_beside(rows: [Row]) -> Int { 8176 - rows.sum(row => 8 + row.bytes.size) }
+
+// The rows in some records, as far as those are whole.
+spec fn rows_in(records: [u8]) -> [Row] {
+  decreases records.size
+
+  if not starts_with_record(records) { return [] }
+  [first_row(records)] + rows_in(records[first_end(records)..])
+}
+
+spec fn are_whole(records: [u8]) -> Bool {
+  decreases records.size
+
+  if starts_with_record(records) {
+    are_whole(records[first_end(records)..])
+  } else {
+    records.size == 0
+  }
+}
+
+spec fn starts_with_record(records: [u8]) -> Bool {
+  records.size >= 8 and first_end(records) <= records.size
+}
+
+spec fn first_end(records: [u8]) -> Int {
+  require records.size >= 8
+
+  8 + records[0] + 256 * records[1]
+}
+
+spec fn first_row(records: [u8]) -> Row {
+  require starts_with_record(records)
+
+  number = records[2]
+    + (records[3] << 8)
+    + (records[4] << 16)
+    + (records[5] << 24)
+    + (records[6] << 32)
+    + (records[7] << 40)
+  Row { number, bytes: records[8..first_end(records)] }
+}
+
+// The numbers rise, so no two rows have the same one.
+pub spec fn are_numbered_below(rows: [Row], next_number: Int) -> Bool {
+  (every row in rows { 1 <= row.number < next_number }) and every i in 0..rows.size {
+    every j in i + 1..rows.size { rows[i].number < rows[j].number }
+  }
+}
 
 // Where one row's record lies in a page.
 data Record { number: Int, start: Size, end: Size }
@@ -29,7 +88,12 @@ pub fn footprint(row: [u8]) -> Int { row_overhead + row.size }
 
 pub fn Page.empty() -> Page { Page {} }
 
-pub fn Page.free(self) -> Free { capacity - @records.size }
+pub fn Page.free(self) -> Free {
+  claim result == room_beside(@rows())
+
+  proof whole_size(@records)
+  capacity - @records.size
+}
 
 // Adds a row, and returns its number.
 pub fn Page.insert(edit self, row: [u8]) -> Int {
@@ -37,21 +101,48 @@ pub fn Page.insert(edit self, row: [u8]) -> Int {
   claim @free() == (old self).free() - footprint(row)
   claim @records.starts_with(old @records) and @records.ends_with(row)
   claim result == old @next_number and @next_number == result + 1
+  claim @rows() == (old self).rows() + [Row { number: result, bytes: row }]
 
   number = @next_number
+  spec before = @records
   @records.put_le64(u64((number << 16) + row.size))
   @records.extend(row)
   @next_number += 1
+  proof {
+    added = @records[before.size..]
+    prove @records == before + added
+    prove added.load_le64(0) == (number << 16) + row.size
+    word_of_record(added, 0)
+    prove first_end(added) == added.size
+    prove first_row(added) == Row { number, bytes: row }
+    prove are_whole(added) and rows_in(added) == [Row { number, bytes: row }]
+    joined(before, added)
+  }
+
   number
 }
 
-pub fn Page.get(self, number: Int) -> [u8]? { @row_in(try @find(number)) }
+pub fn Page.get(self, number: Int) -> [u8]? {
+  claim (result is none) == every row in @rows() { row.number != number }
+  claim every row in @rows() { row.number != number or result == row.bytes }
+
+  @row_in(try @find(number))
+}
 
 // Returns false if there's no such row.
 pub fn Page.delete(edit self, number: Int) -> Bool {
   claim @next_number == old @next_number
+  claim result == any row in (old self).rows() { row.number == number }
+  claim @rows() == (old self).rows().filter(row => row.number != number)
 
   record = @find(number) else return false
+  proof joined(@records[..record.start], @records[record.end..])
+  proof without_row(
+    rows_in(@records[..record.start]),
+    first_row(@records[record.start..]),
+    rows_in(@records[record.end..]),
+    @next_number,
+  )
   @records.remove_range(record.start, record.end)
   true
 }
@@ -68,9 +159,27 @@ pub fn Page.each_row<E>(self, visit: fn(Int, [u8]) fails E) {
 fn Page.row_in(self, record: Record) -> [u8] { @records[record.start + row_overhead..record.end] }
 
 fn Page.find(self, number: Int) -> Record? {
+  claim if result is some(record) {
+    record.number == number
+      and is_record(@records, record)
+      and are_whole(@records[..record.start])
+      and are_whole(@records[record.end..])
+      and @rows()
+        == rows_in(@records[..record.start])
+          + [first_row(@records[record.start..])]
+          + rows_in(@records[record.end..])
+  } else {
+    every row in @rows() { row.number != number }
+  }
+
   var at = 0
   loop {
+    invariant at <= @records.size and are_whole(@records[..at])
+    invariant every row in rows_in(@records[..at]) { row.number != number }
+
+    proof split_at(@records, at)
     record = try record_at(@records, at)
+    proof next_record(@records, record)
     if record.number == number { return record }
     at = record.end
   }
@@ -78,7 +187,14 @@ fn Page.find(self, number: Int) -> Record? {
 
 // Returns none unless a whole record starts there.
 fn record_at(records: [u8], start: Size) -> Record? {
+  claim if result is some(record) {
+    record.start == start and is_record(records, record)
+  } else {
+    start > records.size or not starts_with_record(records[start..])
+  }
+
   word = try records.le64(start)
+  proof word_of_record(records, start)
   end = start + row_overhead + Int(word & 0xffff)
   if end > records.size { return none }
   Record { number: Int(word >> 16), start, end }
@@ -112,11 +228,19 @@ pub fn decode(position: Size, image: [u8]) -> Page? {
 }
 
 // Whether these are whole records, with rising numbers that have all been given out.
-fn is_well_formed(records: [u8], next_number: Int) -> Bool {
+fn is_well_formed(records: [u8], next_number: RowNumber) -> Bool {
+  claim result == (are_whole(records) and are_numbered_below(rows_in(records), next_number))
+
   var at = 0, last_number = 0
   while record_at(records, at) is some(record) and record.number > last_number {
+    invariant at <= records.size and are_whole(records[..at])
+    invariant are_numbered_below(rows_in(records[..at]), last_number + 1)
+    invariant last_number == if at == 0 { 0 } else { rows_in(records[..at]).last()?.number }
+
+    proof next_record(records, record)
     (at, last_number) = (record.end, record.number)
   }
 
+  proof split_at(records, at)
   at == records.size and last_number < next_number
 }

@@ -2,7 +2,7 @@ type Step = insert(size: RowSize, filler: u8) | delete(Number) | reread
 type RowSize = Int where 0 <= it <= 3000
 type Number = Int where 0 <= it <= 6
 
-fn Page.rows(self) -> List<(Int, List<u8>)> {
+fn Page.listed(self) -> List<(Int, List<u8>)> {
   var rows = List<(Int, List<u8>)>()
   @each_row((number, row) => rows.push((number, copy row)))
   rows
@@ -26,7 +26,7 @@ test "a page agrees with a plain list of rows" (steps: List<Step>) {
       :reread => page = decode(3, page.encode(3)) else panic("a page didn't read back")
     }
 
-    expect page.rows() == model
+    expect page.listed() == model
     expect page.free() == 8176 - model.sum(entry => 8 + entry.1.size)
     for (number, row) in model { expect page.get(number) == row[..] }
   }
@@ -56,10 +56,17 @@ test "a page that's changed, cut short, misplaced or blank is refused" {
   }
 }
 
+// No Page can have bad records, so this lays the bytes out by hand.
+fn image_of(next_number: u64, records: [u8]) -> List<u8> {
+  contents = concat([u32(records.size).le_bytes(), next_number.le_bytes(), records])
+  concat([checksum(0, contents).le_bytes(), contents])
+}
+
 test "a page with a good checksum and bad records is refused" {
   var page = Page.empty()
   _ = page.insert("lift MSKU1")
-  expect decode(0, Page { next_number: 2, records: page.records[..12] }.encode(0)) is none
-  expect decode(0, Page { next_number: 1, records: page.records }.encode(0)) is none
-  expect decode(0, Page { next_number: 2, records: page.records + page.records }.encode(0)) is none
+  expect decode(0, image_of(2, page.records)) == page
+  expect decode(0, image_of(2, page.records[..12])) is none
+  expect decode(0, image_of(1, page.records)) is none
+  expect decode(0, image_of(2, page.records + page.records)) is none
 }
