@@ -24,11 +24,31 @@ pub type Page { pub readonly next_number: RowNumber = 1, pub readonly records: L
   where records.size <= capacity
   claim are_whole(@records)
   claim are_numbered_below(rows_in(@records), @next_number)
+  claim every method { keeps_ids((old self).contents(), @contents()) }
 
 // A row as the claims see it.
 pub spec data Row { number: Int, bytes: [u8] }
 
 pub spec fn Page.rows(self) -> [Row] { rows_in(@records) }
+
+// All that a page holds.
+pub spec data Contents { rows: [Row], next_number: Int }
+
+pub spec fn Page.contents(self) -> Contents {
+  Contents { rows: @rows(), next_number: @next_number }
+}
+
+// Whether each number that a page had given out still means the same row, or else none.
+pub spec fn keeps_ids(was: Contents, now: Contents) -> Bool {
+  now.next_number >= was.next_number
+    and every row in now.rows { row.number >= was.next_number or was.rows.has(row) }
+}
+
+// So what holds across each change holds across any number of them.
+pub proof fn ids_stay_kept(first: Contents, second: Contents, third: Contents) {
+  require keeps_ids(first, second), keeps_ids(second, third)
+  claim keeps_ids(first, third)
+}
 
 // The true free space of a page that has these rows, as README.md gives it.
 pub spec fn room_beside(rows: [Row]) -> Int { 8176 - rows.sum(row => 8 + row.bytes.size) }
@@ -205,8 +225,31 @@ fn checksum(position: Size, contents: [u8]) -> u32 {
   crc.crc32c(crc.crc32c(0, u64(position).le_bytes()), contents)
 }
 
+// What an image holds, by the layout at the top of this file. It's none if the page is damaged.
+pub spec fn stored_in(position: Size, image: [u8]) -> Contents? {
+  opaque
+
+  if image.size < 16 { return none }
+  end = 16 + image.load_le32(4)
+  if end > min(image.size, 8192) { return none }
+
+  records = image[16..end]
+  stored = Contents { rows: rows_in(records), next_number: image.load_le64(8) }
+  is_healthy = image.load_le32(0) == checksum(position, image[4..end])
+    and 1 <= stored.next_number < 1 << 47
+    and are_whole(records)
+    and are_numbered_below(stored.rows, stored.next_number)
+
+  if is_healthy { stored } else { none }
+}
+
 // Returns the bytes of the page that's at this position in the file, without the zeros at its end.
 pub fn Page.encode(self, position: Size) -> List<u8> {
+  claim result.size <= 8192
+  claim every image: List<u8> {
+    if image.starts_with(result) { stored_in(position, image) == @contents() }
+  }
+
   var image = List.filled(4, u8(0))
   image.put_le32(u32(@records.size))
   image.put_le64(u64(@next_number))
@@ -217,6 +260,8 @@ pub fn Page.encode(self, position: Size) -> List<u8> {
 
 // Reads a page, with or without the zeros at its end. Returns none if it's damaged.
 pub fn decode(position: Size, image: [u8]) -> Page? {
+  claim result?.contents() == stored_in(position, image)
+
   size = Int(try image.le32(4))
   if size > capacity or header_size + size > image.size { return none }
   if image.load_le32(0) != checksum(position, image[4..header_size + size]) { return none }
