@@ -44,6 +44,11 @@ pub type Engine {
     every b in 0..@claims.size { a == b or @claims[a] is none or @claims[a] != @claims[b] }
   }
 
+// Whether an entry is its page's true free space, rounded down to the step.
+spec fn Engine.is_entry_right(self, saved: [u8], position: Size) -> Bool {
+  position < @map.entries.size and @map.entries[position] == @heap.room_at(saved, position) / 32
+}
+
 pub fn create(folder: Path) {
   io.make_folders(folder)
   _lock = lock(folder)
@@ -185,7 +190,7 @@ pub fn Engine.checkpoint(edit self) {
 pub data Sweep { raised: Size = 0, lowered: Size = 0, damaged: List<Size> = [] }
 
 // Sets every entry from its page, and saves the map durably.
-pub fn Engine.sweep(edit self) -> Sweep {
+pub fn Engine.sweep(edit self) -> Sweep fails io.Error {
   claim identical(@heap, old @heap) and @claims == old @claims
   claim if succeeds {
     every position in 0..@heap.page_count {
@@ -199,9 +204,37 @@ pub fn Engine.sweep(edit self) -> Sweep {
     }
   }
 
+  // That's the room that the page's rows leave, and it lists just the pages that are damaged.
+  claim never uses files except [files.read, MapFile.save_durably]
+  claim every saved: List<u8> {
+    if succeeds and @heap.reads_as(saved) {
+      every position in 0..@heap.page_count {
+        @is_entry_right(saved, position)
+          and result.damaged.has(position) == (@heap.page_at(saved, position) is none)
+      }
+    }
+  }
+
+  claim if succeeds {
+    every position in result.damaged { position < @heap.page_count }
+  }
+
+  // Those entries are the ones that it saves.
+  claim if succeeds {
+    any io.save(_, entries, is_durable) returned _ { entries == @map.entries and is_durable }
+  }
+
   var report = Sweep {}
   for position in 0..@heap.page_count {
     invariant every damaged in report.damaged { damaged < position and @map.entries[damaged] == 0 }
+    invariant every saved: List<u8> {
+      if @heap.reads_as(saved) {
+        every done in 0..position {
+          @is_entry_right(saved, done)
+            and report.damaged.has(done) == (@heap.page_at(saved, done) is none)
+        }
+      }
+    }
 
     free: Free = @heap.free(position) catch DamagedPage(_) {
       report.damaged.push(position)

@@ -7,7 +7,7 @@
 import bytes { Bytes }
 import io
 import ./log { WriteAheadLog }
-import ./page { Free, Page, page_size }
+import ./page { Contents, Free, Page, Row, page_size }
 import ./row_id { RowId }
 
 // A checkpoint is due once the log is this large with its next commit, or the changed pages are.
@@ -42,6 +42,41 @@ pub type HeapFile {
   pub readonly page_count: Size,
   changed: Map<Size, Page> = Map(),  // the pages that are newer than the file's
   uncommitted: List<u8> = [],        // encoded changes
+}
+
+// A proof can't know what's on the disk. So a claim about rows is about any bytes, `saved`, that
+// all of the call's reads of the file agreed with. A function that makes one mustn't write the
+// file.
+pub spec fn HeapFile.reads_as(self, saved: [u8]) -> Bool { io.holds(@file.name, saved) }
+
+// What a page holds now. It's none if the page is damaged.
+pub spec fn HeapFile.page_at(self, saved: [u8], position: Size) -> Contents? {
+  if @changed.get(position) is some(changed) {
+    changed.contents()
+  } else {
+    saved_page(saved, position)
+  }
+}
+
+spec fn saved_page(saved: [u8], position: Size) -> Contents? {
+  start = position * 8192
+  if start + 8192 <= saved.size {
+    page.stored_in(position, saved[start..start + 8192])
+  } else {
+    none
+  }
+}
+
+// A page's true free space, worked out from its rows. A damaged page has none.
+pub spec fn HeapFile.room_at(self, saved: [u8], position: Size) -> Int {
+  if @page_at(saved, position) is some(found) { page.room_beside(found.rows) } else { 0 }
+}
+
+// The row that an id names, if its page can be read.
+pub spec fn HeapFile.row_at(self, saved: [u8], id: RowId) -> [u8]? {
+  if id.page >= @page_count { return none }
+  found = try @page_at(saved, id.page)
+  found.rows[try found.rows.find_where(row => row.number == id.number)].bytes
 }
 
 pub fn create(folder: Path) { _ = log.create("{folder}/log", 0) }
@@ -95,14 +130,49 @@ pub fn HeapFile.with_page<T: Owned, E>(self, position: Size, look: fn(Page) -> T
 }
 
 fn HeapFile.read_saved(self, position: Size) -> Page {
+  claim every saved: List<u8> {
+    if @reads_as(saved) {
+      fails io.Error
+        or if saved_page(saved, position) is some(found) {
+          succeeds and result.contents() == found
+        } else {
+          fails DamagedPage
+        }
+    }
+  }
+
   image = @file.read_exact(position * page_size, page_size) else fail DamagedPage { position }
   page.decode(position, image) else fail DamagedPage { position }
 }
 
 // A page's true free space.
-pub fn HeapFile.free(self, position: Size) -> Free { @with_page(position, found => found.free()) }
+pub fn HeapFile.free(self, position: Size) -> Free {
+  claim never uses files except [files.read]
+  claim every saved: List<u8> {
+    if @reads_as(saved) and not fails io.Error(_) {
+      if @page_at(saved, position) is none {
+        fails DamagedPage
+      } else {
+        succeeds and result == @room_at(saved, position)
+      }
+    }
+  }
+
+  @with_page(position, found => found.free())
+}
 
 pub fn HeapFile.get(self, id: RowId) -> List<u8>? {
+  claim never uses files except [files.read]
+  claim every saved: List<u8> {
+    if @reads_as(saved) and not fails io.Error(_) {
+      if id.page < @page_count and @page_at(saved, id.page) is none {
+        fails DamagedPage
+      } else {
+        succeeds and result == @row_at(saved, id)
+      }
+    }
+  }
+
   if id.page >= @page_count { return none }
   @with_page(id.page, found => copy found.get(id.number))
 }

@@ -88,3 +88,10 @@ test "a log that's older than the heap is refused" {
   expect open(".") fails ForeignLog {}
   expect io.read("heap").size == page_size
 }
+
+test "a page that the file has lost the end of is damaged" {
+  write_two_rows()
+  heap = open(".")
+  heap.file.resize(page_size - 1)
+  expect heap.free(0) fails DamagedPage { position: 0 }
+}
