@@ -180,6 +180,13 @@ pub fn HeapFile.get(self, id: RowId) -> List<u8>? {
 // Grows the file by an empty page.
 pub fn HeapFile.add_page(edit self) {
   claim @page_count == old @page_count + 1
+  claim @file.name == old @file.name
+  claim every saved: List<u8> {
+    @page_at(saved, old @page_count) == Contents { rows: [], next_number: 1 }
+      and every other in 0..old @page_count {
+        @page_at(saved, other) == (old self).page_at(saved, other)
+      }
+  }
 
   @start_changing(@page_count, Page.empty())
   @page_count += 1
@@ -191,6 +198,31 @@ pub fn HeapFile.insert(edit self, position: Size, row: [u8]) -> RowId {
   claim @page_count == old @page_count
   claim if succeeds { result.page == position }
 
+  // The row goes after the page's other rows, with the next number, and nothing else changes.
+  claim never uses files except [files.read]
+  claim @file.name == old @file.name
+  claim if fails { identical(self, old self) }
+  claim every saved: List<u8> {
+    every other in 0..@page_count {
+      other == position or @page_at(saved, other) == (old self).page_at(saved, other)
+    }
+  }
+
+  claim every saved: List<u8> {
+    if @reads_as(saved) and not fails io.Error(_) {
+      if (old self).page_at(saved, position) is some(was) {
+        succeeds
+          and result.number == was.next_number
+          and @page_at(saved, position) == Contents {
+            rows: was.rows + [Row { number: result.number, bytes: row }],
+            next_number: was.next_number + 1,
+          }
+      } else {
+        fails DamagedPage
+      }
+    }
+  }
+
   if not @changed.has(position) { @start_changing(position, @read_saved(position)) }
   number = @changed[position].insert(row)
   @note(:insert(position, row))
@@ -200,6 +232,30 @@ pub fn HeapFile.insert(edit self, position: Size, row: [u8]) -> RowId {
 // Returns false if there's no such row.
 pub fn HeapFile.delete(edit self, id: RowId) -> Bool {
   claim @page_count == old @page_count
+
+  // The row goes, its number stays used, and nothing else changes.
+  claim never uses files except [files.read]
+  claim @file.name == old @file.name
+  claim if fails or not result { identical(self, old self) }
+  claim if succeeds and result { id.page < @page_count }
+  claim every saved: List<u8> {
+    every other in 0..@page_count {
+      other == id.page or @page_at(saved, other) == (old self).page_at(saved, other)
+    }
+  }
+
+  claim every saved: List<u8> {
+    if @reads_as(saved) and id.page < @page_count and not fails io.Error(_) {
+      if (old self).page_at(saved, id.page) is some(was) {
+        succeeds
+          and result == was.rows.any(row => row.number == id.number)
+          and @page_at(saved, id.page)
+            == Contents { ..was, rows: was.rows.filter(row => row.number != id.number) }
+      } else {
+        fails DamagedPage
+      }
+    }
+  }
 
   if id.page >= @page_count { return false }
   if not @changed.has(id.page) {

@@ -154,6 +154,7 @@ pub fn Page.delete(edit self, number: Int) -> Bool {
   claim @next_number == old @next_number
   claim result == any row in (old self).rows() { row.number == number }
   claim @rows() == (old self).rows().filter(row => row.number != number)
+  claim result or self == old self
 
   record = @find(number) else return false
   proof joined(@records[..record.start], @records[record.end..])
