@@ -46,7 +46,7 @@ A writer claims the first page that shows enough room, which hides that page fro
 ## How we know
 **Proved**
 - A search of the map finds an unclaimed page that shows enough room, whenever there is one.
-- Whatever the map says, an insert only uses a new page, or one that it has just seen to have the room. It only sets an entry from that entry's page, or to zero if the page is damaged.
+- Whatever the map says, an insert only uses a new page, or one that it has just seen to have the room. It only sets an entry from that entry's page, or to zero if the page is damaged or can't be read.
 - An insert adds at most one page, and succeeds in doing so only if every page that still shows enough room is another writer's.
 - No two writers hold the same page, and a row goes into its own writer's page.
 - After a sweep, each entry in memory is the free space that its page reported, rounded down to the step, or zero for a page that the sweep lists as damaged. Reading pages and saving the map are only tested.

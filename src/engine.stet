@@ -90,10 +90,13 @@ pub fn Engine.insert(edit self, writer: Size, row: [u8]) -> RowId {
       or (last HeapFile.free(_, seen) returned free and seen == chosen and free >= row.size + 8)
   }
 
+  // So a page that it passes over never fails it, even if the disk can't read that page.
+  claim if row.size <= 8152 and HeapFile.insert never failed { succeeds }
+
   // An entry is only ever set from its own page, so room can't be hidden to justify growing.
   claim before FreeMap.record(_, position, recorded) {
     (last HeapFile.free(_, seen) returned free and seen == position and recorded == free)
-      or (recorded == 0 and HeapFile.free(_, position) failed DamagedPage)
+      or (recorded == 0 and HeapFile.free(_, position) failed _)
   }
 
   // The file grows by one page at most, and only if every page that shows room is another writer's.
@@ -138,10 +141,15 @@ fn Engine.find_room(edit self, needed: Room) -> Size? {
   }
 }
 
-// Looks at the page itself, and corrects its entry. A damaged page has no room.
+// Looks at the page itself, and corrects its entry. A page that's damaged or can't be read has no
+// room, or else an entry that's too high could fail an insert that never needed that page.
 fn Engine.has_room(edit self, position: Size, needed: Room) -> Bool {
-  free: Free = @heap.free(position) catch DamagedPage(damage) {
-    Log.line("rowroom: {damage}, so no row will go there")
+  free: Free = @heap.free(position) catch e {
+    match e {
+      DamagedPage(damage) => Log.line("rowroom: {damage}, so no row will go there")
+      io.Error(error) => Log.line("rowroom: no row will go to page {position}: {error}")
+    }
+
     0
   }
 

@@ -72,6 +72,25 @@ test "an insert passes over a damaged page, and leaves it as it is" {
   expect Log.lines == ["rowroom: page 0 is damaged, so no row will go there"]
 }
 
+test "an entry that points at a full page that can't be read doesn't fail an insert" {
+  var engine = table_of([8000, 5000], [255, 99])
+  Disk.read_at.answer_next(:failed(:other))
+  expect engine.page_for(0, 2000) == 1
+  expect engine.map.entries == [0, 36]
+  expect Log.lines.size == 1 and Log.lines[0].starts_with("rowroom: no row will go to page 0: ")
+
+  // Its rows are still there, and a sweep restores its entry.
+  expect engine.heap.get(RowId { page: 0, number: 1 }) == row_of(8000)
+  expect engine.sweep() == Sweep { raised: 1 }
+}
+
+test "a sweep fails if a page can't be read, and doesn't call it damaged" {
+  var engine = table_of([5000], [99])
+  Disk.read_at.answer_next(:failed(:other))
+  expect engine.sweep() fails io.Error { .. }
+  expect engine.map.entries == [99]
+}
+
 test "a map that can't be read or written doesn't fail an insert" {
   write_table([10])
   Fs.denied = ["yard/map"]

@@ -67,6 +67,9 @@ spec fn saved_page(saved: [u8], position: Size) -> Contents? {
   }
 }
 
+// Whether a page can be looked at without reading the file.
+pub spec fn HeapFile.is_in_memory(self, position: Size) -> Bool { @changed.has(position) }
+
 // A page's true free space, worked out from its rows. A damaged page has none.
 pub spec fn HeapFile.room_at(self, saved: [u8], position: Size) -> Int {
   if @page_at(saved, position) is some(found) { page.room_beside(found.rows) } else { 0 }
@@ -147,6 +150,7 @@ fn HeapFile.read_saved(self, position: Size) -> Page {
 
 // A page's true free space.
 pub fn HeapFile.free(self, position: Size) -> Free {
+  claim if @is_in_memory(position) { succeeds }
   claim never uses files except [files.read]
   claim every saved: List<u8> {
     if @reads_as(saved) and not fails io.Error(_) {
@@ -196,7 +200,7 @@ pub fn HeapFile.add_page(edit self) {
 pub fn HeapFile.insert(edit self, position: Size, row: [u8]) -> RowId {
   require position < @page_count
   claim @page_count == old @page_count
-  claim if succeeds { result.page == position }
+  claim if succeeds { result.page == position and @is_in_memory(position) }
 
   // The row goes after the page's other rows, with the next number, and nothing else changes.
   claim never uses files except [files.read]
