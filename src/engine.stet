@@ -6,7 +6,7 @@ import io
 import ./free_map { FreeMap, Room }
 import ./heap { Backlog, DamagedPage, HeapFile }
 import ./map_file { MapFile }
-import ./page { Free }
+import ./page { Free, Page }
 import ./row_id { RowId }
 
 // The largest entry has to cover the largest row, or no page would ever be reused for one.
@@ -93,6 +93,31 @@ pub fn Engine.insert(edit self, writer: Size, row: [u8]) -> RowId {
   // So a page that it passes over never fails it, even if the disk can't read that page.
   claim if row.size <= 8152 and HeapFile.insert never failed { succeeds }
 
+  // On a disk that works, no map at all can fail it, or have it try to overfill a page.
+  claim never uses files except [files.read]
+  claim every saved: List<u8> {
+    if row.size <= 8152 and @heap.reads_well_as(saved) { succeeds }
+  }
+
+  claim before Page.insert(target, _) {
+    every saved: List<u8> {
+      if (old @heap).reads_as(saved) { page.room_beside(target.rows()) >= row.size + 8 }
+    }
+  }
+
+  // The row gets an id that named no row, and every other id names just what it did before.
+  claim every saved: List<u8> {
+    if succeeds and @heap.reads_as(saved) {
+      (old @heap).row_at(saved, result) is none
+        and @heap.row_at(saved, result) == row
+        and @heap.has_rows_of(old @heap, saved, excepted: result)
+    }
+  }
+
+  claim every saved: List<u8> {
+    if fails { @heap.has_rows_of(old @heap, saved, excepted: none) }
+  }
+
   // An entry is only ever set from its own page, so room can't be hidden to justify growing.
   claim before FreeMap.record(_, position, recorded) {
     (last HeapFile.free(_, seen) returned free and seen == position and recorded == free)
@@ -122,6 +147,11 @@ pub fn Engine.insert(edit self, writer: Size, row: [u8]) -> RowId {
 // Returns a page that the writer has claimed, and that really has the room.
 fn Engine.claim_room(edit self, writer: Size, needed: Room) -> Size {
   require writer < @claims.size
+  claim every saved: List<u8> { @heap.has_rows_of(old @heap, saved, excepted: none) }
+  claim @heap.name() == old @heap.name() and result < @heap.page_count
+  claim every saved: List<u8> {
+    if @heap.reads_as(saved) { @heap.room_at(saved, result) >= needed }
+  }
 
   if @claims[writer] is some(own) and @has_room(own, needed) { return own }
   @release(writer)
@@ -135,6 +165,11 @@ fn Engine.claim_room(edit self, writer: Size, needed: Room) -> Size {
 // Follows the map to an unclaimed page that has the room. Each page that doesn't has its entry
 // corrected, and so isn't offered again.
 fn Engine.find_room(edit self, needed: Room) -> Size? {
+  claim identical(@heap, old @heap)
+  claim every saved: List<u8> {
+    if result is some(found) and @heap.reads_as(saved) { @heap.room_at(saved, found) >= needed }
+  }
+
   loop {
     candidate = try @map.find(needed)
     if @has_room(candidate, needed) { return candidate }
@@ -175,6 +210,29 @@ pub fn Engine.release(edit self, writer: Size) {
 
 // Returns false if there's no such row. A claim on its page doesn't stop this.
 pub fn Engine.delete(edit self, id: RowId) -> Bool {
+  claim never uses files except [files.read]
+  claim @claims == old @claims and @heap.page_count == old @heap.page_count
+
+  // The id then names no row, and every other id names just what it did before.
+  claim every saved: List<u8> {
+    if succeeds and @heap.reads_as(saved) {
+      result == ((old @heap).row_at(saved, id) is not none)
+        and @heap.row_at(saved, id) is none
+        and @heap.has_rows_of(old @heap, saved, excepted: id)
+    }
+  }
+
+  claim if fails { identical(@heap, old @heap) }
+
+  // The page's entry shows the room that's there now, and no other entry changes.
+  claim every saved: List<u8> {
+    if succeeds and result and @heap.reads_as(saved) { @is_entry_right(saved, id.page) }
+  }
+
+  claim every other in 0..@heap.page_count {
+    (succeeds and result and other == id.page) or @map.entries[other] == (old @map.entries)[other]
+  }
+
   if not @heap.delete(id) { return false }
   @map.record(id.page, @heap.free(id.page))
   true

@@ -44,10 +44,17 @@ pub type HeapFile {
   uncommitted: List<u8> = [],        // encoded changes
 }
 
+pub spec fn HeapFile.name(self) -> Str { @file.name }
+
 // A proof can't know what's on the disk. So a claim about rows is about any bytes, `saved`, that
 // all of the call's reads of the file agreed with. A function that makes one mustn't write the
 // file.
 pub spec fn HeapFile.reads_as(self, saved: [u8]) -> Bool { io.holds(@file.name, saved) }
+
+// The same, and no read failed.
+pub spec fn HeapFile.reads_well_as(self, saved: [u8]) -> Bool {
+  @reads_as(saved) and io.File.read_exact never failed
+}
 
 // What a page holds now. It's none if the page is damaged.
 pub spec fn HeapFile.page_at(self, saved: [u8], position: Size) -> Contents? {
@@ -78,8 +85,14 @@ pub spec fn HeapFile.room_at(self, saved: [u8], position: Size) -> Int {
 // The row that an id names, if its page can be read.
 pub spec fn HeapFile.row_at(self, saved: [u8], id: RowId) -> [u8]? {
   if id.page >= @page_count { return none }
-  found = try @page_at(saved, id.page)
-  found.rows[try found.rows.find_where(row => row.number == id.number)].bytes
+  (try @page_at(saved, id.page)).row(id.number)
+}
+
+// Whether every id, but for the one that's excepted, names just what it did in `was`.
+pub spec fn HeapFile.has_rows_of(self, was: HeapFile, saved: [u8], excepted: RowId?) -> Bool {
+  every id: RowId {
+    id == excepted or @row_at(saved, id) == was.row_at(saved, id)
+  }
 }
 
 pub fn create(folder: Path) { _ = log.create("{folder}/log", 0) }
@@ -133,6 +146,7 @@ pub fn HeapFile.with_page<T: Owned, E>(self, position: Size, look: fn(Page) -> T
 }
 
 fn HeapFile.read_saved(self, position: Size) -> Page {
+  claim if fails io.Error(_) { io.File.read_exact failed _ }
   claim every saved: List<u8> {
     if @reads_as(saved) {
       fails io.Error
@@ -192,6 +206,8 @@ pub fn HeapFile.add_page(edit self) {
       }
   }
 
+  claim every saved: List<u8> { @has_rows_of(old self, saved, excepted: none) }
+
   @start_changing(@page_count, Page.empty())
   @page_count += 1
 }
@@ -206,6 +222,7 @@ pub fn HeapFile.insert(edit self, position: Size, row: [u8]) -> RowId {
   claim never uses files except [files.read]
   claim @file.name == old @file.name
   claim if fails { identical(self, old self) }
+  claim if fails io.Error(_) { io.File.read_exact failed _ }
   claim every saved: List<u8> {
     every other in 0..@page_count {
       other == position or @page_at(saved, other) == (old self).page_at(saved, other)
@@ -224,6 +241,14 @@ pub fn HeapFile.insert(edit self, position: Size, row: [u8]) -> RowId {
       } else {
         fails DamagedPage
       }
+    }
+  }
+
+  claim every saved: List<u8> {
+    if succeeds and @reads_as(saved) {
+      (old self).row_at(saved, result) is none
+        and @row_at(saved, result) == row
+        and @has_rows_of(old self, saved, excepted: result)
     }
   }
 
@@ -258,6 +283,14 @@ pub fn HeapFile.delete(edit self, id: RowId) -> Bool {
       } else {
         fails DamagedPage
       }
+    }
+  }
+
+  claim every saved: List<u8> {
+    if succeeds and @reads_as(saved) {
+      result == ((old self).row_at(saved, id) is not none)
+        and @row_at(saved, id) is none
+        and @has_rows_of(old self, saved, excepted: id)
     }
   }
 

@@ -38,6 +38,10 @@ pub spec fn Page.contents(self) -> Contents {
   Contents { rows: @rows(), next_number: @next_number }
 }
 
+pub spec fn Contents.row(self, number: Int) -> [u8]? {
+  @rows[try @rows.find_where(row => row.number == number)].bytes
+}
+
 // Whether each number that a page had given out still means the same row, or else none.
 pub spec fn keeps_ids(was: Contents, now: Contents) -> Bool {
   now.next_number >= was.next_number
@@ -122,6 +126,10 @@ pub fn Page.insert(edit self, row: [u8]) -> Int {
   claim @records.starts_with(old @records) and @records.ends_with(row)
   claim result == old @next_number and @next_number == result + 1
   claim @rows() == (old self).rows() + [Row { number: result, bytes: row }]
+  claim (old self).contents().row(result) is none and @contents().row(result) == row
+  claim every other: Int {
+    other == result or @contents().row(other) == (old self).contents().row(other)
+  }
 
   number = @next_number
   spec before = @records
@@ -155,6 +163,10 @@ pub fn Page.delete(edit self, number: Int) -> Bool {
   claim result == any row in (old self).rows() { row.number == number }
   claim @rows() == (old self).rows().filter(row => row.number != number)
   claim result or self == old self
+  claim @contents().row(number) is none
+  claim every other: Int {
+    other == number or @contents().row(other) == (old self).contents().row(other)
+  }
 
   record = @find(number) else return false
   proof joined(@records[..record.start], @records[record.end..])
