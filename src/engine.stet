@@ -49,6 +49,20 @@ spec fn Engine.is_entry_right(self, saved: [u8], position: Size) -> Bool {
   position < @map.entries.size and @map.entries[position] == @heap.room_at(saved, position) / 32
 }
 
+// Whether each entry is as it was, or has been put right.
+spec fn Engine.only_corrects(self, was: [u8], saved: [u8]) -> Bool {
+  every position in 0..@map.entries.size {
+    was.get(position) == @map.entries[position] or @is_entry_right(saved, position)
+  }
+}
+
+// Whether the entries that have changed are all for pages that lack this much room.
+spec fn Engine.hides_no_room(self, was: [u8], saved: [u8], needed: Int) -> Bool {
+  every position, entry in was {
+    @map.entries.get(position) == entry or @heap.room_at(saved, position) < needed
+  }
+}
+
 pub fn create(folder: Path) {
   io.make_folders(folder)
   _lock = lock(folder)
@@ -132,6 +146,24 @@ pub fn Engine.insert(edit self, writer: Size, row: [u8]) -> RowId {
     } and @claims[writer] == old @heap.page_count
   }
 
+  // By the rows themselves: it never grows past an unclaimed page that shows the room and has it.
+  claim every saved: List<u8> {
+    if succeeds and @heap.reads_well_as(saved) and @heap.page_count > old @heap.page_count {
+      every other in 0..old @heap.page_count {
+        Int((old @map.entries)[other]) * 32 < row.size + 8
+          or (old @heap).room_at(saved, other) < row.size + 8
+          or @claims.has(other)
+      }
+    }
+  }
+
+  // It leaves its own page's entry right, and makes no entry wrong.
+  claim every saved: List<u8> {
+    if succeeds and @heap.reads_well_as(saved) {
+      @is_entry_right(saved, result.page) and @only_corrects(old @map.entries, saved)
+    }
+  }
+
   // The row is in this writer's page, and the others keep theirs.
   claim if succeeds { @claims[writer] == result.page }
   claim @claims.size == old @claims.size
@@ -148,6 +180,21 @@ pub fn Engine.insert(edit self, writer: Size, row: [u8]) -> RowId {
 fn Engine.claim_room(edit self, writer: Size, needed: Room) -> Size {
   require writer < @claims.size
   claim every saved: List<u8> { @heap.has_rows_of(old @heap, saved, excepted: none) }
+  claim every saved: List<u8> {
+    if @heap.reads_well_as(saved) {
+      every other in 0..old @heap.page_count {
+        @map.entries[other] == (old @map.entries)[other]
+          or @map.entries[other] == (old @heap).room_at(saved, other) / 32
+      }
+    }
+  }
+
+  claim every saved: List<u8> {
+    every other in 0..old @heap.page_count {
+      @heap.page_at(saved, other) == (old @heap).page_at(saved, other)
+    }
+  }
+
   claim @heap.name() == old @heap.name() and result < @heap.page_count
   claim every saved: List<u8> {
     if @heap.reads_as(saved) { @heap.room_at(saved, result) >= needed }
@@ -167,10 +214,32 @@ fn Engine.claim_room(edit self, writer: Size, needed: Room) -> Size {
 fn Engine.find_room(edit self, needed: Room) -> Size? {
   claim identical(@heap, old @heap)
   claim every saved: List<u8> {
+    if @heap.reads_well_as(saved) { @only_corrects(old @map.entries, saved) }
+  }
+
+  claim every saved: List<u8> {
+    if result is none and @heap.reads_well_as(saved) {
+      @hides_no_room(old @map.entries, saved, needed)
+    }
+  }
+
+  // However wrong the map is, the search ends, after one look at each page at most.
+  claim Engine.has_room.calls.size <= old @heap.page_count
+  claim every saved: List<u8> {
     if result is some(found) and @heap.reads_as(saved) { @heap.room_at(saved, found) >= needed }
   }
 
   loop {
+    invariant Engine.has_room.calls.size + @map.entries.count(entry => Int(entry) * 32 >= needed)
+      <= @heap.page_count
+    invariant every saved: List<u8> {
+      if @heap.reads_well_as(saved) { @only_corrects(old @map.entries, saved) }
+    }
+
+    invariant every saved: List<u8> {
+      if @heap.reads_well_as(saved) { @hides_no_room(old @map.entries, saved, needed) }
+    }
+
     candidate = try @map.find(needed)
     if @has_room(candidate, needed) { return candidate }
   }
@@ -179,6 +248,13 @@ fn Engine.find_room(edit self, needed: Room) -> Size? {
 // Looks at the page itself, and corrects its entry. A page that's damaged or can't be read has no
 // room, or else an entry that's too high could fail an insert that never needed that page.
 fn Engine.has_room(edit self, position: Size, needed: Room) -> Bool {
+  claim every saved: List<u8> {
+    if @heap.reads_well_as(saved) { @is_entry_right(saved, position) }
+  }
+
+  claim @map.entries == (old @map.entries).with_item_at(position, @map.entries[position])
+  claim result or Int(@map.entries[position]) * 32 < needed
+
   free: Free = @heap.free(position) catch e {
     match e {
       DamagedPage(damage) => Log.line("rowroom: {damage}, so no row will go there")

@@ -165,6 +165,7 @@ fn HeapFile.read_saved(self, position: Size) -> Page {
 // A page's true free space.
 pub fn HeapFile.free(self, position: Size) -> Free {
   claim if @is_in_memory(position) { succeeds }
+  claim if fails io.Error(_) { io.File.read_exact failed _ }
   claim never uses files except [files.read]
   claim every saved: List<u8> {
     if @reads_as(saved) and not fails io.Error(_) {
