@@ -43,6 +43,21 @@ pub type HeapFile {
   changed: Map<Size, Page> = Map(),  // the pages that are newer than the file's
   uncommitted: List<u8> = [],        // encoded changes
 }
+  // No page is lost, and an id that was given out never comes to name another row. A checkpoint
+  // writes the file, so it has claims of its own, and `replay` is only tested.
+  claim every pub method except [checkpoint] {
+    @page_count >= old @page_count and every saved: List<u8> {
+      if @reads_as(saved) {
+        every position in 0..old @page_count {
+          if (old self).page_at(saved, position) is some(was) {
+            @page_at(saved, position) is some(now) and page.keeps_ids(was, now)
+          } else {
+            @page_at(saved, position) is none
+          }
+        }
+      }
+    }
+  }
 
 pub spec fn HeapFile.name(self) -> Str { @file.name }
 
@@ -342,16 +357,44 @@ pub fn HeapFile.checkpoint(edit self) {
     @log.is_empty() and @uncommitted.is_empty() and @changed.is_empty()
   }
 
+  // Neither the log nor memory lets go of a page until it has been written and synced.
+  claim before WriteAheadLog.reset(_, pages) {
+    pages == old @page_count
+      and (every position, _ in old @changed { HeapFile.write_page(_, position) returned _ })
+      and after HeapFile.write_page(_, _) returned _ { io.File.sync returned _ }
+  }
+
+  claim before HeapFile.write_page(heap, _) { identical(heap.changed, old @changed) }
+  claim identical(@changed, old @changed) or WriteAheadLog.reset returned _
+
   @commit()
   if @changed.is_empty() and @log.is_empty() { return }
 
-  for position in @changed.keys().sorted() { @write_page(position) }
+  positions = @changed.keys().sorted()
+  for done, position in positions {
+    invariant every earlier in positions[..done] { HeapFile.write_page(_, earlier) returned _ }
+
+    @write_page(position)
+  }
+
   @file.sync()
   @log.reset(@page_count)
   @changed.clear()
 }
 
 fn HeapFile.write_page(self, position: Size) {
+  require @changed.has(position)
+
+  // It writes that page's place in the file and no other, with bytes that read back as the page.
+  claim before io.File.write_at(file, at, image) {
+    file.name == @file.name
+      and at == position * 8192
+      and image.size == 8192
+      and page.stored_in(position, image) == @changed[position].contents()
+  }
+
+  claim if succeeds { io.File.write_at returned _ }
+
   var image = @changed[position].encode(position)
   image.grow_to(page_size, 0)
   @file.write_at(position * page_size, image)

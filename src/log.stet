@@ -45,6 +45,8 @@ pub fn open(path: Path) -> (WriteAheadLog, List<List<u8>>) {
 // Returns once the commit is durable. After a failure it may or may not be, and the log has to be
 // opened again before it's used.
 pub fn WriteAheadLog.append(edit self, body: [u8]) {
+  claim before io.File.write_at(_, at, written) { at == old @size and written.ends_with(body) }
+  claim if succeeds { io.File.write_at returned _ }
   claim if succeeds {
     after io.File.write_at(_, _, _) returned _ { io.File.sync returned _ }
   }

@@ -3,6 +3,7 @@ import cli
 import io
 import system
 import ./engine
+import ./heap
 import ./listing
 import ./row_id { RowId }
 import ./session { Request }
@@ -10,6 +11,11 @@ import ./writers
 
 // Answers have one way out, which commits first.
 claim never uses io.write_stdout except [session.Session.flush]
+
+// Rows and pages only come and go by the two calls whose claims tie them to the map.
+claim never uses heap.HeapFile.insert except [engine.Engine.insert]
+claim never uses heap.HeapFile.add_page except [engine.Engine.insert]
+claim never uses heap.HeapFile.delete except [engine.Engine.delete]
 
 // Keeps rows in a heap file, with a map of free space that finds room for them.
 type Command =
