@@ -95,3 +95,37 @@ test "a page that the file has lost the end of is damaged" {
   heap.file.resize(page_size - 1)
   expect heap.free(0) fails DamagedPage { position: 0 }
 }
+
+test "an id isn't given out again after a crash, even if its row came and went in one commit" {
+  write_two_rows()
+  var heap = open(".")
+  expect heap.delete(heap.insert(0, "three"))
+  if each(false, true) { heap.checkpoint() } else { heap.commit() }
+
+  Disk.restart(each(0..3))
+  var reopened = open(".")
+  expect reopened.insert(0, "four") == RowId { page: 0, number: 4 }
+  expect reopened.get(RowId { page: 0, number: 3 }) is none
+}
+
+test "a commit that doesn't fit its pages is refused, and the heap file is left alone" {
+  write_two_rows()
+  before = io.read("heap")
+  var heap = open(".")
+  _ = heap.insert(0, "three")
+  empty = Page.empty()
+  too_large = List.filled(8152, u8(0))
+  match each(0..7) {
+    0 => heap.note(:image(2, empty.encode(2)))
+    1 => heap.note(:image(1, empty.encode(0)))
+    2 => heap.note(:insert(1, "four"))
+    3 => heap.note(:insert(0, too_large))
+    4 => heap.note(:delete(1, 1))
+    5 => heap.note(:delete(0, 4))
+    else => heap.uncommitted.push(0xff)
+  }
+
+  heap.commit()
+  expect open(".") fails log.Damaged {}
+  expect io.read("heap") == before
+}

@@ -28,6 +28,7 @@ type Model {
   rows: List<Row> = [],
   committed: List<Row> = [],
   used_ids: Set<RowId> = Set(),  // every id that was ever committed
+  new_ids: Set<RowId> = Set(),   // those given out since, even to rows that have gone again
   pages: Map<Int, Int> = Map(),  // the page that each writer last inserted into
 }
 
@@ -41,7 +42,8 @@ fn Model.is_anothers(self, page: Int, writer: Int) -> Bool {
 
 fn Model.commit(edit self) {
   @committed = @rows
-  for row in @rows { @used_ids.add(row.id) }
+  @used_ids.add_all(@new_ids)
+  @new_ids.clear()
 }
 
 fn check_insert(edit real: Engine, edit model: Model, writer: Writer, size: RowSize) {
@@ -49,7 +51,7 @@ fn check_insert(edit real: Engine, edit model: Model, writer: Writer, size: RowS
   contents = List.filled(size, u8.wrap(model.rows.size))
   id = real.insert(writer, contents)
   expect not model.is_anothers(id.page, writer)
-  expect not model.used_ids.has(id)
+  expect not model.used_ids.has(id) and not model.new_ids.has(id)
 
   if real.heap.page_count > before.size {
     for page, entry in before {
@@ -59,6 +61,7 @@ fn check_insert(edit real: Engine, edit model: Model, writer: Writer, size: RowS
   }
 
   model.rows.push(Row { id, contents })
+  model.new_ids.add(id)
   model.pages[writer] = id.page
 
   // An insert only ever changes an entry to the truth.
@@ -70,6 +73,7 @@ fn check_insert(edit real: Engine, edit model: Model, writer: Writer, size: RowS
 fn restart(edit real: Engine, edit model: Model) {
   real = engine.open("yard", writer_count)
   model.rows = model.committed
+  model.new_ids.clear()
   model.pages.clear()
 }
 

@@ -98,3 +98,16 @@ test "a session makes a checkpoint each time that its backlog is full" {
   // A page holds two rows, and there are never more than six.
   expect Fs.files["yard/heap"].size == 3 * 8192
 }
+
+test "answers don't pile up while a writer only reads" {
+  engine.create("yard")
+  var opened = open("yard", 1)
+  opened.handle(0, :insert(row_of('a')))
+  for _ in 0..300 {
+    opened.handle(0, :get(RowId { page: 0, number: 1 }))
+    expect opened.answers.size < 1 << 20
+  }
+
+  opened.flush()
+  expect Stdout.out.utf8_lossy().lines().size == 301
+}
