@@ -179,25 +179,29 @@ pub fn Engine.insert(edit self, writer: Size, row: [u8]) -> RowId {
 // Returns a page that the writer has claimed, and that really has the room.
 fn Engine.claim_room(edit self, writer: Size, needed: Room) -> Size {
   require writer < @claims.size
-  claim every saved: List<u8> { @heap.has_rows_of(old @heap, saved, excepted: none) }
+  claim result < @heap.page_count
   claim every saved: List<u8> {
-    if @heap.reads_well_as(saved) {
-      every other in 0..old @heap.page_count {
-        @map.entries[other] == (old @map.entries)[other]
-          or @map.entries[other] == (old @heap).room_at(saved, other) / 32
-      }
-    }
+    if @heap.reads_as(saved) { @heap.room_at(saved, result) >= needed }
   }
 
+  // It may add an empty page, but leaves the others alone.
+  claim @heap.name() == old @heap.name()
   claim every saved: List<u8> {
-    every other in 0..old @heap.page_count {
+    @heap.has_rows_of(old @heap, saved, excepted: none) and every other in 0..old @heap.page_count {
       @heap.page_at(saved, other) == (old @heap).page_at(saved, other)
     }
   }
 
-  claim @heap.name() == old @heap.name() and result < @heap.page_count
+  // An entry that it changes is right. If the file grew, that page also lacked the room.
   claim every saved: List<u8> {
-    if @heap.reads_as(saved) { @heap.room_at(saved, result) >= needed }
+    if @heap.reads_well_as(saved) {
+      every other in 0..old @heap.page_count {
+        room = (old @heap).room_at(saved, other)
+        @map.entries[other] == (old @map.entries)[other]
+          or (@map.entries[other] == room / 32
+            and (@heap.page_count == old @heap.page_count or room < needed))
+      }
+    }
   }
 
   if @claims[writer] is some(own) and @has_room(own, needed) { return own }
@@ -223,11 +227,12 @@ fn Engine.find_room(edit self, needed: Room) -> Size? {
     }
   }
 
-  // However wrong the map is, the search ends, after one look at each page at most.
-  claim Engine.has_room.calls.size <= old @heap.page_count
   claim every saved: List<u8> {
     if result is some(found) and @heap.reads_as(saved) { @heap.room_at(saved, found) >= needed }
   }
+
+  // However wrong the map is, the search ends. It makes no more looks than there are pages.
+  claim Engine.has_room.calls.size <= old @heap.page_count
 
   loop {
     invariant Engine.has_room.calls.size + @map.entries.count(entry => Int(entry) * 32 >= needed)
@@ -369,14 +374,6 @@ pub fn Engine.sweep(edit self) -> Sweep fails io.Error {
   var report = Sweep {}
   for position in 0..@heap.page_count {
     invariant every damaged in report.damaged { damaged < position and @map.entries[damaged] == 0 }
-    invariant every saved: List<u8> {
-      if @heap.reads_as(saved) {
-        every done in 0..position {
-          @is_entry_right(saved, done)
-            and report.damaged.has(done) == (@heap.page_at(saved, done) is none)
-        }
-      }
-    }
 
     free: Free = @heap.free(position) catch DamagedPage(_) {
       report.damaged.push(position)

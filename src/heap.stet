@@ -59,6 +59,7 @@ pub type HeapFile {
     }
   }
 
+// The file that `reads_as` is about.
 pub spec fn HeapFile.name(self) -> Str { @file.name }
 
 // A proof can't know what's on the disk. So a claim about rows is about any bytes, `saved`, that

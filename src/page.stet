@@ -138,11 +138,7 @@ pub fn Page.insert(edit self, row: [u8]) -> Int {
   @next_number += 1
   proof {
     added = @records[before.size..]
-    prove @records == before + added
-    prove added.load_le64(0) == (number << 16) + row.size
-    word_of_record(added, 0)
     prove first_end(added) == added.size
-    prove first_row(added) == Row { number, bytes: row }
     prove are_whole(added) and rows_in(added) == [Row { number, bytes: row }]
     joined(before, added)
   }
@@ -207,6 +203,7 @@ fn Page.find(self, number: Int) -> Record? {
 
   var at = 0
   loop {
+    // The walk is between two records, and none before it has the number.
     invariant at <= @records.size and are_whole(@records[..at])
     invariant every row in rows_in(@records[..at]) { row.number != number }
 
@@ -227,7 +224,6 @@ fn record_at(records: [u8], start: Size) -> Record? {
   }
 
   word = try records.le64(start)
-  proof word_of_record(records, start)
   end = start + row_overhead + Int(word & 0xffff)
   if end > records.size { return none }
   Record { number: Int(word >> 16), start, end }
@@ -292,7 +288,6 @@ fn is_well_formed(records: [u8], next_number: RowNumber) -> Bool {
   var at = 0, last_number = 0
   while record_at(records, at) is some(record) and record.number > last_number {
     invariant at <= records.size and are_whole(records[..at])
-    invariant are_numbered_below(rows_in(records[..at]), last_number + 1)
     invariant last_number == if at == 0 { 0 } else { rows_in(records[..at]).last()?.number }
 
     proof next_record(records, record)
