@@ -362,7 +362,9 @@ pub fn HeapFile.checkpoint(edit self) {
   claim before WriteAheadLog.reset(_, pages) {
     pages == old @page_count
       and (every position, _ in old @changed { HeapFile.write_page(_, position) returned _ })
-      and after HeapFile.write_page(_, _) returned _ { io.File.sync returned _ }
+      and after HeapFile.write_page(_, _) returned _ {
+        any io.File.sync(synced) returned _ { synced.name == old @file.name }
+      }
   }
 
   claim before HeapFile.write_page(heap, _) { identical(heap.changed, old @changed) }
