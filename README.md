@@ -38,23 +38,42 @@ The exit code is 1 if a row was missing, a request was refused or a damaged page
 
 ## How it works
 - **`heap`** has pages of 8,192 bytes, each with a checksum and 8,176 bytes for rows. A row takes its size plus 8, and has up to 8,152 bytes, with no line break.
-- **`log`** has the commits since the last checkpoint. Every command first finishes what a crash left there.
+- **`log`** has the commits since the last checkpoint. There's one when a command ends, and whenever the log or the changed pages reach 32 MiB, so the log passes that size by one request at most. Every command first finishes what a crash left there.
 - **`map`** has each page's free space in steps of 32 bytes. It's written at checkpoints, with no sync, and may hold any bytes at all.
 
 A writer claims the first page that shows enough room, which hides that page from the other writers, and fills it until a row doesn't fit. If the page turns out to be fuller than the map said, the insert corrects the entry and searches again. src/engine.stet has that logic.
 
 ## How we know
-**Proved**
-- A search of the map finds an unclaimed page that shows enough room, whenever there is one.
-- Whatever the map says, an insert only uses a new page, or one that it has just seen to have the room. It only sets an entry from that entry's page, or to zero if the page is damaged or can't be read.
-- An insert adds at most one page, and succeeds in doing so only if every page that still shows enough room is another writer's.
-- No two writers hold the same page, and a row goes into its own writer's page.
-- After a sweep, each entry in memory is the free space that its page reported, rounded down to the step, or zero for a page that the sweep lists as damaged. Reading pages and saving the map are only tested.
-- Answers are printed, and a checkpoint writes its pages, only after a commit has succeeded. A commit that has changes syncs the log. That the log holds the right bytes is only tested.
+A proof can't see the disk. Sentences marked † hold if the heap file's bytes stay the same while one request reads them. Those marked ‡ also need those reads to succeed. A page counts as damaged if it's cut short, or its checksum or its records are wrong. A page's true free space is 8,176 less what its rows take.
+
+**Proved of rows**
+- Whatever the map holds, the insert of a row of up to 8,152 bytes doesn't fail. ‡ Even on a bad disk, it can only fail by reading the page that it has chosen, and never by one that it passes over.
+- An insert only uses a new page, or one that it has just seen to have the room. It never tries to overfill one. †
+- An insert adds its row under an id that named none, and a delete removes the row that it's asked to. † Every other id names the same bytes as before, in that page and in all the others. † One that fails changes no row.
+- A get returns the row that its id names, or none if there's no such row, and only calls a page damaged if it is. †
+- No insert, delete or commit makes an id that was given out name another row, even once its own row has gone. † That recovery keeps to this is only tested.
+- A page's bytes decode to the same rows, and the same next row number, that were encoded.
+
+**Proved of the map**
+- A search of the map finds an unclaimed page that shows enough room, whenever there is one. An insert's search makes no more looks than there are pages, so it ends.
+- An insert only sets an entry from that entry's page, or to zero if the page is damaged or can't be read. It leaves its own page's entry right, and makes no entry wrong. ‡
+- An insert adds at most one page, and succeeds in doing so only if every page that still shows enough room is another writer's. So is every page that showed the room beforehand and really had it. ‡ Apart from recovery, nothing else adds a page.
+- A delete sets its page's entry to the true free space, rounded down to the step, and changes no other entry. †
+- After a sweep, every entry is its page's true free space, rounded down to the step, or zero if the page is damaged. † It lists all the damaged pages and no others. † It has also saved those entries durably.
+- No two writers hold the same page, and a row goes into its own writer's page. When the end or the failure of a writer's input is handled, its claim ends, and the others keep theirs.
+
+**Proved of the log**
+- Answers are printed, and a checkpoint writes its pages, only after a commit has succeeded. A commit that has changes writes to the end of the log, and then syncs.
+- A checkpoint writes each changed page in its own place, as bytes that decode to that page, and syncs the heap file, all before it empties the log.
+- After each request that's carried out, the log and the changes that are waiting for it come to less than 32 MiB. So do the changed pages in memory.
 
 **Only tested**
-- Answered requests survive kills, power cuts, torn writes and failed syncs, even during recovery.
-- Rows read back as they were written, and a wrong, missing or unreadable map never fails an insert.
-- An id that was printed is never used for another row.
+- Answered requests survive kills, power cuts, torn writes and failed syncs, even during recovery, and during or after a checkpoint that a long `run` makes by itself. No proof covers what the log's commits hold, or how they're replayed.
+- An id that was printed isn't used for another row after a crash.
+- The log's size in the middle of a request.
+- A map file that's missing, short or unreadable doesn't stop a table from opening, and a checkpoint saves the map.
+- The checksum notices damage. The proofs take it as it is.
+- All that's around the engine: reading scripts and noticing that they've ended, passing each request on, wording the answers, `scan`, `map`, the lock and the exit codes.
+- The program doesn't panic. The proofs of what a call returns say nothing of one that does.
 
-**Checked on every call:** the program would stop sooner than overfill a page, and a page that's read from the disk has to match its checksum.
+**Checked on every call:** a page that's read from the disk has to match its checksum, and if one changed between an insert's two reads of it, the program would stop sooner than overfill it.
