@@ -192,6 +192,13 @@ fn Engine.claim_room(edit self, writer: Size, needed: Room) -> Size {
     }
   }
 
+  // It only adds one if every page that shows the room is claimed, and then claims the new one.
+  claim if @heap.page_count > old @heap.page_count {
+    result == old @heap.page_count and every other in 0..old @heap.page_count {
+      Int(@map.entries[other]) * 32 < needed or @claims.has(other)
+    }
+  }
+
   // An entry that it changes is right. If the file grew, that page also lacked the room.
   claim every saved: List<u8> {
     if @heap.reads_well_as(saved) {
