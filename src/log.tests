@@ -57,3 +57,21 @@ test "a commit whose sync failed is durable once it has been read back" {
   Disk.restart(0)
   expect read_log().size == 1
 }
+
+// Makes a log with the salt under which twelve zeros at this offset have a seal of zero. Every salt
+// has such an offset in its first 4 GiB.
+fn create_unlucky_at(offset: Size) -> WriteAheadLog {
+  header = Header { page_count: 5, salt: 0xf39818b6 ^ u64(offset) }
+  expect seal(header, offset, List.filled(12, u8(0))) == 0
+  io.save("log", header.encode())
+  open("log").0
+}
+
+test "the zeros that a power cut leaves in the last commit aren't taken for a commit" {
+  var log = create_unlucky_at(600)
+  log.append("one")
+  log.append("x".repeat(2000))
+
+  log.file.write_at(512, List.filled(512, u8(0)))
+  expect read_log() == ["one"]
+}
