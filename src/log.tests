@@ -75,3 +75,37 @@ test "the zeros that a power cut leaves in the last commit aren't taken for a co
   log.file.write_at(512, List.filled(512, u8(0)))
   expect read_log() == ["one"]
 }
+
+// What a power cut did to the commit that was being written. Places count from that commit's start,
+// and wrap around at its end.
+data Tear { holes: List<(u16, u8)>, filler: u8?, lost_at_end: u8 }
+
+// Each hole has a place and a size, and reads as the filler, or else as zeros.
+fn Tear.applied_to(self, framed: [u8]) -> List<u8> {
+  var torn = copy framed
+  for (place, size) in @holes {
+    start = Int(place) % torn.size
+    torn[start..min(start + Int(size), torn.size)].fill(@filler else 0)
+  }
+
+  torn.truncate(max(torn.size - Int(@lost_at_end), 1))
+  torn
+}
+
+test "however the last commit is torn, and whatever the salt, the ones before it come back" (
+  tear: Tear,
+  last: Text,
+) {
+  start = header_size + commit_header_size + "one".size
+  body = "{last}{"x".repeat(500)}"
+  unlucky = Int(tear.holes.first()?.0 else 0) % (commit_header_size + body.size)
+  var log = create_unlucky_at(start + unlucky)
+  log.append("one")
+  log.append(body)
+
+  whole = io.read("log")
+  torn = whole[..start] + tear.applied_to(whole[start..])
+  io.save("log", torn)
+  expected: List<Text> = if torn == whole { ["one", body] } else { ["one"] }
+  expect read_log() == expected
+}
