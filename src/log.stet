@@ -4,7 +4,8 @@
 //     commit: size (8) | checksum of the body (4) | seal (4) | body
 //
 // A seal covers the 12 bytes before it, the commit's offset and the file's random salt. So neither
-// a row's contents nor what's left of an older log can pass for a commit.
+// a row's contents nor what's left of an older log can pass for a commit. A body is never empty,
+// or else the zeros that a crash leaves would pass for one wherever the seal came to zero.
 import crc
 import io
 
@@ -45,6 +46,7 @@ pub fn open(path: Path) -> (WriteAheadLog, List<List<u8>>) {
 // Returns once the commit is durable. After a failure it may or may not be, and the log has to be
 // opened again before it's used.
 pub fn WriteAheadLog.append(edit self, body: [u8]) {
+  require not body.is_empty()
   claim before io.File.write_at(_, at, written) { at == old @size and written.ends_with(body) }
   claim if succeeds { io.File.write_at returned _ }
   claim if succeeds {
@@ -109,7 +111,7 @@ fn frame(header: Header, offset: Size, body: [u8]) -> List<u8> {
 fn commit_at(contents: [u8], header: Header, offset: Size) -> [u8]? {
   start = offset + commit_header_size
   size = try contents.le_i64(offset)
-  if not 0 <= size <= contents.size - start { return none }
+  if not 1 <= size <= contents.size - start { return none }
   if contents.le32(offset + 12) != seal(header, offset, contents[offset..offset + 12]) {
     return none
   }

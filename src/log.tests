@@ -10,8 +10,8 @@ fn write_log(bodies: [Str]) {
 fn read_log() -> List<Text> { open("log").1.map(body => body.utf8_lossy()) }
 
 test "commits come back in order, until the log is reset" {
-  write_log(["one", "", "three"])
-  expect read_log() == ["one", "", "three"]
+  write_log(["one", "2", "three"])
+  expect read_log() == ["one", "2", "three"]
 
   var log = open("log").0
   expect log.header.page_count == 5
