@@ -109,3 +109,14 @@ test "however the last commit is torn, and whatever the salt, the ones before it
   expected: List<Text> = if torn == whole { ["one", body] } else { ["one"] }
   expect read_log() == expected
 }
+
+test "a damaged commit isn't dropped because a crash tore the one after it" {
+  write_log(["one", "two"])
+  var contents = io.read("log")
+  contents[header_size + commit_header_size] ^= 0x10
+  contents.truncate(contents.size - 1)
+  io.save("log", contents)
+
+  expect read_log() fails Damaged {}
+  expect io.read("log") == contents
+}
