@@ -120,3 +120,26 @@ test "a damaged commit isn't dropped because a crash tore the one after it" {
   expect read_log() fails Damaged {}
   expect io.read("log") == contents
 }
+
+type Flip = u8 where it != 0
+
+test "damage to a body before the last is reported, whatever has become of the later commits" (
+  earlier_count: u8,
+  place: u8,
+  flipped: Flip,
+  tear: Tear,
+) {
+  var log = create("log", 5)
+  for _ in 0..earlier_count % 3 { log.append("earlier") }
+  log.append(List.filled(256, u8('x')))
+  end = log.size
+  for body in ["later", "last"] { log.append(body) }
+
+  whole = io.read("log")
+  var contents = whole[..end] + tear.applied_to(whole[end..])
+  contents[end - 1 - Int(place)] ^= flipped
+  io.save("log", contents)
+
+  expect read_log() fails Damaged {}
+  expect io.read("log") == contents
+}
