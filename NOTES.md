@@ -22,6 +22,6 @@
 - A power cut can't undo a sweep that was answered. A sweep fails if it can't save the map, whereas other requests only warn.
 - A damaged page is never written over. Inserts warn and pass it by, `scan`, `map` and `sweep` report it and go on, and its entry becomes zero once an insert or a sweep has seen it.
 - An insert also warns, sets the entry to zero and goes on if the disk fails to read a page that the map offers. Any other failed read of a page stops the command, and so does one of the page that the insert has chosen.
-- Damage to the log stops every command, unless it's in the last commit. That can't be told from a write that a crash tore, so the commit is dropped, and its ids may be given out again.
+- Damage to the log stops every command, unless it looks like a write that a crash tore. That's damage to the last commit, a log that's cut short, or damage to a commit's first 16 bytes with no whole commit after it. The commits from there on are dropped without a warning, and their ids may be given out again.
 - After a crash, any command needs enough disk space to copy the log and finish its checkpoint.
 - The heap file never shrinks.

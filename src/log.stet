@@ -107,8 +107,8 @@ fn frame(header: Header, offset: Size, body: [u8]) -> List<u8> {
   framed
 }
 
-// Returns the body of the commit at this offset, if a whole one is there.
-fn commit_at(contents: [u8], header: Header, offset: Size) -> [u8]? {
+// Returns the body of the commit at this offset, if its seal is right. The body may still be wrong.
+fn sealed_body_at(contents: [u8], header: Header, offset: Size) -> [u8]? {
   start = offset + commit_header_size
   size = try contents.le_i64(offset)
   if not 1 <= size <= contents.size - start { return none }
@@ -116,7 +116,12 @@ fn commit_at(contents: [u8], header: Header, offset: Size) -> [u8]? {
     return none
   }
 
-  body = contents[start..start + size]
+  contents[start..start + size]
+}
+
+// Returns the body of the commit at this offset, if a whole one is there.
+fn commit_at(contents: [u8], header: Header, offset: Size) -> [u8]? {
+  body = try sealed_body_at(contents, header, offset)
   if contents.le32(offset + 8) == crc.crc32c(0, body) { body } else { none }
 }
 
@@ -127,7 +132,12 @@ fn parse_commits(contents: [u8], header: Header) -> List<List<u8>> {
     offset += commit_header_size + body.size
   }
 
-  // Each commit is synced before the next is written, so a crash can only tear the last one.
+  // Each commit is synced before the next is written, so a crash can only tear the last one. This
+  // one isn't the last if the file goes on past its end, or has a whole commit further on.
+  if sealed_body_at(contents, header, offset) is some(broken) {
+    if offset + commit_header_size + broken.size < contents.size { fail Damaged {} }
+  }
+
   for later in offset + 1..contents.size {
     if commit_at(contents, header, later) is not none { fail Damaged {} }
   }
