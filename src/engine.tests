@@ -1,3 +1,4 @@
+import file_details
 import system { FakeDisk, FakeLog }
 
 with Fs, Disk, FileInfo, FileControl = FakeDisk.new(), Log = FakeLog {}
@@ -134,4 +135,35 @@ test "a sweep reports a damaged page, and goes on" {
   io.open_to_write("yard/heap").write_at(100, "?")
   expect engine.sweep() == Sweep { raised: 1, lowered: 1, damaged: [0] }
   expect engine.map.entries == [0, 99]
+}
+
+test "a table that's moved while it's open keeps its rows, and leaves the next one alone" {
+  create("yard")
+  var engine = open("yard", 1)
+  first = engine.insert(0, "lift")
+  engine.commit()
+
+  io.rename("yard", "yesterday")
+  write_table([8000, 8000])
+  files_of_next = ["heap", "log", "map"].map(name => io.read("yard/{name}"))
+
+  engine.checkpoint()
+  second = engine.insert(0, "stack")
+  _ = engine.sweep()
+  engine.commit()
+  Disk.restart(0)
+
+  expect ["heap", "log", "map"].map(name => io.read("yard/{name}")) == files_of_next
+  moved = open("yesterday", 1)
+  expect moved.heap.get(first) == "lift".bytes and moved.heap.get(second) == "stack".bytes
+}
+
+test "a map that's a link to the heap file doesn't damage a row" {
+  write_table([10])
+  io.remove("yard/map")
+  file_details.make_symlink("heap", "yard/map")
+  var engine = open("yard", 1)
+  id = engine.insert(0, "lift")
+  engine.checkpoint()
+  expect engine.heap.get(id) == "lift".bytes
 }

@@ -26,5 +26,11 @@ printf 'found 0:1 lift MSKU1\nfound 0:2 not UTF-8: \377\n' | cmp - out
 expect_exit 2 "$PROGRAM" insert yard "$(printf 'two\nlines')"
 expect_text err "a row can't have a line break"
 
+# A map that nobody will ever write to mustn't hold up an insert.
+rm yard/map
+mkfifo yard/map
+expect_exit 0 timeout 20 "$PROGRAM" insert yard stack
+expect_text err "going on without the map"
+
 expect_exit 0 "$PROGRAM" --help
 expect_text out usage
