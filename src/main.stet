@@ -17,6 +17,19 @@ claim never uses heap.HeapFile.insert except [engine.Engine.insert]
 claim never uses heap.HeapFile.add_page except [engine.Engine.insert]
 claim never uses heap.HeapFile.delete except [engine.Engine.delete]
 
+// A path may come to lead to another table. So a table's files are only reached through its open
+// folder, which is the one that was locked, and which follows no link.
+claim never uses files except [
+  open_scripts, io.Reader.next,
+  io.Folder.open_or_create, io.Folder.open_to_edit, io.Folder.subfolder, io.Folder.lock,
+  io.Folder.exists, io.Folder.read, io.Folder.save, io.Folder.open, io.Folder.open_to_write,
+  io.File.size, io.File.read_exact, io.File.read_with, io.File.write_at, io.File.resize,
+  io.File.sync,
+]
+
+claim never uses io.Folder.open_or_create except [engine.create]
+claim never uses io.Folder.open_to_edit except [engine.open]
+
 // Keeps rows in a heap file, with a map of free space that finds room for them.
 type Command =
   | create(table: cli.File)              // make an empty table in the folder TABLE
