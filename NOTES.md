@@ -14,6 +14,7 @@
 
 ## Other rules
 - A process waits up to 10 s for a table that's in use, and then exits with 2. That goes for `scan` and `get` too, so save a scan to a file before you feed it to `run`.
+- A command keeps to the folder that it opened, even if that's then moved and another table takes its name. The folder may be reached through a link, but a `heap` or `log` that's a link stops every command, and a `map` that's a link or a pipe can't be read or saved.
 - A writer keeps its claim while it's idle, until its input ends. Others may still read and delete rows in that page.
 - A script's last line is refused if it has no line break, since it may have been cut short. A carriage return is part of the row.
 - A script that can't be opened stops `run` before it starts. One that fails later ends only its own writer.

@@ -63,23 +63,25 @@ spec fn Engine.hides_no_room(self, was: [u8], saved: [u8], needed: Int) -> Bool 
   }
 }
 
-pub fn create(folder: Path) {
-  io.make_folders(folder)
+pub fn create(path: Path) {
+  folder = io.Folder.open_or_create(path)
   _lock = lock(folder)
-  if ["log", "heap", "map"].any(name => io.exists("{folder}/{name}")) {
-    fail Refusal.already_exists
-  }
+  if ["log", "heap", "map"].any(name => folder.exists(name)) { fail Refusal.already_exists }
 
   heap.create(folder)
 }
 
-pub fn open(folder: Path, writer_count: Size, backlog: Backlog = heap.max_backlog) -> Engine {
+pub fn open(path: Path, writer_count: Size, backlog: Backlog = heap.max_backlog) -> Engine {
   claim if succeeds { result.claims.size == writer_count }
 
-  if not io.exists("{folder}/log") { fail Refusal.no_table }
+  folder = io.Folder.open_to_edit(path) catch io.Error { reason: :missing | :not_folder, .. } {
+    fail Refusal.no_table
+  }
+
+  if not folder.exists("log") { fail Refusal.no_table }
   folder_lock = lock(folder)
   heap_file = heap.open(folder, backlog)
-  saved_map = map_file.load("{folder}/map", heap_file.page_count)
+  saved_map = map_file.load(heap_file.folder, heap_file.page_count)
   Engine {
     _lock: folder_lock,
     map: FreeMap.of(saved_map.entries(heap_file.page_count)),
@@ -89,8 +91,8 @@ pub fn open(folder: Path, writer_count: Size, backlog: Backlog = heap.max_backlo
   }
 }
 
-fn lock(folder: Path) -> io.Lock {
-  io.lock("{folder}/", wait: lock_wait) catch io.Error { reason: :busy, .. } { fail Refusal.in_use }
+fn lock(folder: io.Folder) -> io.Lock {
+  folder.lock(wait: lock_wait) catch io.Error { reason: :busy, .. } { fail Refusal.in_use }
 }
 
 // Puts a row in the writer's page, or else in one that it claims.
@@ -337,7 +339,9 @@ pub fn Engine.checkpoint(edit self) {
   @heap.checkpoint()
 
   // The rows are safe without the map, so this is no reason to fail.
-  @map_file.save(@map.entries) catch e { Log.line("rowroom: the map wasn't saved: {e}") }
+  @map_file.save(@heap.folder, @map.entries) catch e {
+    Log.line("rowroom: the map wasn't saved: {e}")
+  }
 }
 
 // How many entries a sweep corrected, and the pages that it couldn't read.
@@ -375,7 +379,9 @@ pub fn Engine.sweep(edit self) -> Sweep fails io.Error {
 
   // Those entries are the ones that it saves.
   claim if succeeds {
-    any io.save(_, entries, is_durable) returned _ { entries == @map.entries and is_durable }
+    any io.Folder.save(_, name, entries, _, is_durable) returned _ {
+      name == "map" and entries == @map.entries and is_durable
+    }
   }
 
   var report = Sweep {}
@@ -393,6 +399,6 @@ pub fn Engine.sweep(edit self) -> Sweep fails io.Error {
     if @map.entries[position] < before { report.lowered += 1 }
   }
 
-  @map_file.save_durably(@map.entries)
+  @map_file.save_durably(@heap.folder, @map.entries)
   report
 }

@@ -151,9 +151,9 @@ test "a table that's moved while it's open keeps its rows, and leaves the next o
   second = engine.insert(0, "stack")
   _ = engine.sweep()
   engine.commit()
-  Disk.restart(0)
-
   expect ["heap", "log", "map"].map(name => io.read("yard/{name}")) == files_of_next
+
+  Disk.restart(0)
   moved = open("yesterday", 1)
   expect moved.heap.get(first) == "lift".bytes and moved.heap.get(second) == "stack".bytes
 }

@@ -36,6 +36,7 @@ pub ForeignLog is Shown {
 }
 
 pub type HeapFile {
+  pub readonly folder: io.Folder,  // the table's, wherever it has been moved to
   file: io.File,
   log: WriteAheadLog,
   backlog: Backlog,
@@ -111,15 +112,15 @@ pub spec fn HeapFile.has_rows_of(self, was: HeapFile, saved: [u8], excepted: Row
   }
 }
 
-pub fn create(folder: Path) { _ = log.create("{folder}/log", 0) }
+pub fn create(folder: io.Folder) { _ = log.create(folder, 0) }
 
 // Opens the heap, and finishes what a crash left in its log.
-pub fn open(folder: Path, backlog: Backlog = max_backlog) -> HeapFile {
-  (opened_log, commits) = log.open("{folder}/log")
+pub fn open(take folder: io.Folder, backlog: Backlog = max_backlog) -> HeapFile {
+  (opened_log, commits) = log.open(folder)
   saved_pages = opened_log.header.page_count
-  file = io.open_to_write("{folder}/heap", create: saved_pages == 0)
+  file = folder.open_to_write("heap", create: saved_pages == 0)
 
-  var heap = HeapFile { file, log: opened_log, backlog, page_count: saved_pages }
+  var heap = HeapFile { folder, file, log: opened_log, backlog, page_count: saved_pages }
   for commit in commits { heap.replay(commit) }
   if heap.file.size() > heap.page_count * page_size { fail ForeignLog {} }
 
@@ -359,7 +360,7 @@ pub fn HeapFile.checkpoint(edit self) {
   }
 
   // Neither the log nor memory lets go of a page until it has been written and synced.
-  claim before WriteAheadLog.reset(_, pages) {
+  claim before WriteAheadLog.reset(_, _, pages) {
     pages == old @page_count
       and (every position, _ in old @changed { HeapFile.write_page(_, position) returned _ })
       and after HeapFile.write_page(_, _) returned _ {
@@ -381,7 +382,7 @@ pub fn HeapFile.checkpoint(edit self) {
   }
 
   @file.sync()
-  @log.reset(@page_count)
+  @log.reset(@folder, @page_count)
   @changed.clear()
 }
 

@@ -2,10 +2,12 @@ import system { FakeDisk }
 
 with Fs, Disk, FileInfo, FileControl = FakeDisk.new()
 
+fn here() -> io.Folder { io.Folder.open_to_edit(".") }
+
 // Page 0 gets the rows "one" and "two".
 fn write_two_rows() {
-  create(".")
-  var heap = open(".")
+  create(here())
+  var heap = open(here())
   heap.add_page()
   for row in ["one", "two"] { _ = heap.insert(0, row) }
   heap.checkpoint()
@@ -25,7 +27,7 @@ fn rows(heap: HeapFile) -> List<Text> {
 
 test "a power cut keeps what was committed, and nothing else" {
   write_two_rows()
-  var heap = open(".")
+  var heap = open(here())
   expect heap.delete(RowId { page: 0, number: 1 })
   heap.add_page()
   expect heap.insert(1, "three") == RowId { page: 1, number: 1 }
@@ -33,37 +35,37 @@ test "a power cut keeps what was committed, and nothing else" {
   _ = heap.insert(0, "four")
 
   Disk.restart(each(0..5))
-  expect rows(open(".")) == ["two", "three"]
+  expect rows(open(here())) == ["two", "three"]
   expect io.read("heap").size == 2 * page_size
 }
 
 test "a page that a checkpoint tore is restored from the log" {
   write_two_rows()
-  var heap = open(".")
+  var heap = open(here())
   _ = heap.insert(0, "three")
   heap.commit()
 
   heap.file.write_at(0, "torn")
-  expect rows(open(".")) == ["one", "two", "three"]
+  expect rows(open(here())) == ["one", "two", "three"]
 }
 
 test "a checkpoint whose sync failed is done again" {
-  create(".")
-  var heap = open(".")
+  create(here())
+  var heap = open(here())
   heap.add_page()
   _ = heap.insert(0, "one")
   heap.commit()
   Disk.failing_syncs = 1
   expect heap.checkpoint() fails io.Error { .. }
 
-  _ = open(".")
+  _ = open(here())
   Disk.restart(0)
-  expect rows(open(".")) == ["one"]
+  expect rows(open(here())) == ["one"]
 }
 
 test "an id that names no row changes nothing" {
   write_two_rows()
-  var heap = open(".")
+  var heap = open(here())
   id = each(
     RowId { page: 0, number: 0 },
     RowId { page: 0, number: 3 },
@@ -76,7 +78,7 @@ test "an id that names no row changes nothing" {
 
 test "a damaged page is reported" {
   write_two_rows()
-  var heap = open(".")
+  var heap = open(here())
   heap.file.write_at(25, "?")
   expect heap.get(RowId { page: 0, number: 2 }) fails DamagedPage { position: 0 }
   expect heap.insert(0, "three") fails DamagedPage { position: 0 }
@@ -84,26 +86,26 @@ test "a damaged page is reported" {
 
 test "a log that's older than the heap is refused" {
   write_two_rows()
-  create(".")
-  expect open(".") fails ForeignLog {}
+  create(here())
+  expect open(here()) fails ForeignLog {}
   expect io.read("heap").size == page_size
 }
 
 test "a page that the file has lost the end of is damaged" {
   write_two_rows()
-  heap = open(".")
+  heap = open(here())
   heap.file.resize(page_size - 1)
   expect heap.free(0) fails DamagedPage { position: 0 }
 }
 
 test "an id isn't given out again after a crash, even if its row came and went in one commit" {
   write_two_rows()
-  var heap = open(".")
+  var heap = open(here())
   expect heap.delete(heap.insert(0, "three"))
   if each(false, true) { heap.checkpoint() } else { heap.commit() }
 
   Disk.restart(each(0..3))
-  var reopened = open(".")
+  var reopened = open(here())
   expect reopened.insert(0, "four") == RowId { page: 0, number: 4 }
   expect reopened.get(RowId { page: 0, number: 3 }) is none
 }
@@ -111,7 +113,7 @@ test "an id isn't given out again after a crash, even if its row came and went i
 test "a commit that doesn't fit its pages is refused, and the heap file is left alone" {
   write_two_rows()
   before = io.read("heap")
-  var heap = open(".")
+  var heap = open(here())
   _ = heap.insert(0, "three")
   empty = Page.empty()
   too_large = List.filled(8152, u8(0))
@@ -126,6 +128,6 @@ test "a commit that doesn't fit its pages is refused, and the heap file is left 
   }
 
   heap.commit()
-  expect open(".") fails log.Damaged {}
+  expect open(here()) fails log.Damaged {}
   expect io.read("heap") == before
 }

@@ -21,26 +21,23 @@ pub Damaged is Shown {
 
 pub type Header { pub readonly page_count: Size, salt: u64 }
 
-pub type WriteAheadLog {
-  path: Path,
-  file: io.File,
-  pub readonly header: Header,
-  pub readonly size: Size,
+pub type WriteAheadLog { file: io.File, pub readonly header: Header, pub readonly size: Size }
+
+// Replaces the folder's log with an empty one, all at once.
+pub fn create(folder: io.Folder, page_count: Size) -> WriteAheadLog {
+  write_anew(folder, page_count, [])
 }
 
-// Replaces whatever is at `path` with an empty log, all at once.
-pub fn create(path: Path, page_count: Size) -> WriteAheadLog { write_anew(path, page_count, []) }
-
 // Returns the log and its commits, which are durable by then.
-pub fn open(path: Path) -> (WriteAheadLog, List<List<u8>>) {
-  contents = io.read(path)
+pub fn open(folder: io.Folder) -> (WriteAheadLog, List<List<u8>>) {
+  contents = folder.read("log")
   header = parse_header(contents) else fail Damaged {}
-  if contents.size == header_size { return (open_at_end(path, header, header_size), []) }
+  if contents.size == header_size { return (open_at_end(folder, header, header_size), []) }
 
   // After a sync has failed, bytes can still be read that no later sync will save. Only a copy is
   // sure to be on the disk. Making one also drops a torn end.
   commits = parse_commits(contents, header)
-  (write_anew(path, header.page_count, commits), commits)
+  (write_anew(folder, header.page_count, commits), commits)
 }
 
 // Returns once the commit is durable. After a failure it may or may not be, and the log has to be
@@ -62,23 +59,23 @@ pub fn WriteAheadLog.append(edit self, body: [u8]) {
 pub fn WriteAheadLog.is_empty(self) -> Bool { @size == header_size }
 
 // Empties the log, once the heap file has all of its changes.
-pub fn WriteAheadLog.reset(edit self, page_count: Size) {
+pub fn WriteAheadLog.reset(edit self, folder: io.Folder, page_count: Size) {
   claim if succeeds { @is_empty() and @header.page_count == page_count }
 
-  self = create(@path, page_count)
+  self = create(folder, page_count)
 }
 
-fn write_anew(path: Path, page_count: Size, commits: [List<u8>]) -> WriteAheadLog {
+fn write_anew(folder: io.Folder, page_count: Size, commits: [List<u8>]) -> WriteAheadLog {
   header = Header { page_count, salt: Random.bytes(8).load_le64(0) }
   var contents = header.encode()
   for body in commits { contents.append(frame(header, contents.size, body)) }
-  io.save(path, contents)
-  open_at_end(path, header, contents.size)
+  folder.save("log", contents)
+  open_at_end(folder, header, contents.size)
 }
 
-fn open_at_end(path: Path, header: Header, size: Size) -> WriteAheadLog {
+fn open_at_end(folder: io.Folder, header: Header, size: Size) -> WriteAheadLog {
   // This also syncs the file's name, which the run that saved it may not have lived to do.
-  WriteAheadLog { path, file: io.open_to_write(path), header, size }
+  WriteAheadLog { file: folder.open_to_write("log"), header, size }
 }
 
 fn Header.encode(self) -> List<u8> {

@@ -2,22 +2,24 @@ import system { FakeDisk }
 
 with Fs, Disk, FileInfo, FileControl = FakeDisk.new()
 
+fn here() -> io.Folder { io.Folder.open_to_edit(".") }
+
 fn write_log(bodies: [Str]) {
-  var log = create("log", 5)
+  var log = create(here(), 5)
   for body in bodies { log.append(body) }
 }
 
-fn read_log() -> List<Text> { open("log").1.map(body => body.utf8_lossy()) }
+fn read_log() -> List<Text> { open(here()).1.map(body => body.utf8_lossy()) }
 
 test "commits come back in order, until the log is reset" {
   write_log(["one", "2", "three"])
   expect read_log() == ["one", "2", "three"]
 
-  var log = open("log").0
+  var log = open(here()).0
   expect log.header.page_count == 5
-  log.reset(7)
+  log.reset(here(), 7)
   expect read_log() == []
-  expect open("log").0.header.page_count == 7
+  expect open(here()).0.header.page_count == 7
 }
 
 test "a torn last commit is dropped, and the log goes on from there" {
@@ -25,7 +27,7 @@ test "a torn last commit is dropped, and the log goes on from there" {
   contents = io.read("log")
   io.save("log", contents[..contents.size - each(1..=19)])
 
-  var log = open("log").0
+  var log = open(here()).0
   log.append("three")
   expect read_log() == ["one", "three"]
 }
@@ -49,7 +51,7 @@ test "a commit from an older log isn't replayed" {
 }
 
 test "a commit whose sync failed is durable once it has been read back" {
-  var log = create("log", 0)
+  var log = create(here(), 0)
   Disk.failing_syncs = 1
   expect log.append("x".repeat(10_000)) fails io.Error { .. }
   expect read_log().size == 1
@@ -64,7 +66,7 @@ fn create_unlucky_at(offset: Size) -> WriteAheadLog {
   header = Header { page_count: 5, salt: 0xf39818b6 ^ u64(offset) }
   expect seal(header, offset, List.filled(12, u8(0))) == 0
   io.save("log", header.encode())
-  open("log").0
+  open(here()).0
 }
 
 test "the zeros that a power cut leaves in the last commit aren't taken for a commit" {
@@ -129,7 +131,7 @@ test "damage to a body before the last is reported, whatever has become of the l
   flipped: Flip,
   tear: Tear,
 ) {
-  var log = create("log", 5)
+  var log = create(here(), 5)
   for _ in 0..earlier_count % 3 { log.append("earlier") }
   log.append(List.filled(256, u8('x')))
   end = log.size

@@ -20,15 +20,26 @@ claim never uses heap.HeapFile.delete except [engine.Engine.delete]
 // A path may come to lead to another table. So a table's files are only reached through its open
 // folder, which is the one that was locked, and which follows no link.
 claim never uses files except [
-  open_scripts, io.Reader.next,
-  io.Folder.open_or_create, io.Folder.open_to_edit, io.Folder.subfolder, io.Folder.lock,
-  io.Folder.exists, io.Folder.read, io.Folder.save, io.Folder.open, io.Folder.open_to_write,
-  io.File.size, io.File.read_exact, io.File.read_with, io.File.write_at, io.File.resize,
+  open_scripts,
+  io.Reader.next,
+  io.Folder.open_or_create,
+  io.Folder.open_to_edit,
+  io.Folder.lock,
+  io.Folder.exists,
+  io.Folder.read,
+  io.Folder.save,
+  io.Folder.open,
+  io.Folder.open_to_write,
+  io.File.size,
+  io.File.read_exact,
+  io.File.read_with,
+  io.File.write_at,
+  io.File.resize,
   io.File.sync,
 ]
 
 claim never uses io.Folder.open_or_create except [engine.create]
-claim never uses io.Folder.open_to_edit except [engine.open]
+claim never uses io.Folder.open_to_edit except [engine.create, engine.open]
 
 // Keeps rows in a heap file, with a map of free space that finds room for them.
 type Command =

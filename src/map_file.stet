@@ -5,21 +5,21 @@ import io
 const block_size = 4096
 
 // `saved` is what the file is known to begin with.
-pub type MapFile { path: Path, saved: List<u8> }
+pub type MapFile { saved: List<u8> }
 
 // Reads the file. One that's missing or can't be read knows of no room.
-pub fn load(path: Path, page_count: Size) -> MapFile {
-  saved = read_start(path, page_count) catch e {
+pub fn load(folder: io.Folder, page_count: Size) -> MapFile {
+  saved = read_start(folder, page_count) catch e {
     if e.reason is not :missing { Log.line("rowroom: going on without the map: {e}") }
     []
   }
 
-  MapFile { path, saved }
+  MapFile { saved }
 }
 
-fn read_start(path: Path, size: Size) -> List<u8> {
+fn read_start(folder: io.Folder, size: Size) -> List<u8> {
   var start = List<u8>()
-  io.open(path).read_with(max_bytes: size, piece => start.extend(piece))
+  folder.open("map").read_with(max_bytes: size, piece => start.extend(piece))
   start
 }
 
@@ -33,12 +33,12 @@ pub fn MapFile.entries(self, page_count: Size) -> List<u8> {
 }
 
 // Writes the blocks that have changed, with no sync.
-pub fn MapFile.save(edit self, entries: [u8]) {
+pub fn MapFile.save(edit self, folder: io.Folder, entries: [u8]) {
   if entries == @saved { return }
 
   // If a write fails, nothing is known about the file any more.
   before = replace(edit @saved, [])
-  file = io.open_to_write(@path, durable: false)
+  file = folder.open_to_write("map", durable: false)
   for start in 0..entries.size by block_size {
     end = min(start + block_size, entries.size)
     if before.slice(start, end) != entries[start..end] { file.write_at(start, entries[start..end]) }
@@ -49,8 +49,8 @@ pub fn MapFile.save(edit self, entries: [u8]) {
 }
 
 // Replaces the whole file, so that a crash can't undo it.
-pub fn MapFile.save_durably(edit self, entries: [u8]) {
+pub fn MapFile.save_durably(edit self, folder: io.Folder, entries: [u8]) {
   @saved.clear()
-  io.save(@path, entries)
+  folder.save("map", entries)
   @saved = entries
 }

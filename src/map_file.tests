@@ -2,32 +2,34 @@ import system { FakeDisk }
 
 with Fs, Disk, FileInfo, FileControl = FakeDisk.new()
 
+fn here() -> io.Folder { io.Folder.open_to_edit(".") }
+
 test "a file that's missing, short or long still gives one entry for each page" {
-  expect load("map", 2).entries(2) == [0, 0]
+  expect load(here(), 2).entries(2) == [0, 0]
   io.save("map", [7, 8, 9])
-  expect load("map", 2).entries(2) == [7, 8]
-  expect load("map", 4).entries(4) == [7, 8, 9, 0]
+  expect load(here(), 2).entries(2) == [7, 8]
+  expect load(here(), 4).entries(4) == [7, 8, 9, 0]
 }
 
 test "a save writes only the blocks that changed" {
   var entries = List.filled(3 * block_size, u8(1))
   io.save("map", entries)
-  var file = load("map", entries.size)
+  var file = load(here(), entries.size)
 
   // This mark survives unless its block is written.
   io.open_to_write("map").write_at(0, [99])
   entries[block_size] = 2
   entries.push(3)
-  file.save(entries)
+  file.save(here(), entries)
   expect io.read("map") == [u8(99)] + entries[1..]
 }
 
 test "a save that failed is made up by the next" {
   io.save("map", [1, 1])
-  var file = load("map", 2)
+  var file = load(here(), 2)
   Fs.failing_changes = [0]
-  expect file.save([2, 2]) fails io.Error { .. }
+  expect file.save(here(), [2, 2]) fails io.Error { .. }
 
-  file.save([1, 1])
+  file.save(here(), [1, 1])
   expect io.read("map") == [1, 1]
 }
