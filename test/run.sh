@@ -32,5 +32,12 @@ mkfifo yard/map
 expect_exit 0 timeout 20 "$PROGRAM" insert yard stack
 expect_text err "going on without the map"
 
+# Two writers on one pipe would each get pieces of the other's lines.
+expect_exit 0 "$PROGRAM" create dock
+seq -f 'insert job %0200g' 20000 | expect_exit 2 "$PROGRAM" run dock /dev/stdin /dev/stdin
+expect_text err "two of the scripts are the same pipe"
+expect_exit 0 "$PROGRAM" scan dock
+cmp /dev/null out
+
 expect_exit 0 "$PROGRAM" --help
 expect_text out usage
