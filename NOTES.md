@@ -18,6 +18,7 @@
 - A writer keeps its claim while it's idle, until its input ends. Others may still read and delete rows in that page.
 - A script's last line is refused if it has no line break, since it may have been cut short. A carriage return is part of the row.
 - A script that can't be opened stops `run` before it starts. One that fails later ends only its own writer.
+- `run` refuses to start, and exits with 2, if two of its scripts are the same pipe. A file that's named twice is run twice.
 - Requests aren't transactions. A crash may keep some of one command's rows and not the rest.
 - Recovery doesn't touch the map, and nothing sweeps unless it's asked to. A sweep in a script holds up the other writers until it's done.
 - A power cut can't undo a sweep that was answered. A sweep fails if it can't save the map, whereas other requests only warn.

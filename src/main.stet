@@ -86,8 +86,20 @@ fn answer_all(folder: Path, requests: [Request]) -> Bool {
   not opened.has_setbacks
 }
 
+data SharedPipe {}
+
 fn open_scripts(scripts: [cli.File]) -> List<io.Reader> {
-  if scripts.is_empty() { [io.stdin()] } else { scripts.map(script => io.reader(script.path())) }
+  if scripts.is_empty() { return [io.stdin()] }
+
+  // Two writers on one pipe would each get pieces of the other's lines.
+  var pipes = Set<(Int, Int)>()
+  for script in scripts {
+    if io.stat(script.path()) is some(found) and found.kind is :pipe | :socket {
+      if not pipes.add((found.device, found.inode)) { fail SharedPipe {} }
+    }
+  }
+
+  scripts.map(script => io.reader(script.path()))
 }
 
 fn main() -> u8 {
@@ -95,6 +107,7 @@ fn main() -> u8 {
   is_complete = perform(command) catch e {
     return match e {
       engine.Refusal(refusal) => io.report(2, "rowroom: {refusal.message}")
+      SharedPipe(_) => io.report(2, "rowroom: two of the scripts are the same pipe")
       else => io.report(3, "rowroom: {e}")
     }
   }
