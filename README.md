@@ -70,10 +70,12 @@ A proof can't see the disk. Sentences marked † hold if the heap file's bytes s
 **Only tested**
 - Answered requests survive kills, power cuts, torn writes and failed syncs, even during recovery, and during or after a checkpoint that a long `run` makes by itself. No proof covers what the log's commits hold, or how they're replayed.
 - An id that was printed isn't used for another row after a crash.
+- Recovery tells a torn last commit from damage to an earlier one, where that can be told. NOTES.md says where it can't.
+- A table that's moved while it's open keeps its rows, and leaves alone the table that takes its name. The compiler checks that no table's file is opened by its path.
 - The log's size in the middle of a request.
 - A map file that's missing, short or unreadable doesn't stop a table from opening, and a checkpoint saves the map.
 - The checksum notices damage. The proofs take it as it is.
-- All that's around the engine: reading scripts and noticing that they've ended, passing each request on, wording the answers, `scan`, `map`, the lock and the exit codes.
+- All that's around the engine: reading scripts, noticing that they've ended or are the same pipe, passing each request on, wording the answers, `scan`, `map`, the lock and the exit codes.
 - The program doesn't panic. The proofs of what a call returns say nothing of one that does.
 
 **Checked on every call:** a page that's read from the disk has to match its checksum, and if one changed between an insert's two reads of it, the program would stop sooner than overfill it.
