@@ -1,6 +1,7 @@
 // These tests run the real main on a simulated machine.
 import server/scenarios { CommandResult, check_all_or_nothing, check_concurrent, run_command }
 import server/scenarios { becomes_true, power_loss, read_file_bytes, start_command, write_file }
+import server/scenarios { remove_file }
 
 // Runs a test's commands on a machine that has an empty table in the folder yard.
 fn with_table(scene: fn()) {
@@ -81,6 +82,43 @@ test "damage is reported" with scenarios {
 
     flip_byte("yard/log", 9)
     expect run_command("get yard 0:1") == stopped(3, "the log is damaged")
+  })
+}
+
+// Starts a writer, and kills it once it has answered each request, in a commit of its own.
+fn answer_and_kill(requests: [Text]) {
+  process = start_command("run yard")
+  for done, request in requests {
+    process.type_text("{request}\n")
+    expect becomes_true(1s, () => process.stdout().lines().size > done)
+  }
+
+  process.signal(:kill)
+}
+
+// Each command that opens a table.
+const commands: List<Text> = [
+  "insert yard shift", "get yard 0:1", "delete yard 0:1", "scan yard", "map yard", "sweep yard",
+  "run yard",
+]
+
+test "a log that counts a page isn't given a new heap file" with scenarios {
+  with_table(() => {
+    write_file("yard/log", "rowroom1\u{1}\0\0\0\0\0\0\0salt0004]nTd")
+    gone = stopped(3, `"yard/heap": no such file or folder`)
+    expect run_command("insert yard 'lift MSKU1'") == gone
+    expect run_command("scan yard") == gone
+  })
+}
+
+test "a heap file that has gone stops every command, and no new one is made" with scenarios {
+  with_table(() => {
+    _ = run_command("insert yard lift")
+    if each(false, true) { answer_and_kill(["insert stack"]) }
+    remove_file("yard/heap")
+
+    expect run_command(each(commands)) == stopped(3, `"yard/heap": no such file or folder`)
+    expect read_file_bytes("yard/heap") is none
   })
 }
 
