@@ -1,6 +1,6 @@
-import system { FakeDisk }
+import system { FakeDisk, FakeLog }
 
-with Fs, Disk, FileInfo, FileControl = FakeDisk.new()
+with Fs, Disk, FileInfo, FileControl = FakeDisk.new(), Log = FakeLog {}
 
 fn here() -> io.Folder { io.Folder.open_to_edit(".") }
 
@@ -144,4 +144,36 @@ test "damage to a body before the last is reported, whatever has become of the l
 
   expect read_log() fails Damaged {}
   expect io.read("log") == contents
+}
+
+test "bytes only leave the log once they've been reported, wherever its opening is stopped" (
+  earlier_count: u8,
+  tear: Tear?,
+  power_lasts_for: u8?,
+) {
+  var log = create(here(), 5)
+  for _ in 0..earlier_count % 3 { log.append("earlier") }
+  start = log.size
+  log.append("x".repeat(300))
+
+  whole = io.read("log")
+  contents = if tear is some(cut) { whole[..start] + cut.applied_to(whole[start..]) } else { whole }
+  io.save("log", contents)
+
+  if power_lasts_for is some(changes) { Disk.power_loss_after = changes % 8 }
+  has_opened = {
+    _ = read_log()
+    true
+  } catch io.Error(_) {
+    false
+  }
+
+  Disk.restart(0)
+
+  warning = "rowroom: dropped {contents.size - start} bytes from the end of the log"
+  if contents == whole {
+    expect Log.lines == []
+  } else if has_opened or io.read("log") != contents {
+    expect Log.lines == [warning]
+  }
 }
