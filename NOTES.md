@@ -3,10 +3,8 @@
 ## Open questions about the spec
 - **Who are the concurrent writers?** Here they're the inputs of one process, which owns the table. A second process waits its turn.
 - **Is the tree saved, or just the bytes under it?** Here it's just the bytes. The tree is rebuilt from them when the table is opened, so a crash can leave an entry wrong, but can't make the tree disagree with its entries.
-- **Should a log that has lost its end be noticed?** Here it looks like a torn write, so answered requests can vanish without a warning if the disk or a copy cuts the log short between a crash and the next command. Noticing needs a second record of the log's length, which means a new format and one more write for each commit.
 - **Should a full disk still allow reads and deletes?** Here a checkpoint that runs out of space stops every later command, even `get` and `delete`, until space is freed elsewhere. No row is lost. The alternative is to reserve a page's space before its insert is answered, and to read from the log when it can't be checkpointed.
 - **Should a page that the disk can't read count as damaged?** Here only an insert's search passes over it. So one bad sector ends `scan` and `sweep` at that page, and a `get` of it ends all the writers of a `run`. The alternative is to report it and go on, though a brief fault would then look like damage.
-- **Should there be a way to rescue a table whose log is lost or damaged?** Here no command opens it, even if its heap file is whole. A rescue would list the heap's rows, which may be out of date.
 - **Should `scan` be able to feed `run` on the same table?** Here one waits for the other. If `run` gets the table first, or the listing outgrows the pipe, the other exits with 2 after 10 s. The alternative is for `scan` to list a snapshot.
 
 ## Rules that must always hold
@@ -16,6 +14,9 @@
 4. After a full sweep, every entry equals its page's true free space, rounded down to the map's step.
 5. No writer inserts into a page that another writer has claimed.
 6. A row's id never comes to mean another row.
+7. No bytes are dropped from the log without my being told.
+
+A log that's lost, cut short, or damaged so that it looks torn is outside rules 1 and 6.
 
 ## Other rules
 - A process waits up to 10 s for a table that's in use, and then exits with 2. That goes for `scan` and `get` too, so save a scan to a file before you feed it to `run`.
@@ -29,6 +30,9 @@
 - A power cut can't undo a sweep that was answered. A sweep fails if it can't save the map, whereas other requests only warn.
 - A damaged page is never written over. Inserts warn and pass it by, `scan`, `map` and `sweep` report it and go on, and its entry becomes zero once an insert or a sweep has seen it.
 - An insert also warns, sets the entry to zero and goes on if the disk fails to read a page that the map offers. Any other failed read of a page stops the command, and so does one of the page that the insert has chosen.
-- Damage to the log stops every command, unless it looks like a write that a crash tore. That's damage to the last commit, a log that's cut short, or damage to a commit's first 16 bytes with no whole commit after it. The commits from there on are dropped without a warning, and their ids may be given out again.
+- Damage to the log stops every command, unless it looks like a write that a crash tore. That's damage to the last commit, a log that's cut short, or damage to a commit's first 16 bytes with no whole commit after it. The commits from there on are dropped, and their ids may be given out again.
+- A command that finds bytes after the log's last whole commit, or after its header if there's none, says `dropped N bytes from the end of the log` on standard error before it changes the log. Its answers and exit code stay the same. A log that's cut exactly between commits has no such bytes, so it gets no warning.
+- There's no command to rescue a table whose log is lost or damaged.
+- A table whose heap file has gone stops every command with 3, and no new one is made, unless no checkpoint had put a page in it.
 - After a crash or a failed checkpoint, any command needs enough disk space to copy the log and finish its checkpoint.
 - The heap file never shrinks.

@@ -34,9 +34,15 @@ pub fn open(folder: io.Folder) -> (WriteAheadLog, List<List<u8>>) {
   header = parse_header(contents) else fail Damaged {}
   if contents.size == header_size { return (open_at_end(folder, header, header_size), []) }
 
+  // The warning comes first, or a crash could drop the bytes without it.
+  commits = parse_commits(contents, header)
+  dropped = contents.size - header_size - commits.sum(body => commit_header_size + body.size)
+  if dropped > 0 {
+    Log.line("rowroom: dropped {dropped} bytes from the end of the log")
+  }
+
   // After a sync has failed, bytes can still be read that no later sync will save. Only a copy is
   // sure to be on the disk. Making one also drops a torn end.
-  commits = parse_commits(contents, header)
   (write_anew(folder, header.page_count, commits), commits)
 }
 

@@ -86,14 +86,18 @@ test "damage is reported" with scenarios {
 }
 
 // Starts a writer, and kills it once it has answered each request, in a commit of its own.
-fn answer_and_kill(requests: [Text]) {
+// Returns the log's size after each.
+fn answer_and_kill(requests: [Text]) -> List<Size> {
   process = start_command("run yard")
+  var sizes = List<Size>()
   for done, request in requests {
     process.type_text("{request}\n")
     expect becomes_true(1s, () => process.stdout().lines().size > done)
+    sizes.push((read_file_bytes("yard/log") else panic("the log should exist")).size)
   }
 
   process.signal(:kill)
+  sizes
 }
 
 // Each command that opens a table.
@@ -114,7 +118,7 @@ test "a log that counts a page isn't given a new heap file" with scenarios {
 test "a heap file that has gone stops every command, and no new one is made" with scenarios {
   with_table(() => {
     _ = run_command("insert yard lift")
-    if each(false, true) { answer_and_kill(["insert stack"]) }
+    if each(false, true) { _ = answer_and_kill(["insert stack"]) }
     remove_file("yard/heap")
 
     expect run_command(each(commands)) == stopped(3, `"yard/heap": no such file or folder`)
@@ -128,12 +132,12 @@ fn dropped(count: Size) -> Text { "rowroom: dropped {count} bytes from the end o
 
 test "a last commit that's damaged is dropped with a warning, once" with scenarios {
   with_table(() => {
-    answer_and_kill(["insert a", "insert b", "insert c"])
-    flip_byte("yard/log", (read_file_bytes("yard/log") else []).size - 1)
+    ends = answer_and_kill(["insert a", "insert b", "insert c"])
+    flip_byte("yard/log", ends[2] - 1)
 
-    // The commit has a header of 16 bytes, and 4 for its insert.
     listed = printed(["0:1 a", "0:2 b"])
-    expect run_command("scan yard") == CommandResult { ..listed, stderr: dropped(20) }
+    expect run_command("scan yard")
+      == CommandResult { ..listed, stderr: dropped(ends[2] - ends[1]) }
     expect run_command("scan yard") == listed
   })
 }
