@@ -1,7 +1,7 @@
 // These tests run the real main on a simulated machine.
 import server/scenarios { CommandResult, check_all_or_nothing, check_concurrent, run_command }
 import server/scenarios { becomes_true, power_loss, read_file_bytes, start_command, write_file }
-import server/scenarios { remove_file }
+import server/scenarios { main_host, remove_file }
 
 // Runs a test's commands on a machine that has an empty table in the folder yard.
 fn with_table(scene: fn()) {
@@ -66,6 +66,30 @@ test "a scan prints every row that can be read" with scenarios {
       stdout: "1:1 discharge\n1:2 stack\n",
       stderr: "rowroom: page 0 is damaged\n",
     }
+  })
+}
+
+// Runs a command many times, and fails each of its calls to the disk in turn.
+fn results_with_one_failure(command: Str) -> List<CommandResult> {
+  List.filled_by(40, calls => {
+    main_host().edit_disk(disk => { disk.failing_calls = [calls] })
+    result = run_command(command)
+    main_host().edit_disk(disk => { disk.failing_calls = [] })
+    result
+  })
+}
+
+test "a listing that had to leave out an unreadable page exits with 3" with scenarios {
+  with_table(() => {
+    large = "x".repeat(8152)
+    _ = run_command("insert yard {large} {large} lift")
+    flip_byte("yard/heap", 8192 + 25)
+
+    (command, last_line) = each(("scan", "2:1 lift"), ("map", "page=2 free=8164 shown=8160 right"))
+    expect results_with_one_failure("{command} yard").has(CommandResult {
+      ..printed([last_line], 3),
+      stderr: "rowroom: page 0 can't be read\nrowroom: page 1 is damaged\n",
+    })
   })
 }
 

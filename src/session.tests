@@ -111,3 +111,18 @@ test "answers don't pile up while a writer only reads" {
   opened.flush()
   expect Stdout.out.utf8_lossy().lines().size == 301
 }
+
+test "a page that can't be read stops a sweep, a get and a delete, and isn't called damaged" {
+  engine.create("yard")
+  var opened = open("yard", 1)
+  opened.handle(0, :insert("lift"))
+  opened.finish()
+
+  id = RowId { page: 0, number: 1 }
+  Disk.read_at.answer_next(:failed(:other))
+  expect opened.handle(0, each(Request.sweep, Request.get(id), Request.delete(id))) fails io.Error {
+    ..,
+  }
+
+  expect opened.answers.is_empty() and Log.lines == []
+}
