@@ -4,7 +4,6 @@
 - **Who are the concurrent writers?** Here they're the inputs of one process, which owns the table. A second process waits its turn.
 - **Is the tree saved, or just the bytes under it?** Here it's just the bytes. The tree is rebuilt from them when the table is opened, so a crash can leave an entry wrong, but can't make the tree disagree with its entries.
 - **Should a full disk still allow reads and deletes?** Here a checkpoint that runs out of space stops every later command, even `get` and `delete`, until space is freed elsewhere. No row is lost. The alternative is to reserve a page's space before its insert is answered, and to read from the log when it can't be checkpointed.
-- **Should a page that the disk can't read count as damaged?** Here only an insert's search passes over it. So one bad sector ends `scan` and `sweep` at that page, and a `get` of it ends all the writers of a `run`. The alternative is to report it and go on, though a brief fault would then look like damage.
 - **Should `scan` be able to feed `run` on the same table?** Here one waits for the other. If `run` gets the table first, or the listing outgrows the pipe, the other exits with 2 after 10 s. The alternative is for `scan` to list a snapshot.
 
 ## Rules that must always hold
@@ -29,7 +28,8 @@ A log that's lost, cut short, or damaged so that it looks torn is outside rules 
 - Recovery doesn't touch the map, and nothing sweeps unless it's asked to. A sweep in a script holds up the other writers until it's done.
 - A power cut can't undo a sweep that was answered. A sweep fails if it can't save the map, whereas other requests only warn.
 - A damaged page is never written over. Inserts warn and pass it by, `scan`, `map` and `sweep` report it and go on, and its entry becomes zero once an insert or a sweep has seen it.
-- An insert also warns, sets the entry to zero and goes on if the disk fails to read a page that the map offers. Any other failed read of a page stops the command, and so does one of the page that the insert has chosen.
+- An insert also warns, sets the entry to zero and goes on if the disk fails to read a page that the map offers. It stops the command if that's the page that it has chosen.
+- `scan` and `map` say `page 3 can't be read` for each page that the disk fails to read, go on, and exit with 3, even if another page was damaged. A sweep, a get or a delete stops the command there, so that a brief fault is never taken for damage.
 - Damage to the log stops every command, unless it looks like a write that a crash tore. That's damage to the last commit, a log that's cut short, or damage to a commit's first 16 bytes with no whole commit after it. The commits from there on are dropped, and their ids may be given out again.
 - A command that finds bytes after the log's last whole commit, or after its header if there's none, says `dropped N bytes from the end of the log` on standard error before it changes the log. Its answers and exit code stay the same. A log that's cut exactly between commits has no such bytes, so it gets no warning.
 - There's no command to rescue a table whose log is lost or damaged.

@@ -34,7 +34,7 @@ page=0 free=8157 shown=8128 right
 
 A script's lines are `insert ROW`, `get ID`, `delete ID` and `sweep`. Each request gets one line, which begins with `inserted`, `found`, `deleted`, `swept`, `missing` or `refused:`. With several scripts, the script's number comes first. What an answer says is durable by the time it's printed.
 
-The exit code is 1 if a row was missing, a request was refused or a damaged page couldn't be listed or swept. It's 2 for a wrong command line, or a table that's missing, already there or in use. It's 3 if a file or the output failed, or the log is damaged. A request that then got no answer may or may not have been carried out.
+The exit code is 1 if a row was missing, a request was refused or a damaged page couldn't be listed or swept. It's 2 for a wrong command line, or a table that's missing, already there or in use. It's 3 if a file or the output failed, or the log is damaged. A request that then got no answer may or may not have been carried out. `scan` and `map` name each page that can't be read, and list all the others before they exit with 3.
 
 ## How it works
 - **`heap`** has pages of 8,192 bytes, each with a checksum and 8,176 bytes for rows. A row takes its size plus 8, and has up to 8,152 bytes, with no line break.

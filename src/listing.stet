@@ -6,8 +6,10 @@ import ./heap { DamagedPage }
 import ./page { Free, Page }
 import ./row_id { RowId }
 
-// Returns false if a page was damaged.
-pub fn print_rows(source: Engine) -> Bool {
+// The pages that a listing had to leave out.
+pub data Gaps { damaged: Size = 0, unreadable: Size = 0 }
+
+pub fn print_rows(source: Engine) -> Gaps {
   print_pages(source, (position, found, edit output) => found.each_row((number, row) => {
     output.extend("{RowId { page: position, number }} ")
     output.extend(row)
@@ -15,8 +17,7 @@ pub fn print_rows(source: Engine) -> Bool {
   }))
 }
 
-// Returns false if a page was damaged.
-pub fn print_map(source: Engine) -> Bool {
+pub fn print_map(source: Engine) -> Gaps {
   print_pages(source, (position, found, edit output) => {
     output.extend("page={position} {compare(source.map.entries[position], found.free())}\n")
   })
@@ -34,23 +35,28 @@ test compare {
   2, 63 => "free=63 shown=64 high"
 }
 
-// Goes on past a damaged page, so that the rest of the table can be rescued.
-fn print_pages(source: Engine, describe: fn(Size, Page, edit List<u8>)) -> Bool {
-  var is_intact = true, output = List<u8>()
+// Goes on past a page that's damaged or can't be read, so that the rest can be rescued.
+fn print_pages(source: Engine, describe: fn(Size, Page, edit List<u8>)) -> Gaps {
+  var gaps = Gaps {}, output = List<u8>()
   io.with_stdout(
     print => for position in 0..source.heap.page_count {
       output.clear()
-      source.heap.with_page(
-        position,
-        found => describe(position, found, edit output),
-      ) catch DamagedPage(damage) {
-        Log.line("rowroom: {damage}")
-        is_intact = false
+      source.heap.with_page(position, found => describe(position, found, edit output)) catch e {
+        match e {
+          DamagedPage(damage) => {
+            Log.line("rowroom: {damage}")
+            gaps.damaged += 1
+          }
+          io.Error(_) => {
+            Log.line("rowroom: page {position} can't be read")
+            gaps.unreadable += 1
+          }
+        }
       }
 
       print(output)
     }
   )
 
-  is_intact
+  gaps
 }

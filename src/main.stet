@@ -59,12 +59,12 @@ type Row = Text where not it.has('\n'), "a row can't have a line break"
 type Rows = List<Row> where it.size > 0
 type Ids = List<RowId> where it.size > 0
 
-// Returns whether everything was done in full.
-fn perform(command: Command) -> Bool {
+// Returns the exit code of a command that ran to its end.
+fn perform(command: Command) -> u8 {
   match command {
     :create(folder) => {
       engine.create(folder.path())
-      true
+      0
     }
     :insert(folder, rows) => {
       raw_rows = rows.map(row => system.raw_name_bytes(row))
@@ -72,18 +72,26 @@ fn perform(command: Command) -> Bool {
     }
     :get(folder, ids) => answer_all(folder.path(), ids.map(id => Request.get(id)))
     :delete(folder, ids) => answer_all(folder.path(), ids.map(id => Request.delete(id)))
-    :scan(folder) => listing.print_rows(engine.open(folder.path(), 0))
-    :map(folder) => listing.print_map(engine.open(folder.path(), 0))
+    :scan(folder) => listing_code(listing.print_rows(engine.open(folder.path(), 0)))
+    :map(folder) => listing_code(listing.print_map(engine.open(folder.path(), 0)))
     :sweep(folder) => answer_all(folder.path(), [:sweep])
-    :run(folder, scripts) => writers.run(folder.path(), open_scripts(scripts))
+    :run(folder, scripts) => answers_code(writers.run(folder.path(), open_scripts(scripts)))
   }
 }
 
-fn answer_all(folder: Path, requests: [Request]) -> Bool {
+fn listing_code(gaps: listing.Gaps) -> u8 {
+  if gaps.unreadable > 0 { 3 } else if gaps.damaged > 0 { 1 } else { 0 }
+}
+
+fn answers_code(is_complete: Bool) -> u8 {
+  if is_complete { 0 } else { 1 }
+}
+
+fn answer_all(folder: Path, requests: [Request]) -> u8 {
   var opened = session.open(folder, 1)
   for request in requests { opened.handle(0, request) }
   opened.finish()
-  not opened.has_setbacks
+  answers_code(not opened.has_setbacks)
 }
 
 data SharedPipe {}
@@ -104,13 +112,11 @@ fn open_scripts(scripts: [cli.File]) -> List<io.Reader> {
 
 fn main() -> u8 {
   command = cli.read<Command>("rowroom") catch e { return cli.report(e) }
-  is_complete = perform(command) catch e {
-    return match e {
+  perform(command) catch e {
+    match e {
       engine.Refusal(refusal) => io.report(2, "rowroom: {refusal.message}")
       SharedPipe(_) => io.report(2, "rowroom: two of the scripts are the same pipe")
       else => io.report(3, "rowroom: {e}")
     }
   }
-
-  if is_complete { 0 } else { 1 }
 }

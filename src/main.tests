@@ -82,10 +82,11 @@ fn results_with_one_failure(command: Str) -> List<CommandResult> {
 test "a listing that had to leave out an unreadable page exits with 3" with scenarios {
   with_table(() => {
     large = "x".repeat(8152)
-    _ = run_command("insert yard {large} {large} lift")
+    _ = run_command("insert yard {large} {large} discharge")
     flip_byte("yard/heap", 8192 + 25)
 
-    (command, last_line) = each(("scan", "2:1 lift"), ("map", "page=2 free=8164 shown=8160 right"))
+    (command, last_line) =
+      each(("scan", "2:1 discharge"), ("map", "page=2 free=8159 shown=8128 right"))
     expect results_with_one_failure("{command} yard").has(CommandResult {
       ..printed([last_line], 3),
       stderr: "rowroom: page 0 can't be read\nrowroom: page 1 is damaged\n",
