@@ -189,6 +189,32 @@ test "a file that isn't a log isn't taken for a torn end" with scenarios {
   })
 }
 
+const behind = "rowroom: the table's files couldn't be brought up to date: "
+
+fn warns_that_files_are_behind(result: CommandResult) -> Bool {
+  result.stderr.lines().count(line => line.starts_with(behind)) == 1
+}
+
+test "a row that the heap file has no space for can still be read" with scenarios {
+  with_table(() => {
+    large = "x".repeat(8152)
+    _ = run_command("insert yard {large}")
+    main_host().edit_disk(disk => { disk.max_file_size = 8192 })
+    expect run_command("insert yard discharge").stdout == "inserted 1:1\n"
+
+    for (command, expected) in [
+      ("scan yard", printed(["0:1 {large}", "1:1 discharge"])),
+      ("get yard 1:1", printed(["found 1:1 discharge"])),
+      ("get yard 1:2", printed(["missing 1:2"], 1)),
+      ("map yard", printed(["page=0 free=16 shown=0 right", "page=1 free=8159 shown=0 low"])),
+    ] {
+      result = run_command(command)
+      expect CommandResult { ..result, stderr: "" } == expected
+      expect warns_that_files_are_behind(result)
+    }
+  })
+}
+
 test "a command that can't start exits with 2" with scenarios {
   with_table(() => {
     expect run_command("create yard") == stopped(2, "that folder already has a table's files")
