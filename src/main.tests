@@ -215,6 +215,67 @@ test "a row that the heap file has no space for can still be read" with scenario
   })
 }
 
+// A disk may have no free blocks, refuse every write, or have only enough space to copy the log.
+type Space = plenty | no_blocks | no_writes | no_third_page
+
+fn set_space(space: Space) {
+  main_host().edit_disk(disk => {
+    disk.free_bytes = if space is :no_blocks { 0 } else { 1 << 30 }
+    disk.fullness = if space is :no_writes { :full } else { :not_full }
+    disk.max_file_size = if space is :no_third_page { 2 * 8192 } else { 1 << 30 }
+  })
+}
+
+fn read_all_ways() -> List<CommandResult> {
+  ["scan yard", "get yard 0:1 0:2 1:1 2:1", "map yard"].map(command => run_command(command))
+}
+
+fn without_warnings(results: [CommandResult]) -> List<CommandResult> {
+  results.map(result => CommandResult { ..result, stderr: "" })
+}
+
+test "whatever stopped a writer, a full disk shows what a disk with space would" with scenarios {
+  with_table(() => {
+    _ = run_command("insert yard {"a".repeat(8000)} leaves {"b".repeat(8000)}")
+    row = "c".repeat(3000)
+    answers = simulate(() => run_command("run yard", input: "insert {row}\ndelete 0:2\n")).stdout
+    has_sync_failed = main_host().edit_disk(disk => disk.has_lost_writes())
+
+    set_space(each(Space.no_blocks, Space.no_writes, Space.no_third_page))
+    shown = read_all_ways()
+    expect shown.map(result => result.exit_code).all(code => code <= 1)
+    if each(false, true) { power_loss() }
+
+    set_space(:plenty)
+    later = read_all_ways()
+    expect not later.any(result => warns_that_files_are_behind(result))
+    expect read_file_bytes("yard/log")?.size == empty_log.size
+
+    // The map has no sync, so a power cut may change what it shows.
+    if not has_sync_failed {
+      expect without_warnings(shown[..2]) == without_warnings(later[..2])
+    }
+
+    for scanned in [shown[0].stdout, later[0].stdout] {
+      expect scanned.starts_with("0:1 a") and scanned.contains("1:1 b")
+      if answers.contains("inserted 2:1") { expect scanned.ends_with("2:1 {row}\n") }
+      if answers.contains("deleted 0:2") { expect not scanned.contains("leaves") }
+    }
+  })
+}
+
+test "a torn end that there's no space to drop is reported each time" with scenarios {
+  with_table(() => {
+    write_file("yard/log", "{empty_log}torn end")
+    set_space(each(Space.no_blocks, Space.no_writes))
+    shown = read_all_ways()
+    expect shown.map(result => result.exit_code) == [0, 1, 0]
+    for result in shown {
+      expect result.stderr.count(dropped(8)) == 1 and warns_that_files_are_behind(result)
+    }
+  })
+}
+
 test "a command that can't start exits with 2" with scenarios {
   with_table(() => {
     expect run_command("create yard") == stopped(2, "that folder already has a table's files")
