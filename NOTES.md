@@ -3,7 +3,6 @@
 ## Open questions about the spec
 - **Who are the concurrent writers?** Here they're the inputs of one process, which owns the table. A second process waits its turn.
 - **Is the tree saved, or just the bytes under it?** Here it's just the bytes. The tree is rebuilt from them when the table is opened, so a crash can leave an entry wrong, but can't make the tree disagree with its entries.
-- **Should a full disk still allow reads and deletes?** Here a checkpoint that runs out of space stops every later command, even `get` and `delete`, until space is freed elsewhere. No row is lost. The alternative is to reserve a page's space before its insert is answered, and to read from the log when it can't be checkpointed.
 - **Should `scan` be able to feed `run` on the same table?** Here one waits for the other. If `run` gets the table first, or the listing outgrows the pipe, the other exits with 2 after 10 s. The alternative is for `scan` to list a snapshot.
 
 ## Rules that must always hold
@@ -14,6 +13,8 @@
 5. No writer inserts into a page that another writer has claimed.
 6. A row's id never comes to mean another row.
 7. No bytes are dropped from the log without my being told.
+8. `scan` shows me every row that I was told is there, unless the log or that row's own page is damaged or unreadable, even on a full disk.
+9. Reading a table on a full disk never loses an answered change.
 
 A log that's lost, cut short, or damaged so that it looks torn is outside rules 1 and 6.
 
@@ -34,5 +35,6 @@ A log that's lost, cut short, or damaged so that it looks torn is outside rules 
 - A command that finds bytes after the log's last whole commit, or after its header if there's none, says `dropped N bytes from the end of the log` on standard error before it changes the log. Its answers and exit code stay the same. A log that's cut exactly between commits has no such bytes, so it gets no warning.
 - There's no command to rescue a table whose log is lost or damaged.
 - A table whose heap file has gone stops every command with 3, and no new one is made, unless no checkpoint had put a page in it.
-- After a crash or a failed checkpoint, any command needs enough disk space to copy the log and finish its checkpoint.
+- After a crash or a failed checkpoint, a command needs enough disk space to copy the log and finish its checkpoint. Without it, `insert`, `delete`, `sweep` and `run` exit with 3.
+- `get`, `scan` and `map` need no space. If they can't write the table's files, for that or any other reason, they warn that `the table's files couldn't be brought up to date`, show every answered change and exit as they would with space. They may also show a request that never got its answer. Only if a sync has failed as well may a power cut undo what they showed. None of them saves the map.
 - The heap file never shrinks.

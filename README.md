@@ -38,7 +38,7 @@ The exit code is 1 if a row was missing, a request was refused or a damaged page
 
 ## How it works
 - **`heap`** has pages of 8,192 bytes, each with a checksum and 8,176 bytes for rows. A row takes its size plus 8, and has up to 8,152 bytes, with no line break.
-- **`log`** has the commits since the last checkpoint. There's one when a command ends, and whenever the log or the changed pages reach 32 MiB, so the log passes that size by one request at most. Every command first finishes what a crash left there.
+- **`log`** has the commits since the last checkpoint. There's one when a command ends, and whenever the log or the changed pages reach 32 MiB, so the log passes that size by one request at most. Every command first finishes what a crash left there, and says if it drops a torn end. If the disk is too full for that, `get`, `scan` and `map` warn, and read the changes from the log.
 - **`map`** has each page's free space in steps of 32 bytes. It's written at checkpoints, with no sync, and may hold any bytes at all.
 
 A writer claims the first page that shows enough room, which hides that page from the other writers, and fills it until a row doesn't fit. If the page turns out to be fuller than the map said, the insert corrects the entry and searches again. src/engine.stet has that logic.

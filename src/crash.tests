@@ -54,8 +54,9 @@ fn try_work() -> Int {
   commits
 }
 
-fn letters() -> Text {
-  opened = engine.open("yard", 0)
+fn letters() -> Text { letters_in(engine.open("yard", 0)) }
+
+fn letters_in(opened: Engine) -> Text {
   var found = List<u8>()
   for position in 0..opened.heap.page_count {
     opened.heap.with_page(position, page => page.each_row((_, row) => {
@@ -116,5 +117,44 @@ test "nor does a power cut during the recovery from either" (
   Disk.power_loss_after = second
   _ = letters() catch io.Error(_) { "" }
   Disk.restart(seeds.1)
+  check_recovery(commits)
+}
+
+test "a power cut can't undo what a full disk showed, after a writer and its recovery were killed" {
+  set_up()
+  Disk.snapshot_at = each(0..=max_changes)
+  _ = try_work()
+
+  with Fs, Disk, FileInfo, FileControl = Disk.at_snapshot() {
+    Disk.snapshot_at = each(0..8)
+    _ = letters()
+
+    with Fs, Disk, FileInfo, FileControl = Disk.at_snapshot() {
+      Fs.fullness = :full
+      shown = letters_in(engine.open_to_read("yard"))
+      expect states.has(shown)
+
+      Disk.restart(each(0..2))
+      Fs.fullness = :not_full
+      expect letters() == shown
+    }
+  }
+}
+
+test "a reader loses no commit, and shows them all, wherever its recovery fails" (
+  first: Changes,
+  second: Changes,
+  seed: u8?,
+) {
+  set_up()
+  Fs.failing_changes = [first]
+  commits = try_work()
+
+  Fs.failing_changes = [second]
+  shown = letters_in(engine.open_to_read("yard"))
+  expect shown == states[commits] or shown == states.get(commits + 1)
+
+  Fs.failing_changes = []
+  if seed is some(lost) { Disk.restart(lost) }
   check_recovery(commits)
 }

@@ -25,6 +25,7 @@ pub data RowTooLarge {}
 
 // Writers are numbered from 0.
 pub type Engine {
+  folder: io.Folder,  // the table's, wherever it has been moved to
   _lock: io.Lock,
   pub readonly heap: HeapFile,
   pub readonly map: FreeMap,
@@ -74,15 +75,39 @@ pub fn create(path: Path) {
 pub fn open(path: Path, writer_count: Size, backlog: Backlog = heap.max_backlog) -> Engine {
   claim if succeeds { result.claims.size == writer_count }
 
+  folder = find(path)
+  folder_lock = lock(folder)
+  heap_file = heap.open(folder, backlog)
+  with_map(folder, folder_lock, heap_file, writer_count)
+}
+
+// Opens a table even on a full disk. It has no writers, and may be unable to make a checkpoint.
+pub fn open_to_read(path: Path) -> Engine {
+  folder = find(path)
+  folder_lock = lock(folder)
+  heap_file = heap.open_to_read(folder)
+  with_map(folder, folder_lock, heap_file, 0)
+}
+
+// Opens a table's folder, but doesn't take the table.
+fn find(path: Path) -> io.Folder {
   folder = io.Folder.open_to_edit(path) catch io.Error { reason: :missing | :not_folder, .. } {
     fail Refusal.no_table
   }
 
   if not folder.exists("log") { fail Refusal.no_table }
-  folder_lock = lock(folder)
-  heap_file = heap.open(folder, backlog)
-  saved_map = map_file.load(heap_file.folder, heap_file.page_count)
+  folder
+}
+
+fn with_map(
+  take folder: io.Folder,
+  take folder_lock: io.Lock,
+  take heap_file: HeapFile,
+  writer_count: Size,
+) -> Engine {
+  saved_map = map_file.load(folder, heap_file.page_count)
   Engine {
+    folder,
     _lock: folder_lock,
     map: FreeMap.of(saved_map.entries(heap_file.page_count)),
     heap: heap_file,
@@ -336,12 +361,10 @@ pub fn Engine.checkpoint_if_due(edit self) {
 
 // Commits, and brings the heap file and the map's file up to date.
 pub fn Engine.checkpoint(edit self) {
-  @heap.checkpoint()
+  @heap.checkpoint(@folder)
 
   // The rows are safe without the map, so this is no reason to fail.
-  @map_file.save(@heap.folder, @map.entries) catch e {
-    Log.line("rowroom: the map wasn't saved: {e}")
-  }
+  @map_file.save(@folder, @map.entries) catch e { Log.line("rowroom: the map wasn't saved: {e}") }
 }
 
 // How many entries a sweep corrected, and the pages that it couldn't read.
@@ -399,6 +422,6 @@ pub fn Engine.sweep(edit self) -> Sweep fails io.Error {
     if @map.entries[position] < before { report.lowered += 1 }
   }
 
-  @map_file.save_durably(@heap.folder, @map.entries)
+  @map_file.save_durably(@folder, @map.entries)
   report
 }

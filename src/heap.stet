@@ -36,8 +36,7 @@ pub ForeignLog is Shown {
 }
 
 pub type HeapFile {
-  pub readonly folder: io.Folder,  // the table's, wherever it has been moved to
-  file: io.File,
+  file: io.File?,  // only a reader goes without, if there's no space to make one
   log: WriteAheadLog,
   backlog: Backlog,
   pub readonly page_count: Size,
@@ -61,12 +60,12 @@ pub type HeapFile {
   }
 
 // The file that `reads_as` is about.
-pub spec fn HeapFile.name(self) -> Str { @file.name }
+pub spec fn HeapFile.name(self) -> Str { @file?.name else "" }
 
 // A proof can't know what's on the disk. So a claim about rows is about any bytes, `saved`, that
 // all of the call's reads of the file agreed with. A function that makes one mustn't write the
 // file.
-pub spec fn HeapFile.reads_as(self, saved: [u8]) -> Bool { io.holds(@file.name, saved) }
+pub spec fn HeapFile.reads_as(self, saved: [u8]) -> Bool { io.holds(@name(), saved) }
 
 // The same, and no read failed.
 pub spec fn HeapFile.reads_well_as(self, saved: [u8]) -> Bool {
@@ -115,22 +114,57 @@ pub spec fn HeapFile.has_rows_of(self, was: HeapFile, saved: [u8], excepted: Row
 pub fn create(folder: io.Folder) { _ = log.create(folder, 0) }
 
 // Opens the heap, and finishes what a crash left in its log.
-pub fn open(take folder: io.Folder, backlog: Backlog = max_backlog) -> HeapFile {
-  (opened_log, commits) = log.open(folder)
+pub fn open(folder: io.Folder, backlog: Backlog = max_backlog) -> HeapFile {
+  recover(folder, log.load(folder), backlog)
+}
+
+// The same, but if the files can't be written, as on a full disk, it warns and keeps the log's
+// changes in memory. A commit or a checkpoint of those would fail.
+pub fn open_to_read(folder: io.Folder) -> HeapFile {
+  logged = log.load(folder)
+  recover(folder, logged, max_backlog) catch io.Error(e) {
+    // However far that got, it only touched pages that the log has in full.
+    needs_file = logged.header.page_count > 0 or folder.exists("heap")
+    file = if needs_file { folder.open("heap") } else { none }
+    opened_log = log.open_to_read(folder, logged)
+    heap = replay_all(file, opened_log, logged.commits, max_backlog)
+    Log.line("rowroom: the table's files couldn't be brought up to date: {e}")
+    heap
+  }
+}
+
+fn recover(folder: io.Folder, logged: log.Found, backlog: Backlog) -> HeapFile {
+  opened_log = log.open(folder, logged)
   saved_pages = opened_log.header.page_count
   file = folder.open_to_write("heap", create: saved_pages == 0)
 
-  var heap = HeapFile { folder, file, log: opened_log, backlog, page_count: saved_pages }
-  for commit in commits { heap.replay(commit) }
-  if heap.file.size() > heap.page_count * page_size { fail ForeignLog {} }
-
-  if not commits.is_empty() {
+  var heap = replay_all(file, opened_log, logged.commits, backlog)
+  if not logged.commits.is_empty() {
     // New blocks whose sync once failed may never be saved, unless they're cut off first.
-    heap.file.resize(saved_pages * page_size)
-    heap.checkpoint()
+    heap.open_file().resize(saved_pages * page_size)
+    heap.checkpoint(folder)
   }
 
   heap
+}
+
+// Only changes pages in memory.
+fn replay_all(
+  take file: io.File?,
+  take opened_log: WriteAheadLog,
+  commits: [List<u8>],
+  backlog: Backlog,
+) -> HeapFile {
+  page_count = opened_log.header.page_count
+  var heap = HeapFile { file, log: opened_log, backlog, page_count }
+  for commit in commits { heap.replay(commit) }
+  if heap.file is some(found) and found.size() > heap.page_count * page_size { fail ForeignLog {} }
+
+  heap
+}
+
+fn HeapFile.open_file(self) -> read io.File {
+  @file else panic("a heap with no file has all of its pages in memory, and is only read")
 }
 
 fn HeapFile.replay(edit self, commit: [u8]) {
@@ -175,7 +209,8 @@ fn HeapFile.read_saved(self, position: Size) -> Page {
     }
   }
 
-  image = @file.read_exact(position * page_size, page_size) else fail DamagedPage { position }
+  image = @open_file().read_exact(position * page_size, page_size)
+    else fail DamagedPage { position }
   page.decode(position, image) else fail DamagedPage { position }
 }
 
@@ -216,7 +251,7 @@ pub fn HeapFile.get(self, id: RowId) -> List<u8>? {
 // Grows the file by an empty page.
 pub fn HeapFile.add_page(edit self) {
   claim @page_count == old @page_count + 1
-  claim @file.name == old @file.name
+  claim @name() == old @name()
   claim every saved: List<u8> {
     @page_at(saved, old @page_count) == Contents { rows: [], next_number: 1 }
       and every other in 0..old @page_count {
@@ -238,7 +273,7 @@ pub fn HeapFile.insert(edit self, position: Size, row: [u8]) -> RowId {
 
   // The row goes after the page's other rows, with the next number, and nothing else changes.
   claim never uses files except [files.read]
-  claim @file.name == old @file.name
+  claim @name() == old @name()
   claim if fails { identical(self, old self) }
   claim if fails io.Error(_) { io.File.read_exact failed _ }
   claim every saved: List<u8> {
@@ -282,7 +317,7 @@ pub fn HeapFile.delete(edit self, id: RowId) -> Bool {
 
   // The row goes, its number stays used, and nothing else changes.
   claim never uses files except [files.read]
-  claim @file.name == old @file.name
+  claim @name() == old @name()
   claim if fails or not result { identical(self, old self) }
   claim if succeeds and result { id.page < @page_count }
   claim every saved: List<u8> {
@@ -352,7 +387,7 @@ pub spec fn HeapFile.has_small_backlog(self) -> Bool {
 }
 
 // Commits, moves the changed pages into the file and empties the log.
-pub fn HeapFile.checkpoint(edit self) {
+pub fn HeapFile.checkpoint(edit self, folder: io.Folder) {
   claim @page_count == old @page_count
   claim before HeapFile.write_page(_, _) { HeapFile.commit returned _ }
   claim if succeeds {
@@ -364,7 +399,7 @@ pub fn HeapFile.checkpoint(edit self) {
     pages == old @page_count
       and (every position, _ in old @changed { HeapFile.write_page(_, position) returned _ })
       and after HeapFile.write_page(_, _) returned _ {
-        any io.File.sync(synced) returned _ { synced.name == old @file.name }
+        any io.File.sync(synced) returned _ { synced.name == old @name() }
       }
   }
 
@@ -381,8 +416,8 @@ pub fn HeapFile.checkpoint(edit self) {
     @write_page(position)
   }
 
-  @file.sync()
-  @log.reset(@folder, @page_count)
+  @open_file().sync()
+  @log.reset(folder, @page_count)
   @changed.clear()
 }
 
@@ -391,7 +426,7 @@ fn HeapFile.write_page(self, position: Size) {
 
   // It writes that page's place in the file and no other, with bytes that read back as the page.
   claim before io.File.write_at(file, at, image) {
-    file.name == @file.name
+    file.name == @name()
       and at == position * 8192
       and image.size == 8192
       and page.stored_in(position, image) == @changed[position].contents()
@@ -401,5 +436,5 @@ fn HeapFile.write_page(self, position: Size) {
 
   var image = @changed[position].encode(position)
   image.grow_to(page_size, 0)
-  @file.write_at(position * page_size, image)
+  @open_file().write_at(position * page_size, image)
 }

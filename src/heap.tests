@@ -10,7 +10,7 @@ fn write_two_rows() {
   var heap = open(here())
   heap.add_page()
   for row in ["one", "two"] { _ = heap.insert(0, row) }
-  heap.checkpoint()
+  heap.checkpoint(here())
 }
 
 fn rows(heap: HeapFile) -> List<Text> {
@@ -45,7 +45,7 @@ test "a page that a checkpoint tore is restored from the log" {
   _ = heap.insert(0, "three")
   heap.commit()
 
-  heap.file.write_at(0, "torn")
+  heap.open_file().write_at(0, "torn")
   expect rows(open(here())) == ["one", "two", "three"]
 }
 
@@ -56,7 +56,7 @@ test "a checkpoint whose sync failed is done again" {
   _ = heap.insert(0, "one")
   heap.commit()
   Disk.failing_syncs = 1
-  expect heap.checkpoint() fails io.Error { .. }
+  expect heap.checkpoint(here()) fails io.Error { .. }
 
   _ = open(here())
   Disk.restart(0)
@@ -79,7 +79,7 @@ test "an id that names no row changes nothing" {
 test "a damaged page is reported" {
   write_two_rows()
   var heap = open(here())
-  heap.file.write_at(25, "?")
+  heap.open_file().write_at(25, "?")
   expect heap.get(RowId { page: 0, number: 2 }) fails DamagedPage { position: 0 }
   expect heap.insert(0, "three") fails DamagedPage { position: 0 }
 }
@@ -94,7 +94,7 @@ test "a log that's older than the heap is refused" {
 test "a page that the file has lost the end of is damaged" {
   write_two_rows()
   heap = open(here())
-  heap.file.resize(page_size - 1)
+  heap.open_file().resize(page_size - 1)
   expect heap.free(0) fails DamagedPage { position: 0 }
 }
 
@@ -102,7 +102,7 @@ test "an id isn't given out again after a crash, even if its row came and went i
   write_two_rows()
   var heap = open(here())
   expect heap.delete(heap.insert(0, "three"))
-  if each(false, true) { heap.checkpoint() } else { heap.commit() }
+  if each(false, true) { heap.checkpoint(here()) } else { heap.commit() }
 
   Disk.restart(each(0..3))
   var reopened = open(here())
@@ -130,4 +130,16 @@ test "a commit that doesn't fit its pages is refused, and the heap file is left 
   heap.commit()
   expect open(here()) fails log.Damaged {}
   expect io.read("heap") == before
+}
+
+test "a reader does without a heap file that it can't make, if the log has every page" {
+  create(here())
+  var heap = open(here())
+  heap.add_page()
+  _ = heap.insert(0, "one")
+  heap.commit()
+  io.remove("heap")
+
+  Fs.fullness = :full
+  expect rows(open_to_read(here())) == ["one"]
 }

@@ -28,22 +28,49 @@ pub fn create(folder: io.Folder, page_count: Size) -> WriteAheadLog {
   write_anew(folder, page_count, [])
 }
 
-// Returns the log and its commits, which are durable by then.
-pub fn open(folder: io.Folder) -> (WriteAheadLog, List<List<u8>>) {
+// What a log was found to hold. It may not be durable yet.
+pub type Found {
+  pub readonly header: Header,
+  pub readonly commits: List<List<u8>>,
+  file_size: Size,
+}
+
+// Changes nothing. So a torn end is reported before it's dropped, and even if it never is.
+pub fn load(folder: io.Folder) -> Found {
   contents = folder.read("log")
   header = parse_header(contents) else fail Damaged {}
-  if contents.size == header_size { return (open_at_end(folder, header, header_size), []) }
-
-  // The warning comes first, or a crash could drop the bytes without it.
   commits = parse_commits(contents, header)
   dropped = contents.size - header_size - commits.sum(body => commit_header_size + body.size)
   if dropped > 0 {
     Log.line("rowroom: dropped {dropped} bytes from the end of the log")
   }
 
+  Found { header, commits, file_size: contents.size }
+}
+
+// Returns the log once the commits that were found in it are durable.
+pub fn open(folder: io.Folder, found: Found) -> WriteAheadLog {
+  if found.file_size == header_size { return open_at_end(folder, found.header, header_size) }
+
   // After a sync has failed, bytes can still be read that no later sync will save. Only a copy is
   // sure to be on the disk. Making one also drops a torn end.
-  (write_anew(folder, header.page_count, commits), commits)
+  write_anew(folder, found.header.page_count, found.commits)
+}
+
+// Needs no space, and returns a log that refuses every append. The commits that were found are
+// durable by then, unless a sync has failed, here or earlier.
+pub fn open_to_read(folder: io.Folder, found: Found) -> WriteAheadLog {
+  file = folder.open("log")
+
+  // A writer that was killed may not have synced its last commit, or the file's name.
+  {
+    file.sync()
+    folder.sync()
+  } catch e {
+    Log.line("rowroom: the log couldn't be synced: {e}")
+  }
+
+  WriteAheadLog { file, header: found.header, size: found.file_size }
 }
 
 // Returns once the commit is durable. After a failure it may or may not be, and the log has to be

@@ -9,17 +9,24 @@ fn write_log(bodies: [Str]) {
   for body in bodies { log.append(body) }
 }
 
-fn read_log() -> List<Text> { open(here()).1.map(body => body.utf8_lossy()) }
+fn reopen() -> WriteAheadLog { open(here(), load(here())) }
+
+// Opens the log, and returns its commits.
+fn read_log() -> List<Text> {
+  found = load(here())
+  _ = open(here(), found)
+  found.commits.map(body => body.utf8_lossy())
+}
 
 test "commits come back in order, until the log is reset" {
   write_log(["one", "2", "three"])
   expect read_log() == ["one", "2", "three"]
 
-  var log = open(here()).0
+  var log = reopen()
   expect log.header.page_count == 5
   log.reset(here(), 7)
   expect read_log() == []
-  expect open(here()).0.header.page_count == 7
+  expect reopen().header.page_count == 7
 }
 
 test "a torn last commit is dropped, and the log goes on from there" {
@@ -27,7 +34,7 @@ test "a torn last commit is dropped, and the log goes on from there" {
   contents = io.read("log")
   io.save("log", contents[..contents.size - each(1..=19)])
 
-  var log = open(here()).0
+  var log = reopen()
   log.append("three")
   expect read_log() == ["one", "three"]
 }
@@ -66,7 +73,7 @@ fn create_unlucky_at(offset: Size) -> WriteAheadLog {
   header = Header { page_count: 5, salt: 0xf39818b6 ^ u64(offset) }
   expect seal(header, offset, List.filled(12, u8(0))) == 0
   io.save("log", header.encode())
-  open(here()).0
+  reopen()
 }
 
 test "the zeros that a power cut leaves in the last commit aren't taken for a commit" {

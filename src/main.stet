@@ -10,7 +10,7 @@ import ./session { Request }
 import ./writers
 
 // Answers have one way out, which commits first.
-claim never uses io.write_stdout except [session.Session.flush]
+claim never uses io.write_stdout except [session.Session.send_answers]
 
 // Rows and pages only come and go by the two calls whose claims tie them to the map.
 claim never uses heap.HeapFile.insert except [engine.Engine.insert]
@@ -28,6 +28,7 @@ claim never uses files except [
   io.Folder.exists,
   io.Folder.read,
   io.Folder.save,
+  io.Folder.sync,
   io.Folder.open,
   io.Folder.open_to_write,
   io.File.size,
@@ -39,7 +40,7 @@ claim never uses files except [
 ]
 
 claim never uses io.Folder.open_or_create except [engine.create]
-claim never uses io.Folder.open_to_edit except [engine.create, engine.open]
+claim never uses io.Folder.open_to_edit except [engine.create, engine.find]
 
 // Keeps rows in a heap file, with a map of free space that finds room for them.
 type Command =
@@ -70,10 +71,10 @@ fn perform(command: Command) -> u8 {
       raw_rows = rows.map(row => system.raw_name_bytes(row))
       answer_all(folder.path(), raw_rows.map(row => Request.insert(row)))
     }
-    :get(folder, ids) => answer_all(folder.path(), ids.map(id => Request.get(id)))
+    :get(folder, ids) => answers_code(session.get_all(folder.path(), ids))
     :delete(folder, ids) => answer_all(folder.path(), ids.map(id => Request.delete(id)))
-    :scan(folder) => listing_code(listing.print_rows(engine.open(folder.path(), 0)))
-    :map(folder) => listing_code(listing.print_map(engine.open(folder.path(), 0)))
+    :scan(folder) => listing_code(listing.print_rows(engine.open_to_read(folder.path())))
+    :map(folder) => listing_code(listing.print_map(engine.open_to_read(folder.path())))
     :sweep(folder) => answer_all(folder.path(), [:sweep])
     :run(folder, scripts) => answers_code(writers.run(folder.path(), open_scripts(scripts)))
   }

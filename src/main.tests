@@ -264,6 +264,18 @@ test "whatever stopped a writer, a full disk shows what a disk with space would"
   })
 }
 
+test "a full disk doesn't hide that the heap file has gone" with scenarios {
+  with_table(() => {
+    _ = run_command("insert yard lift")
+    _ = answer_and_kill(["insert stack"])
+    remove_file("yard/heap")
+    set_space(:no_writes)
+    for result in read_all_ways() {
+      expect result == stopped(3, `"yard/heap": no such file or folder`)
+    }
+  })
+}
+
 test "a torn end that there's no space to drop is reported each time" with scenarios {
   with_table(() => {
     write_file("yard/log", "{empty_log}torn end")

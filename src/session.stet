@@ -20,6 +20,18 @@ pub fn open(folder: Path, writer_count: Size, backlog: Backlog = heap.max_backlo
   Session { engine: engine.open(folder, writer_count, backlog) }
 }
 
+// Answers gets, even on a full disk. Returns whether every row was found.
+pub fn get_all(folder: Path, ids: [RowId]) -> Bool {
+  var opened = Session { engine: engine.open_to_read(folder) }
+  for id in ids {
+    opened.get(0, id) catch DamagedPage(damage) { opened.refuse(0, "{damage}") }
+    if opened.answers.size >= max_waiting_bytes { opened.send_answers() }
+  }
+
+  opened.send_answers()
+  not opened.has_setbacks
+}
+
 pub fn Session.handle(edit self, writer: Size, request: Request) {
   // However long a session lasts, it makes the checkpoints that keep its log and its memory small.
   claim if succeeds { @engine.heap.has_small_backlog() }
@@ -38,10 +50,7 @@ pub fn Session.handle(edit self, writer: Size, request: Request) {
 fn Session.carry_out(edit self, writer: Size, request: Request) {
   match request {
     :insert(row) => @answer(writer, "inserted {@engine.insert(writer, row)}")
-    :get(id) => {
-      row = @engine.heap.get(id) else return @answer_missing(writer, id)
-      @answer(writer, concat(["found {id} ", row]))
-    }
+    :get(id) => @get(writer, id)
     :delete(id) => if @engine.delete(id) {
       @answer(writer, "deleted {id}")
     } else {
@@ -49,6 +58,11 @@ fn Session.carry_out(edit self, writer: Size, request: Request) {
     }
     :sweep => @sweep(writer)
   }
+}
+
+fn Session.get(edit self, writer: Size, id: RowId) {
+  row = @engine.heap.get(id) else return @answer_missing(writer, id)
+  @answer(writer, concat(["found {id} ", row]))
 }
 
 fn Session.sweep(edit self, writer: Size) {
@@ -81,13 +95,18 @@ fn Session.answer(edit self, writer: Size, line: [u8]) {
 pub fn Session.release(edit self, writer: Size) { @engine.release(writer) }
 
 // Commits, and then sends the answers that were waiting for it.
-pub fn Session.flush(edit self) {
+fn Session.send_answers(edit self) {
   claim before io.write_stdout(_) { HeapFile.commit returned _ }
-  claim if succeeds { @engine.heap.has_small_backlog() }
 
   @engine.commit()
   io.write_stdout(@answers)
   @answers.clear()
+}
+
+pub fn Session.flush(edit self) {
+  claim if succeeds { @engine.heap.has_small_backlog() }
+
+  @send_answers()
   @engine.checkpoint_if_due()
 }
 

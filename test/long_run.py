@@ -14,6 +14,23 @@ PAGE_SIZE = 8192
 MAX_LOG_SIZE = 32 * MIB + 2 * PAGE_SIZE
 
 
+def limit_files(max_size):
+    resource.setrlimit(resource.RLIMIT_CORE, (0, 0))
+    resource.setrlimit(resource.RLIMIT_FSIZE, (max_size, max_size))
+
+
+def read_without_space(max_file_size, *arguments):
+    done = subprocess.run(
+        [PROGRAM, *arguments],
+        capture_output=True,
+        text=True,
+        check=True,
+        preexec_fn=lambda: limit_files(max_file_size),
+    )
+    assert "the table's files couldn't be brought up to date" in done.stderr, done.stderr
+    return done.stdout.splitlines()
+
+
 def rowroom(*arguments):
     done = subprocess.run([PROGRAM, *arguments], capture_output=True, text=True, check=True)
     return done.stdout.splitlines()
@@ -32,10 +49,6 @@ def run_until_killed(table, requests, max_file_size):
     checkpoint that it ends with. It's killed after its last answer, unless it dies before that by
     writing past `max_file_size` in a file."""
 
-    def limit_files():
-        resource.setrlimit(resource.RLIMIT_CORE, (0, 0))
-        resource.setrlimit(resource.RLIMIT_FSIZE, (max_file_size, max_file_size))
-
     def send():
         try:
             for request in requests:
@@ -48,7 +61,7 @@ def run_until_killed(table, requests, max_file_size):
         stdin=subprocess.PIPE,
         stdout=subprocess.PIPE,
         bufsize=0,
-        preexec_fn=limit_files,
+        preexec_fn=lambda: limit_files(max_file_size),
     )
     sender = threading.Thread(target=send)
     sender.start()
@@ -104,6 +117,17 @@ def a_death_during_a_checkpoint_keeps_every_answered_row():
     assert os.path.getsize("during/heap") == torn_at
     assert len(answers) > torn_at // PAGE_SIZE
     assert answers == [f"inserted {row_id}" for row_id, _ in rows[: len(answers)]]
+
+    # Until there's space, the rows can be read beside a log that's due for its checkpoint.
+    listed = [f"{row_id} {row}" for row_id, row in rows[: len(answers)]]
+    last_ids = [row_id for row_id, _ in rows[: len(answers)][-300:]]
+    for limit in (0, torn_at):
+        assert read_without_space(limit, "scan", "during") == listed
+        found = read_without_space(limit, "get", "during", *last_ids)
+        assert found == [f"found {line}" for line in listed[-300:]]
+        assert len(read_without_space(limit, "map", "during")) == len(listed)
+
+    assert sorted(os.listdir("during")) == ["heap", "log", "map"]
     assert scan("during") == dict(rows[: len(answers)])
 
 
