@@ -325,6 +325,26 @@ test "a writer is answered while its input is open, and the answer outlasts a ki
   })
 }
 
+test "a run that has had no request holds up no other command" with scenarios {
+  with_table(() => {
+    _ = run_command("insert yard lift")
+    process = start_command("run yard")
+    expect process.wait_for_exit(1m) is none
+    expect run_command(each(commands)).exit_code == 0
+
+    process.type_text("get 9:1\n")
+    process.close_input()
+    expect process.wait_for_exit(1s) == 1 and process.stdout() == "missing 9:1\n"
+  })
+}
+
+test "a run reports a missing table without waiting for a request" with scenarios {
+  with_table(() => {
+    expect run_command("run nowhere") == stopped(2, "there's no table in that folder")
+    expect start_command("run nowhere").wait_for_exit(1s) == 2
+  })
+}
+
 test "writers that overlap get a page each" with scenarios {
   with_table(() => {
     // The line in the middle is too long to be read in one piece, so no writer can finish first.

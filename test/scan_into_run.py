@@ -34,4 +34,47 @@ def clears_finished_jobs(count, pipeline):
     assert shell(SCAN) == [line for line in listed if " open " in line]
 
 
-clears_finished_jobs(20_000, f"{SCAN} | {PICK} | {RUN}")
+def a_listing_that_nobody_reads_holds_up_nobody_and_stays_as_it_was(command):
+    new_table(200_000)
+    before = shell(f'"$PROGRAM" {command} yard')
+    with subprocess.Popen([PROGRAM, command, "yard"], stdout=subprocess.PIPE, text=True) as listing:
+        try:
+            first = listing.stdout.readline()
+            shell(f"{SCAN} | tail -n 1000 | {PICK} | {RUN}")
+            shell('"$PROGRAM" insert yard later')
+            assert (first + listing.stdout.read()).splitlines() == before
+            assert listing.wait() == 0
+        finally:
+            listing.kill()
+
+
+def a_scan_into_a_file_keeps_none_of_it_in_memory():
+    def peak_kib():
+        command = ["sh", "-c", f"exec {SCAN} > listing"]
+        return os.wait4(os.posix_spawnp("sh", command, os.environ), 0)[2].ru_maxrss
+
+    # This comes first, since a child's peak starts from this script's own.
+    new_table(0)
+    when_empty = peak_kib()
+    shell(f"seq -f 'insert %08000g' 10000 | {RUN} > /dev/null")
+    assert peak_kib() < when_empty + 2048
+    assert os.path.getsize("listing") > 80_000_000
+
+
+def a_listing_ends_if_its_output_does():
+    new_table(20_000)
+    assert shell(f"{SCAN} | true; echo $?") == ["141"]
+    full = shell(f"{SCAN} 2>&1 > /dev/full; echo $?")
+    assert full == ['rowroom: "standard output": the disk is full', "3"], full
+
+
+a_scan_into_a_file_keeps_none_of_it_in_memory()
+a_listing_ends_if_its_output_does()
+
+for count in (0, 2, 20_000, 200_000):
+    clears_finished_jobs(count, f"{SCAN} | {PICK} | {RUN}")
+    clears_finished_jobs(count, f"(sleep 0.2; {SCAN}) | {PICK} | {RUN}")
+    clears_finished_jobs(count, f"{SCAN} | {PICK} | (sleep 0.2; {RUN})")
+
+for command in ("scan", "map"):
+    a_listing_that_nobody_reads_holds_up_nobody_and_stays_as_it_was(command)
