@@ -1,9 +1,7 @@
 # Notes
 
 ## Open questions about the spec
-- **Who are the concurrent writers?** Here they're the inputs of one process, which owns the table. A second process waits its turn.
-- **Is the tree saved, or just the bytes under it?** Here it's just the bytes. The tree is rebuilt from them when the table is opened, so a crash can leave an entry wrong, but can't make the tree disagree with its entries.
-- **Should `scan` be able to feed `run` on the same table?** Here one waits for the other. If `run` gets the table first, or the listing outgrows the pipe, the other exits with 2 after 10 s. The alternative is for `scan` to list a snapshot.
+None.
 
 ## Rules that must always hold
 1. Once I'm told that a row is inserted or deleted, that stays true, whatever crashes.
@@ -19,7 +17,11 @@
 A log that's lost, cut short, or damaged so that it looks torn is outside rules 1 and 6.
 
 ## Other rules
-- A process waits up to 10 s for a table that's in use, and then exits with 2. That goes for `scan` and `get` too, so save a scan to a file before you feed it to `run`.
+- A process waits up to 10 s for a table that's in use, and then exits with 2. That goes for `scan` and `get` too.
+- The concurrent writers are the inputs of one process, which owns the table.
+- Only the map's bytes are saved. The tree is rebuilt from them when the table is opened.
+- `scan` and `map` list the table as it stood at one moment, and let go of it once they've read it, whether or not their output has been read.
+- `run` reports a missing table at once, but only takes the table when the first byte of a request arrives, an input fails or all of its inputs have ended. So that's when it reports a table that's in use or damaged.
 - A command keeps to the folder that it opened, even if that's then moved and another table takes its name. The folder may be reached through a link, but a `heap` or `log` that's a link stops every command, and a `map` that's a link or a pipe can't be read or saved.
 - A writer keeps its claim while it's idle, until its input ends. Others may still read and delete rows in that page.
 - A script's last line is refused if it has no line break, since it may have been cut short. A carriage return is part of the row.

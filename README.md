@@ -36,6 +36,15 @@ A script's lines are `insert ROW`, `get ID`, `delete ID` and `sweep`. Each reque
 
 The exit code is 1 if a row was missing, a request was refused or a damaged page couldn't be listed or swept. It's 2 for a wrong command line, or a table that's missing, already there or in use. It's 3 if a file or the output failed, or the log is damaged. A request that then got no answer may or may not have been carried out. `scan` and `map` name each page that can't be read, and list all the others before they exit with 3.
 
+### Feeding `run` from `scan`
+```sh
+rowroom scan yard | awk '$2 == "done" { print "delete " $1 }' | rowroom run yard
+```
+The listing is the table as it stood before any of that run's requests, whichever end starts first. `run` leaves the table free until its first request, and `scan` lets go of it without waiting for its output to be read. These limits remain:
+- What a pipe or a terminal hasn't yet taken from `scan` or `map` stays in memory, which can be the whole listing. A file takes it at once, so list a table that's larger than memory into a file.
+- `run` waits 10 s for the table, so `scan` has to finish reading it within 10 s of the first request. If it doesn't, `run` exits with 2 and changes nothing. 200,000 of the largest rows, 1.6 GB, took under 3 s from the cache. For a slower scan, go through a file.
+- If another of that run's scripts sends a request before `scan` has the table, `scan` has to wait for the run, and may exit with 2.
+
 ## How it works
 - **`heap`** has pages of 8,192 bytes, each with a checksum and 8,176 bytes for rows. A row takes its size plus 8, and has up to 8,152 bytes, with no line break.
 - **`log`** has the commits since the last checkpoint. There's one when a command ends, and whenever the log or the changed pages reach 32 MiB, so the log passes that size by one request at most. Every command first finishes what a crash left there, and says if it drops a torn end. If the disk is too full for that, `get`, `scan` and `map` warn, and read the changes from the log.

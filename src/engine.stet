@@ -73,9 +73,17 @@ pub fn create(path: Path) {
 }
 
 pub fn open(path: Path, writer_count: Size, backlog: Backlog = heap.max_backlog) -> Engine {
+  open_found(find(path), writer_count, backlog)
+}
+
+// Takes the table in a folder that `find` returned.
+pub fn open_found(
+  take folder: io.Folder,
+  writer_count: Size,
+  backlog: Backlog = heap.max_backlog,
+) -> Engine {
   claim if succeeds { result.claims.size == writer_count }
 
-  folder = find(path)
   folder_lock = lock(folder)
   heap_file = heap.open(folder, backlog)
   with_map(folder, folder_lock, heap_file, writer_count)
@@ -90,7 +98,7 @@ pub fn open_to_read(path: Path) -> Engine {
 }
 
 // Opens a table's folder, but doesn't take the table.
-fn find(path: Path) -> io.Folder {
+pub fn find(path: Path) -> io.Folder {
   folder = io.Folder.open_to_edit(path) catch io.Error { reason: :missing | :not_folder, .. } {
     fail Refusal.no_table
   }

@@ -9,8 +9,8 @@ import ./row_id { RowId }
 import ./session { Request }
 import ./writers
 
-// Answers have one way out, which commits first.
-claim never uses io.write_stdout except [session.Session.send_answers]
+// Answers have one way out, which commits first. A listing has nothing to commit.
+claim never uses io.write_stdout except [session.Session.send_answers, listing.print]
 
 // Rows and pages only come and go by the two calls whose claims tie them to the map.
 claim never uses heap.HeapFile.insert except [engine.Engine.insert]

@@ -430,6 +430,18 @@ test "whatever fails, each answer that was printed stays true" with scenarios {
   })
 }
 
+test "whatever fails, a scan that exits with 0 has listed every row, in order" with scenarios {
+  with_table(() => {
+    rows = "abcdefghi".char_list().map(letter => "{letter}".repeat(8000))
+    _ = answer_and_kill(rows.map(row => "insert {row}"))
+    listed = List.filled_by(rows.size, page => "{page}:1 {rows[page]}\n").join("")
+
+    result = simulate(() => run_command("scan yard"))
+    if result.exit_code == 0 { expect result.stdout == listed }
+    expect run_command("scan yard").stdout == listed
+  })
+}
+
 test "whatever fails, a table is created whole or not at all" with scenarios {
   scenarios.run(main, autostart: false, () => {
     check_all_or_nothing("create yard", reads: ["scan yard"], ignored_files: ["yard/log"])

@@ -20,6 +20,10 @@ pub fn open(folder: Path, writer_count: Size, backlog: Backlog = heap.max_backlo
   Session { engine: engine.open(folder, writer_count, backlog) }
 }
 
+pub fn open_found(take folder: io.Folder, writer_count: Size) -> Session {
+  Session { engine: engine.open_found(folder, writer_count) }
+}
+
 // Answers gets, even on a full disk. Returns whether every row was found.
 pub fn get_all(folder: Path, ids: [RowId]) -> Bool {
   var opened = Session { engine: engine.open_to_read(folder) }

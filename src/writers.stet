@@ -3,6 +3,7 @@
 import io
 import queue { Queue }
 import tasks
+import ./engine
 import ./script { LineCutter }
 import ./session { Session }
 
@@ -43,12 +44,20 @@ fn next_input(edit reader: io.Reader) -> Input {
   :piece(piece else return :ended)
 }
 
-fn serve(folder: Path, writer_count: Size, wait: fn() -> tasks.Next<List<Arrival>>) -> Bool {
-  var opened = session.open(folder, writer_count)
+fn serve(path: Path, writer_count: Size, wait: fn() -> tasks.Next<List<Arrival>>) -> Bool {
+  folder = engine.find(path)
+
+  // The requests may come from a scan of this table, so it's left free until there's one. An input
+  // that ends before then was empty, and needs nothing done.
+  var next = wait()
+  while next is :ok(arrivals) and arrivals.all(arrival => arrival.input is :ended) { next = wait() }
+
+  var opened = session.open_found(folder, writer_count)
   var cutters = List.filled(writer_count, LineCutter.new())
-  while wait() is :ok(arrivals) {
+  while next is :ok(arrivals) {
     for arrival in arrivals { receive(edit opened, edit cutters[arrival.writer], arrival) }
     opened.flush()
+    next = wait()
   }
 
   opened.finish()
