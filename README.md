@@ -74,12 +74,17 @@ A proof can't see the disk. Sentences marked † hold if the heap file's bytes s
 **Proved of the log**
 - Answers are printed, and a checkpoint writes its pages, only after a commit has succeeded. A commit that has changes writes to the end of the log, and then syncs.
 - A checkpoint writes each changed page in its own place, as bytes that decode to that page, and syncs the heap file, all before it empties the log.
-- After each request that's carried out, the log and the changes that are waiting for it come to less than 32 MiB. So do the changed pages in memory.
+- After each request that `insert`, `delete`, `sweep` or `run` carries out, the log and the changes that are waiting for it come to less than 32 MiB. So do the changed pages in memory.
 
 **Only tested**
 - Answered requests survive kills, power cuts, torn writes and failed syncs, even during recovery, and during or after a checkpoint that a long `run` makes by itself. No proof covers what the log's commits hold, or how they're replayed.
 - An id that was printed isn't used for another row after a crash.
 - Recovery tells a torn last commit from damage to an earlier one, where that can be told. NOTES.md says where it can't.
+- Bytes that are dropped from the log are reported first, with their number.
+- On a full disk, `get`, `scan` and `map` show every answered change and lose none. A power cut doesn't undo what they showed, unless a sync has failed.
+- `scan` and `map` either list or report each page, whichever others are damaged or can't be read.
+- `scan` can feed `run`, and a scan into a file keeps none of its listing in memory.
+- A table whose heap file has gone gets no new one.
 - A table that's moved while it's open keeps its rows, and leaves alone the table that takes its name. The compiler checks that no table's file is opened by its path.
 - The log's size in the middle of a request.
 - A map file that's missing, short or unreadable doesn't stop a table from opening, and a checkpoint saves the map.
