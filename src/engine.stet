@@ -73,6 +73,8 @@ pub fn create(path: Path) {
 }
 
 pub fn open(path: Path, writer_count: Size, backlog: Backlog = heap.max_backlog) -> Engine {
+  claim if succeeds { result.claims.size == writer_count }
+
   open_found(find(path), writer_count, backlog)
 }
 

@@ -235,6 +235,7 @@ fn without_warnings(results: [CommandResult]) -> List<CommandResult> {
 }
 
 test "whatever stopped a writer, a full disk shows what a disk with space would" with scenarios {
+  set_time_limit(120s)
   with_table(() => {
     _ = run_command("insert yard {"a".repeat(8000)} leaves {"b".repeat(8000)}")
     row = "c".repeat(3000)
