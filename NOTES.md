@@ -34,7 +34,7 @@ A log that's lost, cut short, or damaged so that it looks torn is outside rules 
 - An insert also warns, sets the entry to zero and goes on if the disk fails to read a page that the map offers. It stops the command if that's the page that it has chosen.
 - `scan` and `map` say `page 3 can't be read` for each page that the disk fails to read, go on, and exit with 3, even if another page was damaged. A sweep, a get or a delete stops the command there, so that a brief fault is never taken for damage.
 - Damage to the log stops every command, unless it looks like a write that a crash tore. That's damage to the last commit, a log that's cut short, or damage to a commit's first 16 bytes with no whole commit after it. The commits from there on are dropped, and their ids may be given out again.
-- A command that finds bytes after the log's last whole commit, or after its header if there's none, says `dropped N bytes from the end of the log` on standard error before it changes the log. Its answers and exit code stay the same. A log that's cut exactly between commits has no such bytes, so it gets no warning.
+- A command that finds bytes after the log's last whole commit, or after its header if there's none, says `dropped N bytes from the end of the log` on standard error before it changes the log. Its answers and exit code stay the same, even if standard error can't be written. A log that's cut exactly between commits has no such bytes, so it gets no warning.
 - There's no command to rescue a table whose log is lost or damaged.
 - A table whose heap file has gone stops every command with 3, and no new one is made, unless no checkpoint had put a page in it.
 - After a crash or a failed checkpoint, a command needs enough disk space to copy the log and finish its checkpoint. Without it, `insert`, `delete`, `sweep` and `run` exit with 3.
