@@ -59,7 +59,8 @@ fn letters() -> Text { letters_in(engine.open("yard", 0)) }
 fn letters_in(opened: Engine) -> Text {
   var found = List<u8>()
   for position in 0..opened.heap.page_count {
-    opened.heap.with_page(position, page => page.each_row((_, row) => {
+    opened.heap.with_page(position, page => page.each_slot((_, slot) => {
+      :row(row) = slot else panic("no row has moved")
       expect row == row_of(row[0])
       found.push(row[0])
     }))

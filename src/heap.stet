@@ -7,7 +7,7 @@
 import bytes { Bytes }
 import io
 import ./log { WriteAheadLog }
-import ./page { Contents, Free, Page, Row, page_size }
+import ./page { Contents, Free, Page, Row, Slot, page_size }
 import ./row_id { RowId }
 
 // A checkpoint is due once the log is this large with its next commit, or the changed pages are.
@@ -98,10 +98,15 @@ pub spec fn HeapFile.room_at(self, saved: [u8], position: Size) -> Int {
   if @page_at(saved, position) is some(found) { page.room_beside(found.rows) } else { 0 }
 }
 
+// What a page keeps under an id, if it can be read.
+pub spec fn HeapFile.slot_at(self, saved: [u8], id: RowId) -> Slot? {
+  if id.page >= @page_count { return none }
+  (try @page_at(saved, id.page)).slot(id.number)
+}
+
 // The row that an id names, if its page can be read.
 pub spec fn HeapFile.row_at(self, saved: [u8], id: RowId) -> [u8]? {
-  if id.page >= @page_count { return none }
-  (try @page_at(saved, id.page)).row(id.number)
+  if @slot_at(saved, id) is some(:row(row)) { row } else { none }
 }
 
 // Whether every id, but for the one that's excepted, names just what it did in `was`.
@@ -179,7 +184,7 @@ fn HeapFile.replay(edit self, commit: [u8]) {
       :insert(position, row) => {
         edit target = @changed.get(position) else fail log.Damaged {}
         if page.footprint(row) > target.free() { fail log.Damaged {} }
-        _ = target.insert(row)
+        _ = target.insert(:row(row))
       }
       :delete(position, number) => {
         edit target = @changed.get(position) else fail log.Damaged {}
@@ -245,7 +250,11 @@ pub fn HeapFile.get(self, id: RowId) -> List<u8>? {
   }
 
   if id.page >= @page_count { return none }
-  @with_page(id.page, found => copy found.get(id.number))
+  @with_page(id.page, found => if found.get(id.number) is some(:row(row)) {
+    copy row
+  } else {
+    none
+  })
 }
 
 // Grows the file by an empty page.
@@ -288,7 +297,7 @@ pub fn HeapFile.insert(edit self, position: Size, row: [u8]) -> RowId {
         succeeds
           and result.number == was.next_number
           and @page_at(saved, position) == Contents {
-            rows: was.rows + [Row { number: result.number, bytes: row }],
+            rows: was.rows + [Row { number: result.number, slot: :row(row) }],
             next_number: was.next_number + 1,
           }
       } else {
@@ -306,7 +315,7 @@ pub fn HeapFile.insert(edit self, position: Size, row: [u8]) -> RowId {
   }
 
   if not @changed.has(position) { @start_changing(position, @read_saved(position)) }
-  number = @changed[position].insert(row)
+  number = @changed[position].insert(:row(row))
   @note(:insert(position, row))
   RowId { page: position, number }
 }

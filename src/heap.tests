@@ -16,10 +16,10 @@ fn write_two_rows() {
 fn rows(heap: HeapFile) -> List<Text> {
   var found = List<Text>()
   for position in 0..heap.page_count {
-    heap.with_page(
-      position,
-      each_page => each_page.each_row((_, row) => found.push(row.utf8_lossy())),
-    )
+    heap.with_page(position, each_page => each_page.each_slot((_, slot) => {
+      :row(row) = slot else panic("no row has moved")
+      found.push(row.utf8_lossy())
+    }))
   }
 
   found

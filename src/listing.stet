@@ -15,7 +15,8 @@ const piece_size = 32 << 10
 pub data Gaps { damaged: Size = 0, unreadable: Size = 0 }
 
 pub fn print_rows(take source: Engine) -> Gaps {
-  print_pages(source, (_, position, found, edit output) => found.each_row((number, row) => {
+  print_pages(source, (_, position, found, edit output) => found.each_slot((number, slot) => {
+    :row(row) = slot else return
     output.extend("{RowId { page: position, number }} ")
     output.extend(row)
     output.push('\n')

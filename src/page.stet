@@ -1,11 +1,14 @@
 // One page of the heap file. Its rows are packed end to end, so its free space is always in one
 // piece, and all of it can be used.
 //
-//     page:   checksum (4) | size of the records (4) | next row number (8) | records | zeros
-//     record: row number (6) and size (2), as one word | the row's bytes
+//     page:    checksum (4) | size of the records (4) | next row number (8) | records | zeros
+//     record:  row number (6) and tag (2), as one word | body
+//     tag:     the slot's kind (top 3 bits) and the body's size
+//     body:    the row's bytes, or for a forward, its guest's page (6) and number (6)
 //
 // Every number is little-endian.
 import crc
+import ./row_id { RowId }
 
 part proofs/page
 
@@ -13,6 +16,19 @@ pub const page_size = 8192
 const header_size = 16
 pub const capacity = page_size - header_size
 pub const row_overhead = 8
+
+// What a moved row keeps of its home page.
+pub const forward_footprint = row_overhead + 12
+
+// A row's tag is just its size, and a guest's is its size plus `guest_tag`.
+const guest_tag = 1 << 13
+const forward_tag = (2 << 13) + 12
+
+// What a page keeps under one number. A row that has moved is in two slots.
+pub type Slot =
+  | row(bytes: [u8])    // a row that's at home
+  | forward(to: RowId)  // where to find a row that has moved away
+  | guest(bytes: [u8])  // a row that has moved here, whose number in this page names no row
 
 // The number of bytes that a page has left.
 pub type Free = Int where 0 <= it <= capacity
@@ -26,8 +42,8 @@ pub type Page { pub readonly next_number: RowNumber = 1, pub readonly records: L
   claim are_numbered_below(rows_in(@records), @next_number)
   claim every method { keeps_ids((old self).contents(), @contents()) }
 
-// A row as the claims see it.
-pub spec data Row { number: Int, bytes: [u8] }
+// A row as the claims see it, or the part of a moved row that's in this page.
+pub spec data Row { number: Int, slot: Slot }
 
 pub spec fn Page.rows(self) -> [Row] { rows_in(@records) }
 
@@ -38,8 +54,8 @@ pub spec fn Page.contents(self) -> Contents {
   Contents { rows: @rows(), next_number: @next_number }
 }
 
-pub spec fn Contents.row(self, number: Int) -> [u8]? {
-  @rows[try @rows.find_where(row => row.number == number)].bytes
+pub spec fn Contents.slot(self, number: Int) -> Slot? {
+  @rows[try @rows.find_where(row => row.number == number)].slot
 }
 
 // Whether each number that a page had given out still means the same row, or else none.
@@ -55,7 +71,14 @@ pub proof fn ids_stay_kept(first: Contents, second: Contents, third: Contents) {
 }
 
 // The true free space of a page that has these rows, as README.md gives it.
-pub spec fn room_beside(rows: [Row]) -> Int { 8176 - rows.sum(row => 8 + row.bytes.size) }
+pub spec fn room_beside(rows: [Row]) -> Int { 8176 - rows.sum(row => room_for(row.slot)) }
+
+pub spec fn room_for(slot: Slot) -> Int {
+  match slot {
+    :row(bytes) | :guest(bytes) => 8 + bytes.size
+    :forward(_) => 20
+  }
+}
 
 // The rows in some records, as far as those are whole.
 spec fn rows_in(records: [u8]) -> [Row] {
@@ -76,25 +99,38 @@ spec fn are_whole(records: [u8]) -> Bool {
 }
 
 spec fn starts_with_record(records: [u8]) -> Bool {
-  records.size >= 8 and first_end(records) <= records.size
+  records.size >= 8
+    and first_end(records) <= records.size
+    and (records[1] < 64 or (records[1] == 64 and records[0] == 12))
 }
 
 spec fn first_end(records: [u8]) -> Int {
   require records.size >= 8
 
-  8 + records[0] + 256 * records[1]
+  8 + records[0] + 256 * (records[1] % 32)
 }
 
 spec fn first_row(records: [u8]) -> Row {
   require starts_with_record(records)
 
-  number = records[2]
-    + (records[3] << 8)
-    + (records[4] << 16)
-    + (records[5] << 24)
-    + (records[6] << 32)
-    + (records[7] << 40)
-  Row { number, bytes: records[8..first_end(records)] }
+  slot: Slot = match records[1] / 32 {
+    0 => :row(records[8..first_end(records)])
+    1 => :guest(records[8..first_end(records)])
+    else => :forward(RowId { page: six_bytes_at(records, 8), number: six_bytes_at(records, 14) })
+  }
+
+  Row { number: six_bytes_at(records, 2), slot }
+}
+
+spec fn six_bytes_at(records: [u8], at: Int) -> Int {
+  require 0 <= at, at + 6 <= records.size
+
+  records[at]
+    + (records[at + 1] << 8)
+    + (records[at + 2] << 16)
+    + (records[at + 3] << 24)
+    + (records[at + 4] << 32)
+    + (records[at + 5] << 40)
 }
 
 // The numbers rise, so no two rows have the same one.
@@ -110,6 +146,15 @@ data Record { number: Int, start: Size, end: Size }
 // The space that a row takes in a page.
 pub fn footprint(row: [u8]) -> Int { row_overhead + row.size }
 
+pub fn Slot.footprint(self) -> Int {
+  claim result == room_for(self)
+
+  match self {
+    :row(bytes) | :guest(bytes) => footprint(bytes)
+    :forward(_) => forward_footprint
+  }
+}
+
 pub fn Page.empty() -> Page { Page {} }
 
 pub fn Page.free(self) -> Free {
@@ -119,49 +164,75 @@ pub fn Page.free(self) -> Free {
   capacity - @records.size
 }
 
-// Adds a row, and returns its number.
-pub fn Page.insert(edit self, row: [u8]) -> Int {
-  require footprint(row) <= @free()
-  claim @free() == (old self).free() - footprint(row)
-  claim @records.starts_with(old @records) and @records.ends_with(row)
+// Adds a slot, and returns its number.
+pub fn Page.insert(edit self, slot: Slot) -> Int {
+  require slot.footprint() <= @free()
+  claim @free() == (old self).free() - room_for(slot)
+  claim @records.starts_with(old @records)
+  claim if slot is :row(bytes) | :guest(bytes) { @records.ends_with(bytes) }
   claim result == old @next_number and @next_number == result + 1
-  claim @rows() == (old self).rows() + [Row { number: result, bytes: row }]
-  claim (old self).contents().row(result) is none and @contents().row(result) == row
+  claim @rows() == (old self).rows() + [Row { number: result, slot }]
+  claim (old self).contents().slot(result) is none and @contents().slot(result) == slot
   claim every other: Int {
-    other == result or @contents().row(other) == (old self).contents().row(other)
+    other == result or @contents().slot(other) == (old self).contents().slot(other)
   }
 
   number = @next_number
   spec before = @records
-  @records.put_le64(u64((number << 16) + row.size))
-  @records.extend(row)
+  put_record(edit @records, number, slot)
   @next_number += 1
-  proof {
-    added = @records[before.size..]
-    prove first_end(added) == added.size
-    prove are_whole(added) and rows_in(added) == [Row { number, bytes: row }]
-    joined(before, added)
-  }
-
+  proof joined(before, @records[before.size..])
   number
 }
 
-pub fn Page.get(self, number: Int) -> [u8]? {
-  claim (result is none) == every row in @rows() { row.number != number }
-  claim every row in @rows() { row.number != number or result == row.bytes }
+fn put_record(edit records: List<u8>, number: RowNumber, slot: Slot) {
+  require slot.footprint() <= capacity
+  claim records.starts_with(old records) and records.size == old records.size + room_for(slot)
+  claim if slot is :row(bytes) | :guest(bytes) { records.ends_with(bytes) }
+  claim are_whole(records[old records.size..])
+  claim rows_in(records[old records.size..]) == [Row { number, slot }]
 
-  @row_in(try @find(number))
+  tag = match slot {
+    :row(bytes) => bytes.size
+    :guest(bytes) => guest_tag + bytes.size
+    :forward(_) => forward_tag
+  }
+
+  records.put_le64(u64((number << 16) + tag))
+  match slot {
+    :row(bytes) | :guest(bytes) => records.extend(bytes)
+    :forward(to) => {
+      put_le48(edit records, to.page)
+      put_le48(edit records, to.number)
+    }
+  }
 }
 
-// Returns false if there's no such row.
+fn put_le48(edit records: List<u8>, number: Size) {
+  records.put_le32(u32.wrap(number))
+  records.put_le16(u16(number >> 32))
+}
+
+fn load_le48(records: [u8], at: Size) -> Size {
+  Int(records.load_le32(at)) + (Int(records.load_le16(at + 4)) << 32)
+}
+
+pub fn Page.get(self, number: Int) -> Slot? {
+  claim (result is none) == every row in @rows() { row.number != number }
+  claim every row in @rows() { row.number != number or result == row.slot }
+
+  slot_in(@records, try @find(number))
+}
+
+// Returns false if there's no such slot.
 pub fn Page.delete(edit self, number: Int) -> Bool {
   claim @next_number == old @next_number
   claim result == any row in (old self).rows() { row.number == number }
   claim @rows() == (old self).rows().filter(row => row.number != number)
   claim result or self == old self
-  claim @contents().row(number) is none
+  claim @contents().slot(number) is none
   claim every other: Int {
-    other == number or @contents().row(other) == (old self).contents().row(other)
+    other == number or @contents().slot(other) == (old self).contents().slot(other)
   }
 
   record = @find(number) else return false
@@ -176,16 +247,22 @@ pub fn Page.delete(edit self, number: Int) -> Bool {
   true
 }
 
-// Visits the rows in the order of their numbers.
-pub fn Page.each_row<E>(self, visit: fn(Int, [u8]) fails E) {
+// Visits the slots in the order of their numbers.
+pub fn Page.each_slot<E>(self, visit: fn(Int, Slot) fails E) {
   var at = 0
   while record_at(@records, at) is some(record) {
-    visit(record.number, @row_in(record))
+    visit(record.number, slot_in(@records, record))
     at = record.end
   }
 }
 
-fn Page.row_in(self, record: Record) -> [u8] { @records[record.start + row_overhead..record.end] }
+fn slot_in(records: [u8], record: Record) -> Slot {
+  tag = records.load_le16(record.start)
+  body = records[record.start + row_overhead..record.end]
+  if tag < guest_tag { return :row(body) }
+  if tag != forward_tag { return :guest(body) }
+  :forward(RowId { page: load_le48(body, 0), number: load_le48(body, 6) })
+}
 
 fn Page.find(self, number: Int) -> Record? {
   claim if result is some(record) {
@@ -224,7 +301,9 @@ fn record_at(records: [u8], start: Size) -> Record? {
   }
 
   word = try records.le64(start)
-  end = start + row_overhead + Int(word & 0xffff)
+  tag = Int(word & 0xffff)
+  if tag >= 2 * guest_tag and tag != forward_tag { return none }
+  end = start + row_overhead + tag % guest_tag
   if end > records.size { return none }
   Record { number: Int(word >> 16), start, end }
 }

@@ -1,22 +1,46 @@
-type Step = insert(size: RowSize, filler: u8) | delete(Number) | reread
+type Step = insert(Sample) | delete(Number) | reread
 type RowSize = Int where 0 <= it <= 3000
 type Number = Int where 0 <= it <= 6
 
-fn Page.listed(self) -> List<(Int, List<u8>)> {
-  var rows = List<(Int, List<u8>)>()
-  @each_row((number, row) => rows.push((number, copy row)))
-  rows
+// A slot that owns its bytes.
+type Sample = row(RowSize, filler: u8) | guest(RowSize, filler: u8) | forward(Wide, Wide)
+type Wide = Int where 0 <= it < 1 << 48
+
+fn Sample.size(self) -> Int {
+  match self {
+    :row(size, _) | :guest(size, _) => size + 8
+    :forward(_, _) => 20
+  }
 }
 
-test "a page agrees with a plain list of rows" (steps: List<Step>) {
-  var page = Page.empty(), model = List<(Int, List<u8>)>(), inserts = 0
+fn Sample.with_slot(self, use: fn(Slot)) {
+  match self {
+    :row(size, filler) => use(:row(List.filled(size, filler)))
+    :guest(size, filler) => use(:guest(List.filled(size, filler)))
+    :forward(page, number) => use(:forward(RowId { page, number }))
+  }
+}
+
+fn Page.expect_slots(self, model: [(Int, Sample)]) {
+  var seen = 0
+  @each_slot((number, slot) => {
+    expect number == model[seen].0 and @get(number) == slot
+    model[seen].1.with_slot(expected => { expect slot == expected })
+    seen += 1
+  })
+
+  expect seen == model.size
+  expect @free() == 8176 - model.sum(entry => entry.1.size())
+}
+
+test "a page agrees with a plain list of slots" (steps: List<Step>) {
+  var page = Page.empty(), model = List<(Int, Sample)>(), inserts = 0
   for step in steps {
     match step {
-      :insert(size, filler) => if size + 8 <= page.free() {
-        row = List.filled(size, filler)
+      :insert(sample) => if sample.size() <= page.free() {
         inserts += 1
-        expect page.insert(row) == inserts
-        model.push((inserts, row))
+        sample.with_slot(slot => { expect page.insert(slot) == inserts })
+        model.push((inserts, sample))
       }
       :delete(number) => {
         expect page.delete(number) == model.any(entry => entry.0 == number)
@@ -26,15 +50,13 @@ test "a page agrees with a plain list of rows" (steps: List<Step>) {
       :reread => page = decode(3, page.encode(3)) else panic("a page didn't read back")
     }
 
-    expect page.listed() == model
-    expect page.free() == 8176 - model.sum(entry => 8 + entry.1.size)
-    for (number, row) in model { expect page.get(number) == row[..] }
+    page.expect_slots(model)
   }
 }
 
 test "a page can be filled to its last byte" {
   var page = Page.empty()
-  for _ in 0..1022 { _ = page.insert("") }
+  for _ in 0..1022 { _ = page.insert(:row("")) }
   expect page.free() == 0
   expect page.encode(0).size == page_size
   expect decode(0, page.encode(0)) == page
@@ -42,7 +64,7 @@ test "a page can be filled to its last byte" {
 
 test "a page that's changed, cut short, misplaced or blank is refused" {
   var page = Page.empty()
-  _ = page.insert("lift MSKU1")
+  _ = page.insert(:row("lift MSKU1"))
   image = page.encode(7)
   expect decode(7, image) == page
   expect decode(8, image) is none
@@ -64,9 +86,28 @@ fn image_of(next_number: u64, records: [u8]) -> List<u8> {
 
 test "a page with a good checksum and bad records is refused" {
   var page = Page.empty()
-  _ = page.insert("lift MSKU1")
+  _ = page.insert(:row("lift MSKU1"))
   expect decode(0, image_of(2, page.records)) == page
   expect decode(0, image_of(2, page.records[..12])) is none
   expect decode(0, image_of(1, page.records)) is none
   expect decode(0, image_of(2, page.records + page.records)) is none
+}
+
+test "a record's tag says what it holds, and a row's is its size, as it was before rows moved" {
+  body = "ab\0\0\0\0cd\0\0\0\0"
+  (tag, expected) = each<(u16, Slot?)>(
+    (0x000c, :row(body)),
+    (0x200c, :guest(body)),
+    (0x400c, :forward(RowId { page: 0x6261, number: 0x6463 })),
+    (0x600c, none),
+    (0x800c, none),
+  )
+
+  found = decode(0, image_of(2, concat([tag.le_bytes(), [1, 0, 0, 0, 0, 0], body])))
+  expect (found is none) == (expected is none)
+  if found is some(page) { expect page.get(1) == expected }
+}
+
+test "a forward that's the wrong size is refused" {
+  expect decode(0, image_of(2, [0, 0x40, 1, 0, 0, 0, 0, 0])) is none
 }

@@ -38,7 +38,8 @@ fn work() {
 fn rows_in(source: Engine) -> List<(RowId, u8)> {
   var rows = List<(RowId, u8)>()
   for position in 0..source.heap.page_count {
-    source.heap.with_page(position, found => found.each_row((number, row) => {
+    source.heap.with_page(position, found => found.each_slot((number, slot) => {
+      :row(row) = slot else panic("no row has moved")
       expect row == row_of(row[0])
       rows.push((RowId { page: position, number }, row[0]))
     }))

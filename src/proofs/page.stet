@@ -11,7 +11,7 @@ spec fn is_record(records: [u8], record: Record) -> Bool {
 proof fn whole_size(records: [u8]) {
   require are_whole(records)
   decreases records.size
-  claim rows_in(records).sum(row => 8 + row.bytes.size) == records.size
+  claim rows_in(records).sum(row => room_for(row.slot)) == records.size
 
   if starts_with_record(records) { whole_size(records[first_end(records)..]) }
 }
