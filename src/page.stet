@@ -40,7 +40,7 @@ pub type Page { pub readonly next_number: RowNumber = 1, pub readonly records: L
   where records.size <= capacity
   claim are_whole(@records)
   claim are_numbered_below(rows_in(@records), @next_number)
-  claim every method { keeps_ids((old self).contents(), @contents()) }
+  claim every method except [replace] { keeps_ids((old self).contents(), @contents()) }
 
 // A row as the claims see it, or the part of a moved row that's in this page.
 pub spec data Row { number: Int, slot: Slot }
@@ -223,6 +223,25 @@ pub fn Page.get(self, number: Int) -> Slot? {
 
   slot_in(@records, try @find(number))
 }
+
+// Changes what a number stands for. Its slot has to be there, and the new one has to fit.
+pub fn Page.replace(edit self, number: Int, slot: Slot) {
+  claim @next_number == old @next_number
+  claim (old self).contents().slot(number) is some(was)
+    and @free() == (old self).free() + room_for(was) - room_for(slot)
+  claim @contents().slot(number) == slot
+  claim every other: Int {
+    other == number or @contents().slot(other) == (old self).contents().slot(other)
+  }
+
+  record = @find(number) else panic("only a slot that's there is replaced")
+  var replacement = List<u8>()
+  put_record(edit replacement, number, slot)
+  @records.replace_range(record.start, record.end, replacement)
+}
+
+// The most that a number's slot could take, if it has one.
+pub fn Page.room_to_replace(self, number: Int) -> Int? { @free() + (try @get(number)).footprint() }
 
 // Returns false if there's no such slot.
 pub fn Page.delete(edit self, number: Int) -> Bool {

@@ -1,4 +1,4 @@
-type Step = insert(Sample) | delete(Number) | reread
+type Step = insert(Sample) | replace(Number, Sample) | delete(Number) | reread
 type RowSize = Int where 0 <= it <= 3000
 type Number = Int where 0 <= it <= 6
 
@@ -42,6 +42,14 @@ test "a page agrees with a plain list of slots" (steps: List<Step>) {
         sample.with_slot(slot => { expect page.insert(slot) == inserts })
         model.push((inserts, sample))
       }
+      :replace(number, sample) => if model.find_where(entry => entry.0 == number) is some(at) {
+        room = page.free() + model[at].1.size()
+        expect page.room_to_replace(number) == room
+        if sample.size() <= room {
+          sample.with_slot(slot => page.replace(number, slot))
+          model[at] = (number, sample)
+        }
+      }
       :delete(number) => {
         expect page.delete(number) == model.any(entry => entry.0 == number)
         expect page.get(number) is none
@@ -60,6 +68,16 @@ test "a page can be filled to its last byte" {
   expect page.free() == 0
   expect page.encode(0).size == page_size
   expect decode(0, page.encode(0)) == page
+}
+
+test "a row in the middle can grow to the page's last byte, and keeps its place" {
+  var page = Page.empty()
+  for row in ["a".repeat(3000), "b", "c".repeat(3000)] { _ = page.insert(:row(row)) }
+  expect page.room_to_replace(2) == 2160 and page.room_to_replace(4) is none
+
+  page.replace(2, :row("x".repeat(2152)))
+  page.expect_slots([(1, :row(3000, 'a')), (2, :row(2152, 'x')), (3, :row(3000, 'c'))])
+  expect page.free() == 0 and page.next_number == 4
 }
 
 test "a page that's changed, cut short, misplaced or blank is refused" {
