@@ -209,7 +209,7 @@ pub fn Engine.insert(edit self, writer: Size, row: [u8]) -> RowId {
   needed = Room.of(page.footprint(row)) else fail RowTooLarge {}
   position = @claim_room(writer, needed)
   id = @heap.insert(position, row)
-  @map.record(position, @heap.free(position))
+  @set_entry(position)
   id
 }
 
@@ -358,10 +358,14 @@ pub fn Engine.delete(edit self, id: RowId) -> Bool {
     (succeeds and result and other == id.page) or @map.entries[other] == (old @map.entries)[other]
   }
 
-  if not @heap.delete(id) { return false }
-  @map.record(id.page, @heap.free(id.page))
+  place = @heap.delete(id) else return false
+  @set_entry(id.page)
+  if place != id { @set_entry(place.page) }
   true
 }
+
+// Sets the entry of a page that has just changed.
+fn Engine.set_entry(edit self, position: Size) { @map.record(position, @heap.free(position)) }
 
 pub fn Engine.commit(edit self) { @heap.commit() }
 

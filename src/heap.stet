@@ -3,6 +3,9 @@
 // A changed page stays in memory until the next checkpoint. Its first change logs the whole page,
 // so recovery never has to read a page that a crash may have torn.
 //
+// A row that has moved is a guest in another page, and its home has a forward that leads straight
+// there. Both sides of a move are changed with no commit between them.
+//
 // After an `io.Error`, drop the heap. Opening it again recovers every commit that succeeded.
 import bytes { Bytes }
 import io
@@ -20,6 +23,8 @@ type Change =
   | image(position: Size, contents: [u8])
   | insert(position: Size, row: [u8])
   | delete(position: Size, number: Size)
+  | insert_guest(position: Size, row: [u8])
+  | replace(position: Size, number: Size, slot: Slot)
 
 Change is Bytes { is_saved = true }
 
@@ -44,8 +49,9 @@ pub type HeapFile {
   uncommitted: List<u8> = [],        // encoded changes
 }
   // No page is lost, and an id that was given out never comes to name another row. A checkpoint
-  // writes the file, so it has claims of its own, and `replay` is only tested.
-  claim every pub method except [checkpoint] {
+  // writes the file and an update changes a row, so they have claims of their own. `replay` is only
+  // tested.
+  claim every pub method except [checkpoint, update] {
     @page_count >= old @page_count and every saved: List<u8> {
       if @reads_as(saved) {
         every position in 0..old @page_count {
@@ -104,9 +110,17 @@ pub spec fn HeapFile.slot_at(self, saved: [u8], id: RowId) -> Slot? {
   (try @page_at(saved, id.page)).slot(id.number)
 }
 
-// The row that an id names, if its page can be read.
+// The row that an id names, if its pages can be read.
 pub spec fn HeapFile.row_at(self, saved: [u8], id: RowId) -> [u8]? {
-  if @slot_at(saved, id) is some(:row(row)) { row } else { none }
+  match try @slot_at(saved, id) {
+    :row(row) => row
+    :forward(to) => if to.page != id.page and @slot_at(saved, to) is some(:guest(row)) {
+      row
+    } else {
+      none
+    }
+    :guest(_) => none
+  }
 }
 
 // Whether every id, but for the one that's excepted, names just what it did in `was`.
@@ -181,10 +195,13 @@ fn HeapFile.replay(edit self, commit: [u8]) {
         @changed[position] = page.decode(position, contents) else fail log.Damaged {}
         if position == @page_count { @page_count += 1 }
       }
-      :insert(position, row) => {
+      :insert(position, row) => @replay_insert(position, :row(row))
+      :insert_guest(position, row) => @replay_insert(position, :guest(row))
+      :replace(position, number, slot) => {
         edit target = @changed.get(position) else fail log.Damaged {}
-        if page.footprint(row) > target.free() { fail log.Damaged {} }
-        _ = target.insert(:row(row))
+        room = target.room_to_replace(number) else fail log.Damaged {}
+        if slot.footprint() > room { fail log.Damaged {} }
+        target.replace(number, slot)
       }
       :delete(position, number) => {
         edit target = @changed.get(position) else fail log.Damaged {}
@@ -192,6 +209,12 @@ fn HeapFile.replay(edit self, commit: [u8]) {
       }
     }
   }
+}
+
+fn HeapFile.replay_insert(edit self, position: Size, slot: Slot) {
+  edit target = @changed.get(position) else fail log.Damaged {}
+  if slot.footprint() > target.free() { fail log.Damaged {} }
+  _ = target.insert(slot)
 }
 
 // Shows `look` the page as it is now, with changes that aren't committed yet.
@@ -250,11 +273,48 @@ pub fn HeapFile.get(self, id: RowId) -> List<u8>? {
   }
 
   if id.page >= @page_count { return none }
-  @with_page(id.page, found => if found.get(id.number) is some(:row(row)) {
-    copy row
-  } else {
-    none
+  @with_page(id.page, home => match try home.get(id.number) {
+    :row(row) => copy row
+    :forward(to) => @follow(id, to).row
+    :guest(_) => none
   })
+}
+
+// A row that has moved, and the true free space of the page that it's in.
+pub data Guest { row: List<u8>, free: Free }
+
+// Reads the page that an id's forward leads to. A forward that leads nowhere counts as damage to
+// the page that it's in.
+pub fn HeapFile.follow(self, id: RowId, to: RowId) -> Guest {
+  broken = DamagedPage { position: id.page }
+  if to.page >= @page_count or to.page == id.page { fail broken }
+
+  @with_page(to.page, host => {
+    some(:guest(row)) = host.get(to.number) else fail broken
+    Guest { row, free: host.free() }
+  })
+}
+
+// Where a row's bytes lie. Each room is a page's free space, plus what the row takes of that page.
+pub data Location { place: RowId, room_in_place: Int, room_at_home: Int }
+
+// Returns none if there's no such row.
+pub fn HeapFile.locate(self, id: RowId) -> Location? {
+  if id.page >= @page_count { return none }
+  @with_page(id.page, home => @locate_from(home, id))
+}
+
+fn HeapFile.locate_from(self, home: Page, id: RowId) -> Location? {
+  slot = try home.get(id.number)
+  room_at_home = home.free() + slot.footprint()
+  match slot {
+    :row(_) => Location { place: id, room_in_place: room_at_home, room_at_home }
+    :forward(to) => {
+      guest = @follow(id, to)
+      Location { place: to, room_in_place: guest.free + page.footprint(guest.row), room_at_home }
+    }
+    :guest(_) => none
+  }
 }
 
 // Grows the file by an empty page.
@@ -314,58 +374,101 @@ pub fn HeapFile.insert(edit self, position: Size, row: [u8]) -> RowId {
     }
   }
 
-  if not @changed.has(position) { @start_changing(position, @read_saved(position)) }
+  @hold(position)
   number = @changed[position].insert(:row(row))
   @note(:insert(position, row))
   RowId { page: position, number }
 }
 
-// Returns false if there's no such row.
-pub fn HeapFile.delete(edit self, id: RowId) -> Bool {
+// Gives a row new bytes in the page at `position`, which must have room for them. `place` is where
+// `locate` found the old ones. If the row leaves home, that must have room for a forward.
+pub fn HeapFile.update(edit self, id: RowId, place: RowId, position: Size, row: [u8]) {
+  // Every read comes before the first change, so that a failure can't leave half of a move.
+  @hold(place.page)
+  if position == place.page {
+    @replace(place, if place == id { :row(row) } else { :guest(row) })
+    return
+  }
+
+  @hold(id.page)
+  @hold(position)
+  if position == id.page {
+    @replace(id, :row(row))
+  } else {
+    @replace(id, :forward(@insert_guest(position, row)))
+  }
+
+  if place != id { @remove(place) }
+}
+
+// Returns where the row's bytes lay, or none if there's no such row.
+pub fn HeapFile.delete(edit self, id: RowId) -> RowId? {
   claim @page_count == old @page_count
 
   // The row goes, its number stays used, and nothing else changes.
   claim never uses files except [files.read]
   claim @name() == old @name()
-  claim if fails or not result { identical(self, old self) }
-  claim if succeeds and result { id.page < @page_count }
+  claim if fails or result is none { identical(self, old self) }
+  claim if succeeds and result is some(place) { id.page < @page_count and place.page < @page_count }
   claim every saved: List<u8> {
     every other in 0..@page_count {
-      other == id.page or @page_at(saved, other) == (old self).page_at(saved, other)
+      other == id.page
+        or (succeeds and other == result?.page)
+        or @page_at(saved, other) == (old self).page_at(saved, other)
     }
   }
 
   claim every saved: List<u8> {
-    if @reads_as(saved) and id.page < @page_count and not fails io.Error(_) {
-      if (old self).page_at(saved, id.page) is some(was) {
-        succeeds
-          and result == was.rows.any(row => row.number == id.number)
-          and @page_at(saved, id.page)
-            == Contents { ..was, rows: was.rows.filter(row => row.number != id.number) }
-      } else {
-        fails DamagedPage
-      }
+    if @reads_as(saved) and id.page < @page_count and succeeds {
+      (old self).page_at(saved, id.page) is some(was)
+        and (result is none
+          or @page_at(saved, id.page)
+            == Contents { ..was, rows: was.rows.filter(row => row.number != id.number) })
     }
   }
 
   claim every saved: List<u8> {
     if succeeds and @reads_as(saved) {
-      result == ((old self).row_at(saved, id) is not none)
+      (result is none) == ((old self).row_at(saved, id) is none)
         and @row_at(saved, id) is none
         and @has_rows_of(old self, saved, excepted: id)
     }
   }
 
-  if id.page >= @page_count { return false }
-  if not @changed.has(id.page) {
-    saved = @read_saved(id.page)
-    if saved.get(id.number) is none { return false }
-    @start_changing(id.page, saved)
+  if id.page >= @page_count { return none }
+  saved_home = if @changed.has(id.page) { none } else { @read_saved(id.page) }
+  found = if saved_home is some(home) { @locate_from(home, id) } else { @locate(id) }
+  place = (try found).place
+  if place != id {
+    @hold(place.page)
+    @remove(place)
   }
 
-  if not @changed[id.page].delete(id.number) { return false }
-  @note(:delete(id.page, id.number))
-  true
+  if take saved_home is some(home) { @start_changing(id.page, home) }
+  @remove(id)
+  place
+}
+
+// Brings a page into memory, where a change to it can't fail.
+fn HeapFile.hold(edit self, position: Size) {
+  if not @changed.has(position) { @start_changing(position, @read_saved(position)) }
+}
+
+// These three change a page that's held.
+fn HeapFile.insert_guest(edit self, position: Size, row: [u8]) -> RowId {
+  number = @changed[position].insert(:guest(row))
+  @note(:insert_guest(position, row))
+  RowId { page: position, number }
+}
+
+fn HeapFile.replace(edit self, at: RowId, slot: Slot) {
+  @changed[at.page].replace(at.number, slot)
+  @note(:replace(at.page, at.number, slot))
+}
+
+fn HeapFile.remove(edit self, at: RowId) {
+  if not @changed[at.page].delete(at.number) { panic("only a slot that's there is removed") }
+  @note(:delete(at.page, at.number))
 }
 
 fn HeapFile.start_changing(edit self, position: Size, take current: Page) {

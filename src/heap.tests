@@ -4,6 +4,8 @@ with Fs, Disk, FileInfo, FileControl = FakeDisk.new()
 
 fn here() -> io.Folder { io.Folder.open_to_edit(".") }
 
+const one = RowId { page: 0, number: 1 }
+
 // Page 0 gets the rows "one" and "two".
 fn write_two_rows() {
   create(here())
@@ -16,9 +18,8 @@ fn write_two_rows() {
 fn rows(heap: HeapFile) -> List<Text> {
   var found = List<Text>()
   for position in 0..heap.page_count {
-    heap.with_page(position, each_page => each_page.each_slot((_, slot) => {
-      :row(row) = slot else panic("no row has moved")
-      found.push(row.utf8_lossy())
+    heap.with_page(position, each_page => each_page.each_slot((number, _) => {
+      if heap.get(RowId { page: position, number }) is some(row) { found.push(row.utf8_lossy()) }
     }))
   }
 
@@ -28,7 +29,7 @@ fn rows(heap: HeapFile) -> List<Text> {
 test "a power cut keeps what was committed, and nothing else" {
   write_two_rows()
   var heap = open(here())
-  expect heap.delete(RowId { page: 0, number: 1 })
+  expect heap.delete(one) == one
   heap.add_page()
   expect heap.insert(1, "three") == RowId { page: 1, number: 1 }
   heap.commit()
@@ -72,7 +73,8 @@ test "an id that names no row changes nothing" {
     RowId { page: 1, number: 1 },
   )
   expect heap.get(id) is none
-  expect not heap.delete(id)
+  expect heap.locate(id) is none
+  expect heap.delete(id) is none
   expect heap.uncommitted.is_empty()
 }
 
@@ -101,7 +103,7 @@ test "a page that the file has lost the end of is damaged" {
 test "an id isn't given out again after a crash, even if its row came and went in one commit" {
   write_two_rows()
   var heap = open(here())
-  expect heap.delete(heap.insert(0, "three"))
+  expect heap.delete(heap.insert(0, "three")) is not none
   if each(false, true) { heap.checkpoint(here()) } else { heap.commit() }
 
   Disk.restart(each(0..3))
@@ -117,13 +119,18 @@ test "a commit that doesn't fit its pages is refused, and the heap file is left 
   _ = heap.insert(0, "three")
   empty = Page.empty()
   too_large = List.filled(8152, u8(0))
-  match each(0..7) {
+  match each(0..12) {
     0 => heap.note(:image(2, empty.encode(2)))
     1 => heap.note(:image(1, empty.encode(0)))
     2 => heap.note(:insert(1, "four"))
     3 => heap.note(:insert(0, too_large))
     4 => heap.note(:delete(1, 1))
     5 => heap.note(:delete(0, 4))
+    6 => heap.note(:insert_guest(1, "four"))
+    7 => heap.note(:insert_guest(0, too_large))
+    8 => heap.note(:replace(1, 1, :row("four")))
+    9 => heap.note(:replace(0, 4, :row("four")))
+    10 => heap.note(:replace(0, 1, :row(too_large)))
     else => heap.uncommitted.push(0xff)
   }
 
@@ -142,4 +149,85 @@ test "a reader does without a heap file that it can't make, if the log has every
 
   Fs.fullness = :full
   expect rows(open_to_read(here())) == ["one"]
+}
+
+// The same two rows, but the first has become "moved", in page 1. Page 2 is empty.
+fn with_moved_row() -> HeapFile {
+  write_two_rows()
+  var heap = open(here())
+  for _ in 0..2 { heap.add_page() }
+  heap.update(one, one, 1, "moved")
+  heap.checkpoint(here())
+  heap
+}
+
+const guest = RowId { page: 1, number: 1 }
+
+fn free_space(heap: HeapFile) -> List<Int> { List.filled_by(heap.page_count, at => heap.free(at)) }
+
+test "a moved row takes room in two pages, and only its own id names it" {
+  var heap = with_moved_row()
+  expect heap.get(one) == "moved".bytes
+  expect heap.locate(one) == Location { place: guest, room_in_place: 8176, room_at_home: 8165 }
+  expect free_space(heap) == [8145, 8163, 8176]
+  expect heap.get(guest) is none and heap.locate(guest) is none and heap.delete(guest) is none
+
+  expect heap.delete(one) == guest
+  expect free_space(heap) == [8165, 8176, 8176]
+}
+
+test "a moved row goes home, stays or moves on, and a power cut keeps that" {
+  var heap = with_moved_row()
+  (position, expected) =
+    each((0, [8153, 8176, 8176]), (1, [8145, 8164, 8176]), (2, [8145, 8176, 8164]))
+  heap.update(one, guest, position, "lift")
+  heap.commit()
+
+  Disk.restart(each(0..3))
+  reopened = open(here())
+  expect rows(reopened) == ["lift", "two"]
+  expect free_space(reopened) == expected
+}
+
+test "a get reads two pages, however often its row has moved" {
+  var heap = with_moved_row()
+  for position in [2, 1, 2] {
+    found = heap.locate(one) else panic("the row should be there")
+    heap.update(one, found.place, position, "moved again")
+  }
+
+  heap.checkpoint(here())
+  reads = Disk.read_at.calls.size
+  expect heap.get(one) == "moved again".bytes
+  expect Disk.read_at.calls.size == reads + 2
+}
+
+test "damage to either of a moved row's pages is reported, and changes nothing" {
+  var heap = with_moved_row()
+  position = each(0, 1)
+  heap.open_file().write_at(position * page_size + 25, "?")
+  expect heap.get(one) fails DamagedPage { position }
+  expect heap.locate(one) fails DamagedPage { position }
+  expect heap.delete(one) fails DamagedPage { position }
+  expect heap.uncommitted.is_empty()
+}
+
+test "a move that can't read one of its three pages leaves the row as it was" {
+  var heap = with_moved_row()
+  Fs.failing_calls = [each(0..3)]
+  expect heap.update(one, guest, 2, "lift") fails io.Error { .. }
+  expect rows(heap) == ["moved", "two"] and free_space(heap) == [8145, 8163, 8176]
+}
+
+test "a forward that leads to no guest is damage, and reaches no other row" {
+  var heap = with_moved_row()
+  other = heap.insert(2, "three")
+  heap.hold(0)
+  heap.replace(
+    one,
+    :forward(each(one, other, RowId { page: 1, number: 2 }, RowId { page: 3, number: 1 })),
+  )
+  expect heap.get(one) fails DamagedPage { position: 0 }
+  expect heap.delete(one) fails DamagedPage { position: 0 }
+  expect heap.get(other) == "three".bytes
 }
