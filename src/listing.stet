@@ -11,21 +11,52 @@ import ./row_id { RowId }
 // Output is passed on once there are this many bytes of it.
 const piece_size = 32 << 10
 
-// The pages that a listing had to leave out.
-pub data Gaps { damaged: Size = 0, unreadable: Size = 0 }
+// The pages that a listing needed and had to do without.
+pub data Gaps { damaged: Set<Size> = Set(), unreadable: Set<Size> = Set() }
 
+// Reports a page once, however many rows have moved there.
+fn Gaps.report_damaged(edit self, damage: DamagedPage) {
+  if not @has(damage.position) { Log.line("rowroom: {damage}") }
+  @damaged.add(damage.position)
+}
+
+fn Gaps.report_unreadable(edit self, position: Size) {
+  if not @has(position) { Log.line("rowroom: page {position} can't be read") }
+  @unreadable.add(position)
+}
+
+fn Gaps.has(self, position: Size) -> Bool { @damaged.has(position) or @unreadable.has(position) }
+
+// Lists a moved row when it comes to the row's home, so that the ids are in order.
 pub fn print_rows(take source: Engine) -> Gaps {
-  print_pages(source, (_, position, found, edit output) => found.each_slot((number, slot) => {
-    :row(row) = slot else return
-    output.extend("{RowId { page: position, number }} ")
-    output.extend(row)
-    output.push('\n')
-  }))
+  print_pages(source, (listed, position, found, edit gaps, add_line) => {
+    found.each_slot((number, slot) => {
+      id = RowId { page: position, number }
+      match slot {
+        :row(row) => add_line("{id}", row)
+        :forward(to) => if moved_row(listed, id, to, edit gaps) is some(row) {
+          add_line("{id}", row)
+        }
+        :guest(_) => {}
+      }
+    })
+  })
+}
+
+fn moved_row(source: Engine, id: RowId, to: RowId, edit gaps: Gaps) -> List<u8>? {
+  source.heap.follow(id, to).row catch e {
+    match e {
+      DamagedPage(damage) => gaps.report_damaged(damage)
+      io.Error(_) => gaps.report_unreadable(to.page)
+    }
+
+    none
+  }
 }
 
 pub fn print_map(take source: Engine) -> Gaps {
-  print_pages(source, (listed, position, found, edit output) => {
-    output.extend("page={position} {compare(listed.map.entries[position], found.free())}\n")
+  print_pages(source, (listed, position, found, edit _, add_line) => {
+    add_line("page={position}", compare(listed.map.entries[position], found.free()))
   })
 }
 
@@ -43,8 +74,11 @@ test compare {
 
 // Whoever reads the output may be waiting for the table. So one task goes through the pages and
 // lets go of the table, without ever waiting for the other, which prints. A file takes each piece
-// at once.
-fn print_pages(take source: Engine, describe: fn(Engine, Size, Page, edit List<u8>)) -> Gaps {
+// at once. `describe` is given a function that adds a line, from its first word and the rest.
+fn print_pages(
+  take source: Engine,
+  describe: fn(Engine, Size, Page, edit Gaps, fn(Str, [u8])),
+) -> Gaps {
   var held: Engine? = source
   Queue<List<u8>>.new(Size.largest()).with_handle(pieces => {
     (gaps, _) = tasks.all(
@@ -69,32 +103,32 @@ fn print_pages(take source: Engine, describe: fn(Engine, Size, Page, edit List<u
 // returns false once the output has failed.
 fn list_pages(
   take source: Engine,
-  describe: fn(Engine, Size, Page, edit List<u8>),
+  describe: fn(Engine, Size, Page, edit Gaps, fn(Str, [u8])),
   send: fn(take List<u8>) -> Bool,
 ) -> Gaps {
-  var gaps = Gaps {}, output = List<u8>()
+  var gaps = Gaps {}, output = List<u8>(), is_open = true
   for position in 0..source.heap.page_count {
-    source.heap.with_page(
-      position,
-      found => describe(source, position, found, edit output),
-    ) catch e {
+    source.heap.with_page(position, found => {
+      describe(source, position, found, edit gaps, (first_word, rest) => {
+        output.extend(first_word)
+        output.push(' ')
+        output.extend(rest)
+        output.push('\n')
+
+        // This can't wait for the end of the page, whose moved rows may come to megabytes.
+        if output.size >= piece_size { is_open = send(replace(edit output, [])) }
+      })
+    }) catch e {
       match e {
-        DamagedPage(damage) => {
-          Log.line("rowroom: {damage}")
-          gaps.damaged += 1
-        }
-        io.Error(_) => {
-          Log.line("rowroom: page {position} can't be read")
-          gaps.unreadable += 1
-        }
+        DamagedPage(damage) => gaps.report_damaged(damage)
+        io.Error(_) => gaps.report_unreadable(position)
       }
     }
 
-    if output.size >= piece_size or position == source.heap.page_count - 1 {
-      if not send(replace(edit output, [])) { break }
-    }
+    if not is_open { return gaps }
   }
 
+  if not output.is_empty() { _ = send(output) }
   gaps
 }
 

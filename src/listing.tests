@@ -63,3 +63,48 @@ test "each page is either listed or reported, whatever has become of the others"
   expect Stdout.out.utf8_lossy() == lines.join("")
   expect Log.lines == reports
 }
+
+// Every page is home to "a" and "b". Those of page 0 have become "0a" and "0b" in page 1, and "a"
+// of page 2 has become "2a" there too.
+fn table_with_moved_rows() -> Engine {
+  engine.create("yard")
+  folder = engine.find("yard")
+  var moving = heap.open(folder)
+  for position in 0..3 {
+    moving.add_page()
+    for row in ["a", "b"] { _ = moving.insert(position, row) }
+  }
+
+  for (position, number, row) in [(2, 1, "2a"), (0, 2, "0b"), (0, 1, "0a")] {
+    id = RowId { page: position, number }
+    moving.update(id, id, 1, row)
+  }
+
+  moving.checkpoint(folder)
+  engine.open("yard", 0)
+}
+
+test "a moved row is listed once, under its id, in order" {
+  expect print_rows(table_with_moved_rows()) == Gaps {}
+  expect Stdout.out.utf8_lossy() == "0:1 0a\n0:2 0b\n1:1 a\n1:2 b\n2:1 2a\n2:2 b\n"
+}
+
+test "a moved row is left out if either of its pages is damaged, and that's reported once" {
+  source = table_with_moved_rows()
+  (position, listed) = each((0, "1:1 a\n1:2 b\n2:1 2a\n2:2 b\n"), (1, "2:2 b\n"))
+  io.open_to_write("yard/heap").write_at(position * 8192 + 25, "?")
+
+  expect print_rows(source) == Gaps { damaged: Set.of([position]) }
+  expect Stdout.out.utf8_lossy() == listed
+  expect Log.lines == ["rowroom: page {position} is damaged"]
+}
+
+test "a page that rows have moved to is named once if it can't be read, and hides no other row" {
+  source = table_with_moved_rows()
+
+  // Page 1 is wanted twice after page 0, once for itself, and once after page 2.
+  Fs.failing_calls = [1, 0, 0, 1]
+  expect print_rows(source) == Gaps { unreadable: Set.of([1]) }
+  expect Stdout.out.utf8_lossy() == "2:2 b\n"
+  expect Log.lines == ["rowroom: page 1 can't be read"]
+}

@@ -81,7 +81,7 @@ fn perform(command: Command) -> u8 {
 }
 
 fn listing_code(gaps: listing.Gaps) -> u8 {
-  if gaps.unreadable > 0 { 3 } else if gaps.damaged > 0 { 1 } else { 0 }
+  if gaps.unreadable.size > 0 { 3 } else if gaps.damaged.size > 0 { 1 } else { 0 }
 }
 
 fn answers_code(is_complete: Bool) -> u8 {
