@@ -4,7 +4,7 @@
 // Changes are durable after `commit`. After an `io.Error`, drop the engine and open it again.
 import io
 import ./free_map { FreeMap, Room }
-import ./heap { Backlog, DamagedPage, HeapFile }
+import ./heap { Backlog, DamagedPage, HeapFile, Location }
 import ./map_file { MapFile }
 import ./page { Free, Page }
 import ./row_id { RowId }
@@ -22,6 +22,9 @@ pub table Refusal | message: LogLine {
 }
 
 pub data RowTooLarge {}
+
+// A row has to leave a home that has no room for its forward.
+pub data NoRoomToMove { id: RowId }
 
 // Writers are numbered from 0.
 pub type Engine {
@@ -211,6 +214,37 @@ pub fn Engine.insert(edit self, writer: Size, row: [u8]) -> RowId {
   id = @heap.insert(position, row)
   @set_entry(position)
   id
+}
+
+// Gives a row new bytes, under the same id. Returns false if there's no such row.
+pub fn Engine.update(edit self, writer: Size, id: RowId, row: [u8]) -> Bool {
+  require writer < @claims.size
+
+  needed = Room.of(page.footprint(row)) else fail RowTooLarge {}
+  found = @heap.locate(id) else return false
+  position = @choose_page(writer, id, found, needed)
+  @heap.update(id, found.place, position, row)
+
+  @set_entry(position)
+  if position != found.place.page {
+    @set_entry(found.place.page)
+    @set_entry(id.page)
+  }
+
+  true
+}
+
+// Returns the page for a row's new bytes: its home, where it lies, or else an insert's page.
+fn Engine.choose_page(edit self, writer: Size, id: RowId, found: Location, needed: Room) -> Size {
+  require writer < @claims.size
+
+  is_home_anothers = @map.is_claimed[id.page] and @claims[writer] != id.page
+  if needed <= found.room_at_home and not is_home_anothers { return id.page }
+
+  // A row may stay where it lies whoever has claimed that page, and that may be its home.
+  if needed <= found.room_in_place { return found.place.page }
+  if found.room_at_home < page.forward_footprint { fail NoRoomToMove { id } }
+  @claim_room(writer, needed)
 }
 
 // Returns a page that the writer has claimed, and that really has the room.

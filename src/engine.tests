@@ -167,3 +167,55 @@ test "a map that's a link to the heap file doesn't damage a row" {
   engine.checkpoint()
   expect engine.heap.get(id) == "lift".bytes
 }
+
+const first_id = RowId { page: 0, number: 1 }
+
+// Updates row 0:1, and returns the page that it then lies in.
+fn Engine.page_after_update(edit self, writer: Size, size: Size) -> Size? {
+  expect @update(writer, first_id, row_of(size))
+  expect @heap.get(first_id) == row_of(size)
+  @heap.locate(first_id)?.place.page
+}
+
+test "a row grows to its page's last byte, and then moves as an insert would" {
+  var engine = table_of([4000, 4000, 8000, 3000], [0, 255, 255])
+  expect engine.page_after_update(0, 4160) == 0
+  expect engine.claims == [none, none] and engine.map.entries == [0, 255, 255]
+
+  expect engine.page_after_update(0, 4161) == 2
+  expect engine.claims == [2, none] and engine.map.entries == [129, 5, 31]
+}
+
+test "a row changes where it lies whoever has the page, but doesn't go home to another writer" {
+  var engine = table_of([4000, 4000], [5])
+  expect engine.page_for(1, 10) == 0
+  expect engine.page_after_update(0, 4100) == 0
+  expect engine.page_after_update(1, 5000) == 1
+  expect engine.page_for(0, 10) == 0
+
+  expect engine.page_after_update(1, 10) == 1
+  expect engine.page_after_update(0, 6000) == 1
+  expect engine.claims == [0, 1]
+  expect engine.page_after_update(0, 10) == 0
+  expect engine.claims == [0, 1] and engine.heap.free(1) == 8176
+}
+
+test "a row only leaves home if its size and the free space come to 12" {
+  (size, free) = each((0, 12), (11, 1), (12, 0), (0, 11), (11, 0))
+  var engine = table_of([size, 8160 - size - free - 108, 100], [9])
+  if size + free == 12 {
+    expect engine.page_after_update(0, 13) == 1 and engine.heap.free(0) == 0
+  } else {
+    expect engine.update(0, first_id, row_of(12)) fails NoRoomToMove { id: first_id }
+    expect engine.heap.get(first_id) == row_of(size) and engine.heap.page_count == 1
+    expect engine.claims == [none, none] and engine.map.entries == [9]
+  }
+}
+
+test "an update passes over pages that are damaged or can't be read" {
+  var engine = table_of([4000, 4000, 8000, 8000, 3000], [0, 255, 255, 255])
+  io.open_to_write("yard/heap").write_at(8192 + 100, "?")
+  Fs.failing_calls = [2]
+  expect engine.page_after_update(0, 5000) == 3
+  expect engine.map.entries == [129, 0, 0, 5] and Log.lines.size == 2
+}

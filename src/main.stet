@@ -12,9 +12,10 @@ import ./writers
 // Answers have one way out, which commits first. A listing has nothing to commit.
 claim never uses io.write_stdout except [session.Session.send_answers, listing.print]
 
-// Rows and pages only come and go by the two calls whose claims tie them to the map.
+// Rows and pages only come, change and go by the three calls whose claims tie them to the map.
 claim never uses heap.HeapFile.insert except [engine.Engine.insert]
-claim never uses heap.HeapFile.add_page except [engine.Engine.insert]
+claim never uses heap.HeapFile.add_page except [engine.Engine.insert, engine.Engine.update]
+claim never uses heap.HeapFile.update except [engine.Engine.update]
 claim never uses heap.HeapFile.delete except [engine.Engine.delete]
 
 // A path may come to lead to another table. So a table's files are only reached through its open

@@ -3,7 +3,7 @@
 import io
 import random
 import system { FakeDisk }
-import ./engine { Engine }
+import ./engine { Engine, NoRoomToMove }
 import ./row_id { RowId }
 
 with Fs, Disk, FileInfo, FileControl = FakeDisk.new()
@@ -14,6 +14,7 @@ type RowSize = Int where 0 <= it <= 8152
 
 type Step =
   | insert(Writer, RowSize)
+  | update(Writer, choice: u8, RowSize)
   | delete(choice: u8)
   | release(Writer)
   | commit
@@ -22,19 +23,27 @@ type Step =
   | power_cut(seed: u8)
   | replace_map(entries: List<u8>)
 
-data Row { id: RowId, contents: List<u8> }
+data Row { id: RowId, contents: List<u8>, moved_to: Int? = none }
+
+fn Row.takes_of(self, page: Int) -> Int {
+  if page == (@moved_to else @id.page) {
+    8 + @contents.size
+  } else if page == @id.page {
+    20
+  } else {
+    0
+  }
+}
 
 type Model {
   rows: List<Row> = [],
   committed: List<Row> = [],
   used_ids: Set<RowId> = Set(),  // every id that was ever committed
   new_ids: Set<RowId> = Set(),   // those given out since, even to rows that have gone again
-  pages: Map<Int, Int> = Map(),  // the page that each writer last inserted into
+  pages: Map<Int, Int> = Map(),  // the page that each writer last inserted or moved a row into
 }
 
-fn Model.free(self, page: Int) -> Int {
-  8176 - @rows.filter(row => row.id.page == page).sum(row => 8 + row.contents.size)
-}
+fn Model.free(self, page: Int) -> Int { 8176 - @rows.sum(row => row.takes_of(page)) }
 
 fn Model.is_anothers(self, page: Int, writer: Int) -> Bool {
   @pages.any((other, held) => other != writer and held == page)
@@ -70,6 +79,63 @@ fn check_insert(edit real: Engine, edit model: Model, writer: Writer, size: RowS
   }
 }
 
+// The first page that really has the room, of the writer's own and then those that the map offers.
+fn Model.page_for_insert(self, writer: Writer, size: RowSize, entries: [u8]) -> Int {
+  if @pages.get(writer) is some(own) and @free(own) >= size + 8 { return own }
+  for page, entry in entries {
+    has_room = Int(entry) * 32 >= size + 8 and @free(page) >= size + 8
+    if has_room and not @is_anothers(page, writer) { return page }
+  }
+
+  entries.size
+}
+
+fn check_update(edit real: Engine, edit model: Model, writer: Writer, index: Size, size: RowSize) {
+  before = copy real.map.entries
+  was = copy model.rows[index]
+  contents = List.filled(size, u8.wrap(was.contents.size + 1))
+  home = was.id.page
+  can_go_home = model.free(home) + was.takes_of(home) >= size + 8
+    and (was.moved_to is none or not model.is_anothers(home, writer))
+
+  var moved_to: Int? = none, is_placed_anew = false
+  if not can_go_home {
+    if was.moved_to is some(page) and model.free(page) + was.takes_of(page) >= size + 8 {
+      moved_to = page
+    } else if was.moved_to is none and was.contents.size + model.free(home) < 12 {
+      expect real.update(writer, was.id, contents) fails NoRoomToMove { id: was.id }
+      expect real.map.entries == before
+      return
+    } else {
+      page = model.page_for_insert(writer, size, before)
+      model.pages[writer] = page
+      (moved_to, is_placed_anew) = (page, true)
+    }
+  }
+
+  expect real.update(writer, was.id, contents)
+  model.rows[index] = Row { id: was.id, contents, moved_to }
+  expect real.heap.page_count == max(before.size, (moved_to else 0) + 1)
+  if is_placed_anew {
+    used_up = (real.heap.locate(was.id) else panic("the row should be there")).place
+    expect not model.used_ids.has(used_up) and model.new_ids.add(used_up)
+    expect real.heap.get(used_up) is none
+    expect not real.update(writer, used_up, "") and not real.delete(used_up)
+  }
+
+  for page, entry in real.map.entries {
+    is_changed = page == moved_to
+      or page == was.moved_to
+      or (page == home and (moved_to is none or is_placed_anew))
+    is_right = entry == model.free(page) / 32
+    expect if is_changed {
+      is_right
+    } else {
+      entry == before[page] or (is_placed_anew and is_right)
+    }
+  }
+}
+
 fn restart(edit real: Engine, edit model: Model) {
   real = engine.open("yard", writer_count)
   model.rows = model.committed
@@ -80,11 +146,16 @@ fn restart(edit real: Engine, edit model: Model) {
 fn take_step(edit real: Engine, edit model: Model, step: Step) {
   match step {
     :insert(writer, size) => check_insert(edit real, edit model, writer, size)
+    :update(writer, choice, size) => if not model.rows.is_empty() {
+      check_update(edit real, edit model, writer, Int(choice) % model.rows.size, size)
+    }
     :delete(choice) => if not model.rows.is_empty() {
-      id = model.rows.remove(Int(choice) % model.rows.size).id
+      Row { id, moved_to, .. } = model.rows.remove(Int(choice) % model.rows.size)
       expect real.delete(id)
       expect not real.delete(id)
-      expect real.map.entries[id.page] == model.free(id.page) / 32
+      for page in [id.page, moved_to else id.page] {
+        expect real.map.entries[page] == model.free(page) / 32
+      }
     }
     :release(writer) => {
       real.release(writer)
@@ -123,6 +194,7 @@ fn check_steps(steps: [Step]) {
 
     // So there are no other rows either.
     for page in 0..real.heap.page_count { expect real.heap.free(page) == model.free(page) }
+    for writer, held in real.claims { expect held == model.pages.get(writer) }
   }
 }
 
@@ -141,4 +213,25 @@ test "it does so through a long day in the yard" {
     11..=16 => :delete(u8(rng.below(256)))
     else => :insert(rng.below(writer_count), rng.below(8153) >> rng.below(6))
   }))
+}
+
+// Few rows and many updates, so that each row moves again and again.
+test "it does so as rows grow and shrink" {
+  var rng = random.new(each(1..=5))
+  check_steps(
+    List.filled_by(
+      250,
+      done => match if done < 20 { 9 } else if done == 20 { 4 } else { rng.below(30) } {
+        0 => Step.power_cut(u8(rng.below(256)))
+        1 => :replace_map(List.filled_by(rng.below(30), _ => u8(rng.below(256))))
+        2 => :checkpoint
+        3 => :release(rng.below(writer_count))
+        4..=7 => :commit
+        8 => :delete(u8(rng.below(256)))
+        9..=11 => :insert(rng.below(writer_count), rng.below(8153) >> rng.below(6))
+        else =>
+          :update(rng.below(writer_count), u8(rng.below(256)), rng.below(8153) >> rng.below(3))
+      },
+    )
+  )
 }
