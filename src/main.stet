@@ -45,13 +45,14 @@ claim never uses io.Folder.open_to_edit except [engine.create, engine.find]
 
 // Keeps rows in a heap file, with a map of free space that finds room for them.
 type Command =
-  | create(table: cli.File)              // make an empty table in the folder TABLE
+  | create(table: cli.File)  // make an empty table in the folder TABLE
   | insert(table: cli.File, rows: Rows)  // add rows, and print their ids
-  | get(table: cli.File, ids: Ids)       // print the rows that have these ids
-  | delete(table: cli.File, ids: Ids)    // remove the rows that have these ids
-  | scan(table: cli.File)                // print every row
-  | map(table: cli.File)                 // print each page's free space, and what the map shows
-  | sweep(table: cli.File)               // set every map entry from its page
+  | update(table: cli.File, id: RowId, row: Row)  // change a row, and keep its id
+  | get(table: cli.File, ids: Ids)  // print the rows that have these ids
+  | delete(table: cli.File, ids: Ids)  // remove the rows that have these ids
+  | scan(table: cli.File)  // print every row
+  | map(table: cli.File)  // print each page's free space, and what the map shows
+  | sweep(table: cli.File)  // set every map entry from its page
   // run a writer for each script, or for standard input
   | run(table: cli.File, scripts: List<cli.File>)
 
@@ -72,6 +73,7 @@ fn perform(command: Command) -> u8 {
       raw_rows = rows.map(row => system.raw_name_bytes(row))
       answer_all(folder.path(), raw_rows.map(row => Request.insert(row)))
     }
+    :update(folder, id, row) => answer_all(folder.path(), [:update(id, system.raw_name_bytes(row))])
     :get(folder, ids) => answers_code(session.get_all(folder.path(), ids))
     :delete(folder, ids) => answer_all(folder.path(), ids.map(id => Request.delete(id)))
     :scan(folder) => listing_code(listing.print_rows(engine.open_to_read(folder.path())))

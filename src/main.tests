@@ -42,6 +42,114 @@ test "a row that's too large is refused, and the others go in" with scenarios {
   })
 }
 
+// Runs a script, and checks each line's answer.
+fn expect_answers(exit_code: Int, exchanges: [(Text, Text)]) {
+  script = exchanges.map(((request, _)) => "{request}\n").join("")
+  expect run_command("run yard", input: script)
+    == printed(exchanges.map(((_, answer)) => answer[..]), exit_code)
+}
+
+test "a row is updated, and keeps its id" with scenarios {
+  with_table(() => {
+    too_large = "refused: a row can't have more than 8152 bytes"
+    expect_answers(1, [
+      ("insert open MSKU1", "inserted 0:1"),
+      ("insert open TGHU7", "inserted 0:2"),
+      ("update 0:1 lifted MSKU1  by crane 4", "updated 0:1"),
+      ("update 0:2 ", "updated 0:2"),
+      ("get 0:2", "found 0:2 "),
+      ("update 0:3 open CAIU5", "missing 0:3"),
+      ("update 0:1", "refused: expected insert ROW, update ID ROW, get ID, delete ID or sweep"),
+      ("update 0:1 {"x".repeat(8153)}", too_large),
+      ("update 7:1 {"x".repeat(8153)}", too_large),
+      ("get 0:1", "found 0:1 lifted MSKU1  by crane 4"),
+      ("insert open CAIU5", "inserted 0:3"),
+    ])
+
+    expect run_command("update yard 0:2 'done TGHU7'") == printed(["updated 0:2"])
+    expect run_command("update yard 0:3 ''") == printed(["updated 0:3"])
+    expect run_command("update yard 0:4 x") == printed(["missing 0:4"], 1)
+    expect run_command("update yard 0:1 {"x".repeat(8153)}") == printed([too_large], 1)
+    expect run_command("get yard 0:2 0:3") == printed(["found 0:2 done TGHU7", "found 0:3 "])
+  })
+}
+
+test "a row moves away, moves on and comes home" with scenarios {
+  with_table(() => {
+    expect_answers(1, [
+      ("insert {"a".repeat(4000)}", "inserted 0:1"),
+      ("insert {"b".repeat(4000)}", "inserted 0:2"),
+      ("update 0:1 {"c".repeat(4160)}", "updated 0:1"),
+      ("update 0:1 {"d".repeat(4161)}", "updated 0:1"),
+      ("insert open TGHU7", "inserted 1:2"),
+      ("get 1:1", "missing 1:1"),
+      ("update 1:1 x", "missing 1:1"),
+      ("delete 1:1", "missing 1:1"),
+      ("get 0:1", "found 0:1 {"d".repeat(4161)}"),
+    ])
+
+    expect run_command("map yard")
+      == printed(["page=0 free=4148 shown=4128 right", "page=1 free=3989 shown=3968 right"])
+    expect run_command("scan yard")
+      == printed(["0:1 {"d".repeat(4161)}", "0:2 {"b".repeat(4000)}", "1:2 open TGHU7"])
+
+    expect_answers(0, [
+      ("update 0:1 {"e".repeat(8150)}", "updated 0:1"),
+      ("update 0:1 {"f".repeat(8152)}", "updated 0:1"),
+      ("get 0:1", "found 0:1 {"f".repeat(8152)}"),
+      ("update 0:2 {"g".repeat(8149)}", "updated 0:2"),
+      ("update 0:1 done MSKU1", "updated 0:1"),
+      ("delete 0:2", "deleted 0:2"),
+      ("get 0:1", "found 0:1 done MSKU1"),
+      ("insert {"h".repeat(8151)}", "inserted 3:2"),
+      ("sweep", "swept pages=4 raised=0 lowered=0 damaged=0"),
+    ])
+
+    expect run_command("map yard") == printed([
+      "page=0 free=8158 shown=8128 right",
+      "page=1 free=8158 shown=8128 right",
+      "page=2 free=8176 shown=8160 right",
+      "page=3 free=17 shown=0 right",
+    ])
+  })
+}
+
+test "a short row can't leave a full page, until there's room for its forward" with scenarios {
+  with_table(() => {
+    expect_answers(1, [
+      ("insert lift MSKU12", "inserted 0:1"),
+      ("insert {"x".repeat(8149)}", "inserted 0:2"),
+      ("update 0:1 stack MSKU12", "refused: no room to move 0:1"),
+      ("get 0:1", "found 0:1 lift MSKU12"),
+      ("update 0:2 {"y".repeat(8148)}", "updated 0:2"),
+      ("update 0:1 stacked MSKU12", "updated 0:1"),
+      ("get 0:1", "found 0:1 stacked MSKU12"),
+      ("insert open TGHU7", "inserted 1:2"),
+    ])
+  })
+}
+
+test "a moved row is refused if either of its pages is damaged, and nothing changes"
+    with scenarios {
+  with_table(() => {
+    _ = run_command("insert yard lift {"x".repeat(8000)}")
+    expect run_command("update yard 0:1 {"y".repeat(500)}") == printed(["updated 0:1"])
+    position = each(0, 1)
+    flip_byte("yard/heap", position * 8192 + 25)
+    files = ["heap", "log", "map"].map(name => read_file_bytes("yard/{name}"))
+
+    expect run_command(each("get yard 0:1", "update yard 0:1 z", "delete yard 0:1"))
+      == printed(["refused: page {position} is damaged"], 1)
+    expect run_command("scan yard") == CommandResult {
+      exit_code: 1,
+      stdout: if position == 1 { "0:2 {"x".repeat(8000)}\n" } else { "" },
+      stderr: "rowroom: page {position} is damaged\n",
+    }
+
+    expect ["heap", "log", "map"].map(name => read_file_bytes("yard/{name}")) == files
+  })
+}
+
 test "a sweep recovers the room that a lost map knew of" with scenarios {
   with_table(() => {
     _ = run_command("insert yard lift")
@@ -127,8 +235,14 @@ fn answer_and_kill(requests: [Text]) -> List<Size> {
 
 // Each command that opens a table.
 const commands: List<Text> = [
-  "insert yard shift", "get yard 0:1", "delete yard 0:1", "scan yard", "map yard", "sweep yard",
+  "insert yard shift",
+  "get yard 0:1",
+  "delete yard 0:1",
+  "scan yard",
+  "map yard",
+  "sweep yard",
   "run yard",
+  "update yard 0:1 shift",
 ]
 
 test "a log that counts a page isn't given a new heap file" with scenarios {
@@ -294,6 +408,8 @@ test "a command that can't start exits with 2" with scenarios {
     expect run_command("create yard") == stopped(2, "that folder already has a table's files")
     expect run_command("sweep dock") == stopped(2, "there's no table in that folder")
     expect run_command(each("get yard 7", "get yard", "insert yard")).exit_code == 2
+    expect run_command(each("update yard 0:1", "update yard 7 x", "update yard 0:1 x y")).exit_code
+      == 2
   })
 }
 
@@ -303,7 +419,7 @@ test "each line of a script gets one answer" with scenarios {
     answers: [Str] = [
       "inserted 0:1",
       "found 0:1 lift MSKU1",
-      "refused: expected insert ROW, get ID, delete ID or sweep",
+      "refused: expected insert ROW, update ID ROW, get ID, delete ID or sweep",
       "refused: a row can't have more than 8152 bytes",
       "swept pages=1 raised=0 lowered=0 damaged=0",
       "refused: the last line has no line break",
@@ -387,6 +503,7 @@ test "a script that can't be read doesn't stop the others" with scenarios {
 
 table Concurrent | arguments: Str {
   insert         | "insert yard shift"
+  update         | "update yard 0:1 stack"
   delete         | "delete yard 0:1"
   get            | "get yard 0:1 0:2"
   sweep          | "sweep yard"

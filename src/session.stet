@@ -1,14 +1,19 @@
 // Carries out writers' requests, and answers each with one line. An answer is held back until all
 // that it could have seen is committed, so many requests share one sync.
 import io
-import ./engine { Engine, RowTooLarge }
+import ./engine { Engine, NoRoomToMove, RowTooLarge }
 import ./heap { Backlog, DamagedPage, HeapFile }
 import ./row_id { RowId }
 
 // Answers are sent once this many bytes of them are waiting.
 const max_waiting_bytes = 1 << 20
 
-pub type Request = insert(row: [u8]) | get(RowId) | delete(RowId) | sweep
+pub type Request =
+  | insert(row: [u8])
+  | update(id: RowId, row: [u8])
+  | get(RowId)
+  | delete(RowId)
+  | sweep
 
 pub type Session {
   pub readonly engine: Engine,
@@ -43,6 +48,7 @@ pub fn Session.handle(edit self, writer: Size, request: Request) {
   @carry_out(writer, request) catch e {
     match e {
       RowTooLarge(_) => @refuse(writer, "a row can't have more than {engine.max_row_size} bytes")
+      NoRoomToMove(stuck) => @refuse(writer, "no room to move {stuck.id}")
       DamagedPage(damage) => @refuse(writer, "{damage}")
       io.Error(error) => fail error
     }
@@ -54,6 +60,11 @@ pub fn Session.handle(edit self, writer: Size, request: Request) {
 fn Session.carry_out(edit self, writer: Size, request: Request) {
   match request {
     :insert(row) => @answer(writer, "inserted {@engine.insert(writer, row)}")
+    :update(id, row) => if @engine.update(writer, id, row) {
+      @answer(writer, "updated {id}")
+    } else {
+      @answer_missing(writer, id)
+    }
     :get(id) => @get(writer, id)
     :delete(id) => if @engine.delete(id) {
       @answer(writer, "deleted {id}")

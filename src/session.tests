@@ -113,7 +113,7 @@ test "answers don't pile up while a writer only reads" {
   expect Stdout.out.utf8_lossy().lines().size == 301
 }
 
-test "a page that can't be read stops a sweep, a get and a delete, and isn't called damaged" {
+test "a page that can't be read stops any request but an insert, and isn't called damaged" {
   engine.create("yard")
   var opened = open("yard", 1)
   opened.handle(0, :insert("lift"))
@@ -121,9 +121,7 @@ test "a page that can't be read stops a sweep, a get and a delete, and isn't cal
 
   id = RowId { page: 0, number: 1 }
   Disk.read_at.answer_next(:failed(:other))
-  expect opened.handle(0, each(Request.sweep, Request.get(id), Request.delete(id))) fails io.Error {
-    ..,
-  }
-
+  request = each(Request.sweep, Request.get(id), Request.update(id, "stack"), Request.delete(id))
+  expect opened.handle(0, request) fails io.Error { .. }
   expect opened.answers.is_empty() and Log.lines == []
 }

@@ -73,9 +73,7 @@ fn receive(edit opened: Session, edit cutter: LineCutter, arrival: Arrival) {
   writer = arrival.writer
   match arrival.input {
     :piece(piece) => cutter.feed(piece, line => {
-      request = script.parse(line)
-        else return opened.refuse(writer, "expected insert ROW, get ID, delete ID or sweep")
-
+      request = script.parse(line) else return opened.refuse(writer, script.usage)
       opened.handle(writer, request)
     })
     :ended => {

@@ -26,6 +26,12 @@ printf 'found 0:1 lift MSKU1\nfound 0:2 not UTF-8: \377\n' | cmp - out
 expect_exit 2 "$PROGRAM" insert yard "$(printf 'two\nlines')"
 expect_text err "a row can't have a line break"
 
+expect_exit 0 "$PROGRAM" update yard 0:1 "$(printf 'nor this: \376')"
+expect_exit 2 "$PROGRAM" update yard 0:1 "$(printf 'two\nlines')"
+expect_text err "a row can't have a line break"
+expect_exit 0 "$PROGRAM" get yard 0:1
+printf 'found 0:1 nor this: \376\n' | cmp - out
+
 # A map that nobody will ever write to mustn't hold up an insert.
 rm yard/map
 mkfifo yard/map
