@@ -14,12 +14,17 @@ fn unkind_disk() -> FakeDisk {
 with Fs, Disk, FileInfo, FileControl = unkind_disk(), Log = FakeLog {}
 
 // More than `work` or a recovery makes, so that each also runs to its end.
-const max_changes = 30
+const max_changes = 40
 
 // Each row is one letter, many times over. This is what the table has after each commit of `work`.
-const states: List<Text> = ["abc", "bcde", "cdef", "cdefg"]
+const states: List<Text> = ["abc", "bcde", "cdef", "cdefg", "Cdefg", "Ldefg", "defgm"]
 
-fn row_of(letter: u8) -> List<u8> { List.filled(3000, letter) }
+// A capital is too large for a page that has another row.
+fn row_of(letter: u8) -> List<u8> {
+  List.filled(if letter < 'a' { 6000 } else { 3000 }, letter)
+}
+
+const updated_id = RowId { page: 1, number: 1 }
 
 fn set_up() {
   engine.create("yard")
@@ -45,6 +50,16 @@ fn work(edit commits: Int) {
   _ = opened.insert(1, row_of('g'))
   opened.commit()
   commits += 1
+
+  // Row c moves away, changes where it lies and comes home, with a checkpoint on the way.
+  for (letter, position) in [(u8('C'), 3), ('L', 3), ('m', 1)] {
+    is_updated = opened.update(0, updated_id, row_of(letter))
+    found = opened.heap.locate(updated_id)
+    expect is_updated and found?.place.page == position
+    opened.commit()
+    commits += 1
+    if letter == 'C' { opened.checkpoint() }
+  }
 }
 
 // Returns the number of commits that succeeded.
@@ -56,16 +71,21 @@ fn try_work() -> Int {
 
 fn letters() -> Text { letters_in(engine.open("yard", 0)) }
 
+// Also checks that nothing but the rows takes room, and that an updated row has kept its id.
 fn letters_in(opened: Engine) -> Text {
-  var found = List<u8>()
+  var found = List<u8>(), unexplained_room = 0
   for position in 0..opened.heap.page_count {
-    opened.heap.with_page(position, page => page.each_slot((_, slot) => {
-      :row(row) = slot else panic("no row has moved")
-      expect row == row_of(row[0])
+    unexplained_room += 8176 - opened.heap.free(position)
+    opened.heap.with_page(position, page => page.each_slot((number, slot) => {
+      id = RowId { page: position, number }
+      row = opened.heap.get(id) else return
+      expect row == row_of(row[0]) and (id == updated_id) == "cCLm".bytes.has(row[0])
       found.push(row[0])
+      unexplained_room -= row.size + 8 + if slot is :forward(_) { 20 } else { 0 }
     }))
   }
 
+  expect unexplained_room == 0
   found.sorted().utf8_lossy()
 }
 
@@ -87,7 +107,7 @@ test "a power cut loses no commit" {
   changes = each(0..=max_changes)
   Disk.power_loss_after = changes
   commits = try_work()
-  if changes == max_changes { expect commits == 3 }
+  if changes == max_changes { expect commits == 6 }
 
   Disk.restart(each(0..8))
   check_recovery(commits)

@@ -1,4 +1,5 @@
 // These tests run the real main on a simulated machine.
+import codec
 import server/scenarios { CommandResult, check_all_or_nothing, check_concurrent, run_command }
 import server/scenarios { becomes_true, power_loss, read_file_bytes, start_command, write_file }
 import server/scenarios { main_host, remove_file }
@@ -303,6 +304,27 @@ test "a file that isn't a log isn't taken for a torn end" with scenarios {
   })
 }
 
+// The release before `update` wrote these. It was killed after `insert stack` and `delete 0:2`.
+const old_page =
+  "8e90bdb61a000000030000000000000004000100000000006c69667406000200000000006c6561766573"
+
+const old_log =
+  "726f77726f6f6d3101000000000000003d078d33fdbed4013906caa13f0000000000000010c760ab21bf445d"
+    + "c2ab8600582a{old_page}c28b500045737461636bc288230002"
+
+test "a table from before rows could move still opens, and its rows can be updated" with scenarios {
+  with_table(() => {
+    var saved_page = codec.from_hex(old_page) else panic("it should be hex")
+    saved_page.grow_to(8192, 0)
+    write_file("yard/heap", saved_page)
+    write_file("yard/log", codec.from_hex(old_log) else panic("it should be hex"))
+
+    large = "x".repeat(8152)
+    expect run_command("update yard 0:1 {large}") == printed(["updated 0:1"])
+    expect run_command("scan yard") == printed(["0:1 {large}", "0:3 stack"])
+  })
+}
+
 const behind = "rowroom: the table's files couldn't be brought up to date: "
 
 fn warns_that_files_are_behind(result: CommandResult) -> Bool {
@@ -376,6 +398,32 @@ test "whatever stopped a writer, a full disk shows what a disk with space would"
       if answers.contains("inserted 2:1") { expect scanned.ends_with("2:1 {row}\n") }
       if answers.contains("deleted 0:2") { expect not scanned.contains("leaves") }
     }
+  })
+}
+
+test "a full disk shows every update that was answered" with scenarios {
+  with_table(() => {
+    (fills, moves, moves_on) = ("a".repeat(8100), "b".repeat(5000), "c".repeat(6000))
+    _ = run_command("insert yard lift stack {fills}")
+    _ = answer_and_kill([
+      "update 0:1 {moves}",
+      "insert {"d".repeat(3000)}",
+      "update 0:2 done",
+      "update 0:1 {moves_on}",
+    ])
+
+    set_space(each(Space.no_blocks, Space.no_writes, Space.no_third_page))
+    shown = read_all_ways()
+    expect shown.all(result => warns_that_files_are_behind(result))
+    expect without_warnings(shown) == [
+      printed(["0:1 {moves_on}", "0:2 done", "0:3 {fills}", "1:2 {"d".repeat(3000)}"]),
+      printed(["found 0:1 {moves_on}", "found 0:2 done", "missing 1:1", "missing 2:1"], 1),
+      printed([
+        "page=0 free=36 shown=32 right",
+        "page=1 free=5168 shown=0 low",
+        "page=2 free=2168 shown=0 low",
+      ]),
+    ]
   })
 }
 
@@ -545,6 +593,29 @@ test "whatever fails, each answer that was printed stays true" with scenarios {
 
     expect run_command("sweep yard").exit_code == 0
     expect run_command("map yard").stdout.lines().all(line => line.ends_with(" right"))
+  })
+}
+
+test "whatever fails, a row that two writers move is there once, and whole" with scenarios {
+  with_table(() => {
+    (first, second) = ("a".repeat(5000), "b".repeat(8152))
+    _ = run_command("insert yard lift {"x".repeat(8000)}")
+    write_file("first", "update 0:1 {first}\n")
+    write_file("second", "update 0:1 {second}\n")
+    answers = simulate(() => run_command("run yard first second")).stdout
+    power_loss()
+
+    scanned = run_command("scan yard").stdout
+    [moved, stays] = scanned.lines() else panic("there should be two rows")
+    row = moved.trim_prefix("0:1 ")
+    expect stays == "0:2 {"x".repeat(8000)}"
+    expect row == first or row == second or (row == "lift" and not answers.contains("updated"))
+    if answers == "1 updated 0:1\n2 updated 0:1\n" { expect row == second }
+    if answers == "2 updated 0:1\n1 updated 0:1\n" { expect row == first }
+
+    // With both rows gone, nothing takes any room.
+    expect run_command("delete yard 0:1 0:2").exit_code == 0
+    expect run_command("map yard").stdout.lines().all(line => line.contains(" free=8176 "))
   })
 }
 
