@@ -34,6 +34,14 @@ def clears_finished_jobs(count, pipeline):
     assert shell(SCAN) == [line for line in listed if " open " in line]
 
 
+def lengthens_finished_jobs(count):
+    listed = new_table(count)
+    lengthen = """awk '$2 == "done" { print "update " $0 " " $3 }'"""
+    answers = shell(f"{SCAN} | {lengthen} | {RUN}")
+    assert answers == [f"updated {line.split()[0]}" for line in listed if " done " in line]
+    assert shell(SCAN) == [f"{line} {line[-200:]}" if " done " in line else line for line in listed]
+
+
 def a_listing_that_nobody_reads_holds_up_nobody_and_stays_as_it_was(command):
     new_table(200_000)
     before = shell(f'"$PROGRAM" {command} yard')
@@ -60,6 +68,13 @@ def a_scan_into_a_file_keeps_none_of_it_in_memory():
     assert peak_kib() < when_empty + 2048
     assert os.path.getsize("listing") > 80_000_000
 
+    # Here each of the first pages is home to 408 of the largest rows, which come to 3 MB.
+    new_table(0)
+    shell(f"seq -f 'insert %012g' 2000 | {RUN} > /dev/null")
+    shell(f"""{SCAN} | awk '{{ printf "update %s %08152d\\n", $1, NR }}' | {RUN} > /dev/null""")
+    assert peak_kib() < when_empty + 2048
+    assert os.path.getsize("listing") > 16_000_000
+
 
 def a_listing_ends_if_its_output_does():
     new_table(20_000)
@@ -75,6 +90,8 @@ for count in (0, 2, 20_000, 200_000):
     clears_finished_jobs(count, f"{SCAN} | {PICK} | {RUN}")
     clears_finished_jobs(count, f"(sleep 0.2; {SCAN}) | {PICK} | {RUN}")
     clears_finished_jobs(count, f"{SCAN} | {PICK} | (sleep 0.2; {RUN})")
+
+lengthens_finished_jobs(200_000)
 
 for command in ("scan", "map"):
     a_listing_that_nobody_reads_holds_up_nobody_and_stays_as_it_was(command)

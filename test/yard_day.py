@@ -69,6 +69,28 @@ def the_file_stays_its_size_as_rows_come_and_go():
     assert verdicts("day") == {"right"}
 
 
+def rows_keep_their_ids_as_four_writers_update_them():
+    rowroom("create", "growing")
+    rows = insert_with_four_writers("growing", 50_000)
+    for _ in range(4):
+        changes = list(zip(rng.sample(list(rows), 40_000), new_rows(40_000)))
+        for writer, name in enumerate("1234"):
+            write_script(name, [f"update {row_id} {row}" for row_id, row in changes[writer::4]])
+
+        answers = rowroom("run", "growing", *"1234")
+        assert sorted(line[2:] for line in answers) == sorted(f"updated {row_id}" for row_id, _ in changes)
+        rows.update(changes)
+
+    in_order = sorted(rows, key=lambda row_id: [int(part) for part in row_id.split(":")])
+    assert rowroom("scan", "growing") == [f"{row_id} {rows[row_id]}" for row_id in in_order]
+    assert verdicts("growing") == {"right"}
+
+    # No copy is left behind.
+    write_script("leaving", ["delete " + row_id for row_id in rows])
+    rowroom("run", "growing", "leaving")
+    assert {line.split(" ", 1)[1] for line in rowroom("map", "growing")} == {"free=8176 shown=8160 right"}
+
+
 def a_kill_keeps_the_rows_and_leaves_the_map_wrong():
     large, small = "x" * 8000, "y" * 1000
     rowroom("create", "killed")
@@ -94,4 +116,5 @@ def a_kill_keeps_the_rows_and_leaves_the_map_wrong():
 
 
 the_file_stays_its_size_as_rows_come_and_go()
+rows_keep_their_ids_as_four_writers_update_them()
 a_kill_keeps_the_rows_and_leaves_the_map_wrong()
