@@ -436,6 +436,11 @@ pub fn HeapFile.delete(edit self, id: RowId) -> RowId? {
   }
 
   if id.page >= @page_count { return none }
+  if edit @changed.get(id.page) is some(home) and home.delete_row(id.number) {
+    @note(:delete(id.page, id.number))
+    return id
+  }
+
   saved_home = if @changed.has(id.page) { none } else { @read_saved(id.page) }
   found = if saved_home is some(home) { @locate_from(home, id) } else { @locate(id) }
   place = (try found).place

@@ -254,7 +254,32 @@ pub fn Page.delete(edit self, number: Int) -> Bool {
     other == number or @contents().slot(other) == (old self).contents().slot(other)
   }
 
+  @remove(@find(number) else return false)
+  true
+}
+
+// The same, but only for a row that's at home. It walks the page once, where a `get` and a `delete`
+// would walk it twice.
+pub fn Page.delete_row(edit self, number: Int) -> Bool {
+  claim result == ((old self).contents().slot(number) is some(:row(_)))
+  claim @next_number == old @next_number
+  claim if result {
+    @rows() == (old self).rows().filter(row => row.number != number)
+  } else {
+    self == old self
+  }
+
   record = @find(number) else return false
+  if slot_in(@records, record) is not :row(_) { return false }
+  @remove(record)
+  true
+}
+
+fn Page.remove(edit self, record: Record) {
+  proved require lies_in(@records, record)
+  claim @next_number == old @next_number
+  claim @rows() == (old self).rows().filter(row => row.number != record.number)
+
   proof joined(@records[..record.start], @records[record.end..])
   proof without_row(
     rows_in(@records[..record.start]),
@@ -263,7 +288,6 @@ pub fn Page.delete(edit self, number: Int) -> Bool {
     @next_number,
   )
   @records.remove_range(record.start, record.end)
-  true
 }
 
 // Visits the slots in the order of their numbers.
@@ -285,14 +309,7 @@ fn slot_in(records: [u8], record: Record) -> Slot {
 
 fn Page.find(self, number: Int) -> Record? {
   claim if result is some(record) {
-    record.number == number
-      and is_record(@records, record)
-      and are_whole(@records[..record.start])
-      and are_whole(@records[record.end..])
-      and @rows()
-        == rows_in(@records[..record.start])
-          + [first_row(@records[record.start..])]
-          + rows_in(@records[record.end..])
+    record.number == number and lies_in(@records, record)
   } else {
     every row in @rows() { row.number != number }
   }

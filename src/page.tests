@@ -1,4 +1,4 @@
-type Step = insert(Sample) | replace(Number, Sample) | delete(Number) | reread
+type Step = insert(Sample) | replace(Number, Sample) | delete(Number) | delete_row(Number) | reread
 type RowSize = Int where 0 <= it <= 3000
 type Number = Int where 0 <= it <= 6
 
@@ -54,6 +54,11 @@ test "a page agrees with a plain list of slots" (steps: List<Step>) {
         expect page.delete(number) == model.any(entry => entry.0 == number)
         expect page.get(number) is none
         model.retain(entry => entry.0 != number)
+      }
+      :delete_row(number) => {
+        is_row = model.any(entry => entry.0 == number and entry.1 is :row(_, _))
+        expect page.delete_row(number) == is_row
+        if is_row { model.retain(entry => entry.0 != number) }
       }
       :reread => page = decode(3, page.encode(3)) else panic("a page didn't read back")
     }

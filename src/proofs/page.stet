@@ -8,6 +8,17 @@ spec fn is_record(records: [u8], record: Record) -> Bool {
     and record.number == first_row(records[record.start..]).number
 }
 
+// Whether it's one of the records, and not just some bytes that look like one.
+spec fn lies_in(records: [u8], record: Record) -> Bool {
+  is_record(records, record)
+    and are_whole(records[..record.start])
+    and are_whole(records[record.end..])
+    and rows_in(records)
+      == rows_in(records[..record.start])
+        + [first_row(records[record.start..])]
+        + rows_in(records[record.end..])
+}
+
 proof fn whole_size(records: [u8]) {
   require are_whole(records)
   decreases records.size
