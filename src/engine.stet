@@ -67,6 +67,14 @@ spec fn Engine.hides_no_room(self, was: [u8], saved: [u8], needed: Int) -> Bool 
   }
 }
 
+// The first of a row's own pages that can take `size` new bytes for it from this writer.
+spec fn Engine.own_page_for(self, saved: [u8], writer: Size, id: RowId, size: Int) -> Size? {
+  place = @heap.place_of(saved, id)
+  is_home_open = place == id or not @claims.has(id.page) or @claims.get(writer) == some(id.page)
+  if is_home_open and @heap.room_around(saved, id) >= size + 8 { return id.page }
+  if @heap.room_around(saved, place) >= size + 8 { place.page } else { none }
+}
+
 pub fn create(path: Path) {
   folder = io.Folder.open_or_create(path)
   _lock = lock(folder)
@@ -172,6 +180,12 @@ pub fn Engine.insert(edit self, writer: Size, row: [u8]) -> RowId {
     if fails { @heap.has_rows_of(old @heap, saved, excepted: none) }
   }
 
+  claim every saved: List<u8> {
+    if @heap.reads_as(saved) and (old @heap).has_sound_forwards(saved) {
+      @heap.has_sound_forwards(saved)
+    }
+  }
+
   // An entry is only ever set from its own page, so room can't be hidden to justify growing.
   claim before FreeMap.record(_, position, recorded) {
     (last HeapFile.free(_, seen) returned free and seen == position and recorded == free)
@@ -219,19 +233,162 @@ pub fn Engine.insert(edit self, writer: Size, row: [u8]) -> RowId {
 // Gives a row new bytes, under the same id. Returns false if there's no such row.
 pub fn Engine.update(edit self, writer: Size, id: RowId, row: [u8]) -> Bool {
   require writer < @claims.size
+  claim if row.size > 8152 { fails RowTooLarge } else { never fails RowTooLarge }
+  claim never uses files except [files.read]
+
+  // The id then names the new bytes, the old ones take no room, and no other id is affected.
+  claim every saved: List<u8> {
+    if succeeds and @heap.reads_as(saved) { result == ((old @heap).row_at(saved, id) is not none) }
+  }
+
+  claim every saved: List<u8> {
+    if succeeds and result and @heap.reads_as(saved) {
+      @heap.has_updated(old @heap, saved, id, row) and @heap.keeps_other_rows(old @heap, saved, id)
+    }
+  }
+
+  claim every saved: List<u8> {
+    if fails and @heap.reads_as(saved) { @heap.has_slots_of(old @heap, saved, excepted: []) }
+  }
+
+  claim if fails RowTooLarge(_) or fails NoRoomToMove(_) or (succeeds and not result) {
+    identical(self, old self)
+  }
+
+  // On a disk that works, whether it's refused depends on the row's own pages, and not on the map.
+  claim every saved: List<u8> {
+    if row.size <= 8152 and @heap.reads_well_as(saved) {
+      if (old @heap).damage_for(saved, id) is not none {
+        fails DamagedPage and identical(self, old self)
+      } else if (old @heap).slot_at(saved, id) is some(:row(was))
+          and was.size + (old @heap).room_at(saved, id.page) < min(row.size, 12) {
+        fails NoRoomToMove
+      } else {
+        succeeds
+      }
+    }
+  }
+
+  // The row goes home or else stays where it lies, if it can, and then no claim changes. Otherwise
+  // it goes to the page that this writer now has.
+  claim every saved: List<u8> {
+    if succeeds and result and @heap.reads_as(saved) {
+      if (old self).own_page_for(saved, writer, id, row.size) is some(position) {
+        @heap.place_of(saved, id).page == position and @claims == old @claims
+      } else {
+        @claims[writer] == @heap.place_of(saved, id).page
+      }
+    }
+  }
+
+  // So it never moves into another writer's page.
+  claim @claims.size == old @claims.size
+  claim every other in 0..@claims.size { other == writer or @claims[other] == (old @claims)[other] }
+  claim every saved: List<u8> {
+    if succeeds and result and @heap.reads_as(saved) {
+      every other in 0..@claims.size {
+        other == writer
+          or @claims[other] != @heap.place_of(saved, id).page
+          or @claims[other] == (old @heap).place_of(saved, id).page
+      }
+    }
+  }
+
+  // The file grows by one page at most, and never past an unclaimed page that shows the room and
+  // has it.
+  claim @heap.page_count <= old @heap.page_count + 1
+  claim every saved: List<u8> {
+    if succeeds and @heap.reads_well_as(saved) and @heap.page_count > old @heap.page_count {
+      every other in 0..old @heap.page_count {
+        Int((old @map.entries)[other]) * 32 < row.size + 8
+          or (old @heap).room_at(saved, other) < row.size + 8
+          or @claims.has(other)
+      }
+    }
+  }
+
+  // It leaves right the entry of each page that it changes, and makes no entry wrong.
+  claim every saved: List<u8> {
+    if succeeds and result and @heap.reads_well_as(saved) {
+      every position in 0..@heap.page_count {
+        @is_entry_right(saved, position)
+          or ((old @map.entries).get(position) == @map.entries[position]
+            and @heap.page_at(saved, position) == (old @heap).page_at(saved, position))
+      }
+    }
+  }
 
   needed = Room.of(page.footprint(row)) else fail RowTooLarge {}
   found = @heap.locate(id) else return false
   position = @choose_page(writer, id, found, needed)
-  @heap.update(id, found.place, position, row)
-
-  @set_entry(position)
-  if position != found.place.page {
-    @set_entry(found.place.page)
-    @set_entry(id.page)
+  prove every saved: List<u8> {
+    if @heap.reads_as(saved) {
+      @heap.lies_at(saved, id, found.place)
+        and @heap.page_at(saved, position) is not none
+        and if (old self).own_page_for(saved, writer, id, row.size) is some(own) {
+          position == own and identical(self, old self)
+        } else {
+          @claims[writer] == position
+        }
+    }
   }
 
+  prove every saved: List<u8> {
+    if @heap.reads_well_as(saved) {
+      every other in 0..@heap.page_count {
+        other == position
+          or (other < old @heap.page_count
+            and @heap.page_at(saved, other) == (old @heap).page_at(saved, other)
+            and (@is_entry_right(saved, other) or @map.entries[other] == (old @map.entries)[other]))
+      }
+    }
+  }
+
+  prove every saved: List<u8> {
+    if @heap.reads_well_as(saved) and @heap.page_count > old @heap.page_count {
+      every other in 0..old @heap.page_count {
+        Int((old @map.entries)[other]) * 32 < row.size + 8
+          or (old @heap).room_at(saved, other) < row.size + 8
+          or @claims.has(other)
+      }
+    }
+  }
+
+  @heap.update(id, found.place, position, row)
+  prove every saved: List<u8> {
+    if @heap.reads_as(saved) { @heap.place_of(saved, id).page == position }
+  }
+
+  @set_entries(id, found.place, position)
   true
+}
+
+// Sets the entries of the pages that an update has changed. The home is one if the row has moved.
+fn Engine.set_entries(edit self, id: RowId, left: RowId, position: Size) {
+  claim if @heap.is_in_memory(position)
+      and @heap.is_in_memory(left.page)
+      and (position == left.page or @heap.is_in_memory(id.page)) {
+    succeeds
+  }
+
+  claim identical(@heap, old @heap) and @claims == old @claims
+  claim every saved: List<u8> {
+    if succeeds and @heap.reads_as(saved) {
+      every other in 0..@heap.page_count {
+        if other == position or other == left.page or (other == id.page and position != left.page) {
+          @is_entry_right(saved, other)
+        } else {
+          @map.entries[other] == (old @map.entries)[other]
+        }
+      }
+    }
+  }
+
+  @set_entry(position)
+  if position != left.page {
+    @set_entry(left.page)
+    @set_entry(id.page)
+  }
 }
 
 // Returns the page for a row's new bytes: its home, where it lies, or else an insert's page.
@@ -250,7 +407,8 @@ fn Engine.choose_page(edit self, writer: Size, id: RowId, found: Location, neede
 // Returns a page that the writer has claimed, and that really has the room.
 fn Engine.claim_room(edit self, writer: Size, needed: Room) -> Size {
   require writer < @claims.size
-  claim result < @heap.page_count
+  claim result < @heap.page_count <= old @heap.page_count + 1
+  claim @claims == (old @claims).with_item_at(writer, result)
   claim every saved: List<u8> {
     if @heap.reads_as(saved) { @heap.room_at(saved, result) >= needed }
   }
@@ -261,6 +419,11 @@ fn Engine.claim_room(edit self, writer: Size, needed: Room) -> Size {
     @heap.has_rows_of(old @heap, saved, excepted: none) and every other in 0..old @heap.page_count {
       @heap.page_at(saved, other) == (old @heap).page_at(saved, other)
     }
+  }
+
+  claim every saved: List<u8> { @heap.has_slots_of(old @heap, saved, excepted: []) }
+  claim every saved: List<u8> {
+    if (old @heap).has_sound_forwards(saved) { @heap.has_sound_forwards(saved) }
   }
 
   // It only adds one if every page that shows the room is claimed, and then claims the new one.
@@ -372,24 +535,35 @@ pub fn Engine.delete(edit self, id: RowId) -> Bool {
   claim never uses files except [files.read]
   claim @claims == old @claims and @heap.page_count == old @heap.page_count
 
-  // The id then names no row, and every other id names just what it did before.
+  // The id then names no row, its slots are empty, and every other id names just what it did
+  // before.
   claim every saved: List<u8> {
     if succeeds and @heap.reads_as(saved) {
-      result == ((old @heap).row_at(saved, id) is not none)
-        and @heap.row_at(saved, id) is none
-        and @heap.has_rows_of(old @heap, saved, excepted: id)
+      result == ((old @heap).row_at(saved, id) is not none) and @heap.row_at(saved, id) is none
     }
   }
 
-  claim if fails { identical(@heap, old @heap) }
-
-  // The page's entry shows the room that's there now, and no other entry changes.
   claim every saved: List<u8> {
-    if succeeds and result and @heap.reads_as(saved) { @is_entry_right(saved, id.page) }
+    if succeeds and result and @heap.reads_as(saved) {
+      @heap.has_deleted(old @heap, saved, id) and @heap.keeps_other_rows(old @heap, saved, id)
+    }
   }
 
-  claim every other in 0..@heap.page_count {
-    (succeeds and result and other == id.page) or @map.entries[other] == (old @map.entries)[other]
+  claim if fails or not result {
+    identical(@heap, old @heap) and @map.entries == old @map.entries
+  }
+
+  // The entries of the row's pages show the room that's there now, and no other entry changes.
+  claim every saved: List<u8> {
+    if succeeds and result and @heap.reads_as(saved) {
+      every position in 0..@heap.page_count {
+        if position == id.page or position == (old @heap).place_of(saved, id).page {
+          @is_entry_right(saved, position)
+        } else {
+          @map.entries[position] == (old @map.entries)[position]
+        }
+      }
+    }
   }
 
   place = @heap.delete(id) else return false
@@ -399,7 +573,20 @@ pub fn Engine.delete(edit self, id: RowId) -> Bool {
 }
 
 // Sets the entry of a page that has just changed.
-fn Engine.set_entry(edit self, position: Size) { @map.record(position, @heap.free(position)) }
+fn Engine.set_entry(edit self, position: Size) {
+  claim if @heap.is_in_memory(position) { succeeds }
+  claim identical(@heap, old @heap) and @claims == old @claims
+  claim @map.entries.size == old @map.entries.size
+  claim every other in 0..@map.entries.size {
+    other == position or @map.entries[other] == (old @map.entries)[other]
+  }
+
+  claim every saved: List<u8> {
+    if succeeds and @heap.reads_as(saved) { @is_entry_right(saved, position) }
+  }
+
+  @map.record(position, @heap.free(position))
+}
 
 pub fn Engine.commit(edit self) { @heap.commit() }
 

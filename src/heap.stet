@@ -13,6 +13,8 @@ import ./log { WriteAheadLog }
 import ./page { Contents, Free, Page, Row, Slot, page_size }
 import ./row_id { RowId }
 
+part proofs/heap
+
 // A checkpoint is due once the log is this large with its next commit, or the changed pages are.
 // Only tests ask for less than the most.
 pub const max_backlog = 32 << 20
@@ -110,6 +112,11 @@ pub spec fn HeapFile.slot_at(self, saved: [u8], id: RowId) -> Slot? {
   (try @page_at(saved, id.page)).slot(id.number)
 }
 
+// The slot that should have an id's bytes.
+pub spec fn HeapFile.place_of(self, saved: [u8], id: RowId) -> RowId {
+  if @slot_at(saved, id) is some(:forward(to)) { to } else { id }
+}
+
 // The row that an id names, if its pages can be read.
 pub spec fn HeapFile.row_at(self, saved: [u8], id: RowId) -> [u8]? {
   match try @slot_at(saved, id) {
@@ -127,6 +134,112 @@ pub spec fn HeapFile.row_at(self, saved: [u8], id: RowId) -> [u8]? {
 pub spec fn HeapFile.has_rows_of(self, was: HeapFile, saved: [u8], excepted: RowId?) -> Bool {
   every id: RowId {
     id == excepted or @row_at(saved, id) == was.row_at(saved, id)
+  }
+}
+
+// Whether every slot, but for those that are excepted, holds just what it did in `was`.
+pub spec fn HeapFile.has_slots_of(self, was: HeapFile, saved: [u8], excepted: [RowId]) -> Bool {
+  every at: RowId {
+    excepted.has(at) or @slot_at(saved, at) == was.slot_at(saved, at)
+  }
+}
+
+// Whether each forward leads to a guest or a damaged page, and no two lead to the same one. That's
+// true of a table in which no row has moved, and each insert, update and delete keeps it so.
+pub spec fn HeapFile.has_sound_forwards(self, saved: [u8]) -> Bool {
+  (every id: RowId {
+    if @slot_at(saved, id) is some(:forward(to)) {
+      to.page < @page_count
+        and (@page_at(saved, to.page) is none or @slot_at(saved, to) is some(:guest(_)))
+    }
+  })
+    and every a: RowId {
+      every b: RowId {
+        if @slot_at(saved, a) is some(:forward(to)) and @slot_at(saved, b) == :forward(to) {
+          a == b
+        }
+      }
+    }
+}
+
+// Whether sound forwards are still sound, and every other id names just what it did in `was`. The
+// latter doesn't depend on the forwards if this id's row is at home both before and after.
+pub spec fn HeapFile.keeps_other_rows(self, was: HeapFile, saved: [u8], id: RowId) -> Bool {
+  if was.has_sound_forwards(saved) {
+    @has_sound_forwards(saved) and @has_rows_of(was, saved, excepted: id)
+  } else {
+    was.place_of(saved, id) != id
+      or @place_of(saved, id) != id
+      or @has_rows_of(was, saved, excepted: id)
+  }
+}
+
+// The page that keeps an id's row from being read, if there is one.
+pub spec fn HeapFile.damage_for(self, saved: [u8], id: RowId) -> Size? {
+  if id.page < @page_count and @page_at(saved, id.page) is none { return id.page }
+  some(:forward(to)) = @slot_at(saved, id) else return none
+  if to.page < @page_count and @page_at(saved, to.page) is none { return to.page }
+  if @row_at(saved, id) is none { id.page } else { none }
+}
+
+// A page's true free space, plus what one of its slots takes.
+pub spec fn HeapFile.room_around(self, saved: [u8], at: RowId) -> Int {
+  @room_at(saved, at.page) + if @slot_at(saved, at) is some(slot) { page.room_for(slot) } else { 0 }
+}
+
+// Whether that's where an id's row lies, with the room that it has there and at home.
+pub spec fn HeapFile.is_location(self, saved: [u8], id: RowId, found: Location?) -> Bool {
+  if found is some(location) {
+    @row_at(saved, id) is not none
+      and location.place == @place_of(saved, id)
+      and location.room_in_place == @room_around(saved, location.place)
+      and location.room_at_home == @room_around(saved, id)
+      and (location.place == id or location.room_at_home >= 20)
+  } else {
+    @row_at(saved, id) is none
+  }
+}
+
+// Whether an id names a row, whose bytes are in that slot.
+pub spec fn HeapFile.lies_at(self, saved: [u8], id: RowId, place: RowId) -> Bool {
+  @row_at(saved, id) is not none and @place_of(saved, id) == place
+}
+
+// Whether an id now names these bytes, in a slot that it had or in an unused one. If it has left a
+// guest's slot, that's empty, and no other slot has changed.
+pub spec fn HeapFile.has_updated(self, was: HeapFile, saved: [u8], id: RowId, row: [u8]) -> Bool {
+  left = was.place_of(saved, id)
+  place = @place_of(saved, id)
+  @row_at(saved, id) == row
+    and (place == id or place == left or was.is_next_id(saved, place))
+    and (left == id or left == place or @slot_at(saved, left) is none)
+    and @has_slots_of(was, saved, excepted: [id, left, place])
+}
+
+// Whether an id's slots are both empty, and no other slot has changed.
+pub spec fn HeapFile.has_deleted(self, was: HeapFile, saved: [u8], id: RowId) -> Bool {
+  left = was.place_of(saved, id)
+  @slot_at(saved, id) is none
+    and @slot_at(saved, left) is none
+    and @has_slots_of(was, saved, excepted: [id, left])
+}
+
+// Whether that's the next number that its page will give out, or is in a page that's yet to be
+// added.
+pub spec fn HeapFile.is_next_id(self, saved: [u8], at: RowId) -> Bool {
+  @slot_at(saved, at) is none
+    and (at.page >= @page_count or @page_at(saved, at.page)?.next_number == at.number)
+}
+
+// Whether the pages that were there are as readable as they were, and none has gone back on a
+// number that it had given out.
+pub spec fn HeapFile.has_numbers_of(self, was: HeapFile, saved: [u8]) -> Bool {
+  every position in 0..was.page_count {
+    if was.page_at(saved, position) is some(before) {
+      @page_at(saved, position) is some(now) and now.next_number >= before.next_number
+    } else {
+      @page_at(saved, position) is none
+    }
   }
 }
 
@@ -232,7 +345,7 @@ fn HeapFile.read_saved(self, position: Size) -> Page {
         or if saved_page(saved, position) is some(found) {
           succeeds and result.contents() == found
         } else {
-          fails DamagedPage
+          fails DamagedPage(damage) and damage.position == position
         }
     }
   }
@@ -264,8 +377,8 @@ pub fn HeapFile.get(self, id: RowId) -> List<u8>? {
   claim never uses files except [files.read]
   claim every saved: List<u8> {
     if @reads_as(saved) and not fails io.Error(_) {
-      if id.page < @page_count and @page_at(saved, id.page) is none {
-        fails DamagedPage
+      if @damage_for(saved, id) is some(position) {
+        fails DamagedPage(damage) and damage.position == position
       } else {
         succeeds and result == @row_at(saved, id)
       }
@@ -286,6 +399,21 @@ pub data Guest { row: List<u8>, free: Free }
 // Reads the page that an id's forward leads to. A forward that leads nowhere counts as damage to
 // the page that it's in.
 pub fn HeapFile.follow(self, id: RowId, to: RowId) -> Guest {
+  claim if succeeds { to.page < @page_count and to.page != id.page }
+  claim if fails io.Error(_) { io.File.read_exact failed _ }
+  claim never uses files except [files.read]
+  claim every saved: List<u8> {
+    if @reads_as(saved) and not fails io.Error(_) {
+      if to.page != id.page and @slot_at(saved, to) is some(:guest(row)) {
+        succeeds and result.row == row and result.free == @room_at(saved, to.page)
+      } else if to.page < @page_count and @page_at(saved, to.page) is none {
+        fails DamagedPage(damage) and damage.position == to.page
+      } else {
+        fails DamagedPage(damage) and damage.position == id.page
+      }
+    }
+  }
+
   broken = DamagedPage { position: id.page }
   if to.page >= @page_count or to.page == id.page { fail broken }
 
@@ -300,6 +428,22 @@ pub data Location { place: RowId, room_in_place: Int, room_at_home: Int }
 
 // Returns none if there's no such row.
 pub fn HeapFile.locate(self, id: RowId) -> Location? {
+  claim if succeeds and result is some(found) {
+    id.page < @page_count and found.place.page < @page_count
+  }
+
+  claim if fails io.Error(_) { io.File.read_exact failed _ }
+  claim never uses files except [files.read]
+  claim every saved: List<u8> {
+    if @reads_as(saved) and not fails io.Error(_) {
+      if @damage_for(saved, id) is some(position) {
+        fails DamagedPage(damage) and damage.position == position
+      } else {
+        succeeds and @is_location(saved, id, result)
+      }
+    }
+  }
+
   if id.page >= @page_count { return none }
   @with_page(id.page, home => @locate_from(home, id))
 }
@@ -328,6 +472,7 @@ pub fn HeapFile.add_page(edit self) {
       }
   }
 
+  claim every saved: List<u8> { @has_slots_of(old self, saved, excepted: []) }
   claim every saved: List<u8> { @has_rows_of(old self, saved, excepted: none) }
 
   @start_changing(@page_count, Page.empty())
@@ -374,6 +519,12 @@ pub fn HeapFile.insert(edit self, position: Size, row: [u8]) -> RowId {
     }
   }
 
+  claim every saved: List<u8> {
+    if succeeds and @reads_as(saved) and (old self).has_sound_forwards(saved) {
+      @has_sound_forwards(saved)
+    }
+  }
+
   @hold(position)
   number = @changed[position].insert(:row(row))
   @note(:insert(position, row))
@@ -383,6 +534,60 @@ pub fn HeapFile.insert(edit self, position: Size, row: [u8]) -> RowId {
 // Gives a row new bytes in the page at `position`, which must have room for them. `place` is where
 // `locate` found the old ones. If the row leaves home, that must have room for a forward.
 pub fn HeapFile.update(edit self, id: RowId, place: RowId, position: Size, row: [u8]) {
+  require id.page < @page_count, place.page < @page_count, position < @page_count
+  claim @page_count == old @page_count and @name() == old @name()
+  claim never uses files except [files.read]
+  claim if fails io.Error(_) { io.File.read_exact failed _ }
+  claim if succeeds {
+    @is_in_memory(position)
+      and @is_in_memory(place.page)
+      and (position == place.page or @is_in_memory(id.page))
+  }
+
+  claim every saved: List<u8> {
+    if @reads_as(saved) { @has_numbers_of(old self, saved) }
+  }
+
+  claim every saved: List<u8> {
+    if @reads_as(saved) {
+      every other: Size {
+        other == position
+          or other == place.page
+          or (other == id.page and position != place.page)
+          or @page_at(saved, other) == (old self).page_at(saved, other)
+      }
+    }
+  }
+
+  claim every saved: List<u8> {
+    if fails and @reads_as(saved) { @has_slots_of(old self, saved, excepted: []) }
+  }
+
+  claim every saved: List<u8> {
+    if @reads_as(saved) and fails DamagedPage(_) {
+      (old self).page_at(saved, id.page) is none
+        or (old self).page_at(saved, place.page) is none
+        or (old self).page_at(saved, position) is none
+    }
+  }
+
+  // The new bytes are in that page, and the old ones are nowhere.
+  claim every saved: List<u8> {
+    if succeeds and @reads_as(saved) and (old self).lies_at(saved, id, place) {
+      @has_updated(old self, saved, id, row) and @place_of(saved, id).page == position
+    }
+  }
+
+  claim every saved: List<u8> {
+    if succeeds and @reads_as(saved) and (old self).lies_at(saved, id, place) {
+      @keeps_other_rows(old self, saved, id)
+    }
+  } by {
+    if succeeds and @reads_as(saved) and (old self).lies_at(saved, id, place) {
+      updated_alone(old self, self, saved, id, row)
+    }
+  }
+
   // Every read comes before the first change, so that a failure can't leave half of a move.
   @hold(place.page)
   if position == place.page {
@@ -392,13 +597,19 @@ pub fn HeapFile.update(edit self, id: RowId, place: RowId, position: Size, row: 
 
   @hold(id.page)
   @hold(position)
-  if position == id.page {
-    @replace(id, :row(row))
-  } else {
-    @replace(id, :forward(@insert_guest(position, row)))
+  spec held = self
+  prove every saved: List<u8> {
+    if @reads_as(saved) { @has_slots_of(old self, saved, excepted: []) }
   }
 
+  slot: Slot = if position == id.page { :row(row) } else { :forward(@insert_guest(position, row)) }
+  @replace(id, slot)
   if place != id { @remove(place) }
+  prove every saved: List<u8> {
+    if held.lies_at(saved, id, place) {
+      @has_updated(held, saved, id, row) and @place_of(saved, id).page == position
+    }
+  }
 }
 
 // Returns where the row's bytes lay, or none if there's no such row.
@@ -418,20 +629,41 @@ pub fn HeapFile.delete(edit self, id: RowId) -> RowId? {
     }
   }
 
+  claim if succeeds and result is some(place) {
+    @is_in_memory(id.page) and @is_in_memory(place.page)
+  }
+
   claim every saved: List<u8> {
-    if @reads_as(saved) and id.page < @page_count and succeeds {
-      (old self).page_at(saved, id.page) is some(was)
-        and (result is none
-          or @page_at(saved, id.page)
-            == Contents { ..was, rows: was.rows.filter(row => row.number != id.number) })
+    if @reads_as(saved) and not fails io.Error(_) {
+      if (old self).damage_for(saved, id) is some(position) {
+        fails DamagedPage(damage) and damage.position == position
+      } else {
+        succeeds and (result is none) == ((old self).row_at(saved, id) is none)
+      }
     }
   }
 
   claim every saved: List<u8> {
-    if succeeds and @reads_as(saved) {
-      (result is none) == ((old self).row_at(saved, id) is none)
-        and @row_at(saved, id) is none
-        and @has_rows_of(old self, saved, excepted: id)
+    if succeeds and @reads_as(saved) and result is not none {
+      (old self).page_at(saved, id.page) is some(was)
+        and @page_at(saved, id.page)
+          == Contents { ..was, rows: was.rows.filter(row => row.number != id.number) }
+    }
+  }
+
+  claim every saved: List<u8> {
+    if succeeds and @reads_as(saved) and result is some(place) {
+      (old self).lies_at(saved, id, place) and @has_deleted(old self, saved, id)
+    }
+  }
+
+  claim every saved: List<u8> {
+    if succeeds and @reads_as(saved) and result is not none {
+      @keeps_other_rows(old self, saved, id)
+    }
+  } by {
+    if succeeds and @reads_as(saved) and result is not none {
+      deleted_alone(old self, self, saved, id)
     }
   }
 
@@ -444,6 +676,10 @@ pub fn HeapFile.delete(edit self, id: RowId) -> RowId? {
   saved_home = if @changed.has(id.page) { none } else { @read_saved(id.page) }
   found = if saved_home is some(home) { @locate_from(home, id) } else { @locate(id) }
   place = (try found).place
+  prove every saved: List<u8> {
+    if @reads_as(saved) { @lies_at(saved, id, place) }
+  }
+
   if place != id {
     @hold(place.page)
     @remove(place)
@@ -456,22 +692,64 @@ pub fn HeapFile.delete(edit self, id: RowId) -> RowId? {
 
 // Brings a page into memory, where a change to it can't fail.
 fn HeapFile.hold(edit self, position: Size) {
+  claim @page_count == old @page_count and @name() == old @name()
+  claim if fails { identical(self, old self) }
+  claim if fails io.Error(_) { io.File.read_exact failed _ }
+  claim every other: Size {
+    @is_in_memory(other) == ((old self).is_in_memory(other) or (succeeds and other == position))
+  }
+
+  claim every saved: List<u8> {
+    every other: Size {
+      (other == position and not @reads_as(saved))
+        or @page_at(saved, other) == (old self).page_at(saved, other)
+    }
+  }
+
+  claim every saved: List<u8> {
+    if @reads_as(saved) { @has_slots_of(old self, saved, excepted: []) }
+  }
+
+  claim every saved: List<u8> {
+    if @reads_as(saved) and not fails io.Error(_) {
+      if (old self).page_at(saved, position) is none {
+        fails DamagedPage(damage) and damage.position == position
+      } else {
+        succeeds
+      }
+    }
+  }
+
   if not @changed.has(position) { @start_changing(position, @read_saved(position)) }
 }
 
-// These three change a page that's held.
+// This and the next two change a page that's held.
 fn HeapFile.insert_guest(edit self, position: Size, row: [u8]) -> RowId {
+  require position < @page_count
+  claim result.page == position and @only_sets(old self, result, :guest(row))
+  claim every saved: List<u8> { (old self).is_next_id(saved, result) }
+
   number = @changed[position].insert(:guest(row))
   @note(:insert_guest(position, row))
   RowId { page: position, number }
 }
 
 fn HeapFile.replace(edit self, at: RowId, slot: Slot) {
+  require at.page < @page_count
+  claim @only_sets(old self, at, slot)
+
   @changed[at.page].replace(at.number, slot)
   @note(:replace(at.page, at.number, slot))
 }
 
 fn HeapFile.remove(edit self, at: RowId) {
+  claim @only_sets(old self, at, none)
+  claim every saved: List<u8> {
+    (old self).page_at(saved, at.page) is some(was)
+      and @page_at(saved, at.page)
+        == Contents { ..was, rows: was.rows.filter(row => row.number != at.number) }
+  }
+
   if not @changed[at.page].delete(at.number) { panic("only a slot that's there is removed") }
   @note(:delete(at.page, at.number))
 }

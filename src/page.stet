@@ -220,6 +220,7 @@ fn load_le48(records: [u8], at: Size) -> Size {
 pub fn Page.get(self, number: Int) -> Slot? {
   claim (result is none) == every row in @rows() { row.number != number }
   claim every row in @rows() { row.number != number or result == row.slot }
+  claim result == @contents().slot(number)
 
   slot_in(@records, try @find(number))
 }
@@ -237,7 +238,17 @@ pub fn Page.replace(edit self, number: Int, slot: Slot) {
   record = @find(number) else panic("only a slot that's there is replaced")
   var replacement = List<u8>()
   put_record(edit replacement, number, slot)
+  spec front = @records[..record.start]
+  spec back = @records[record.end..]
+  spec was = first_row(@records[record.start..])
+  proof {
+    joined(replacement, back)
+    joined(front, replacement + back)
+    with_slot(rows_in(front), was, rows_in(back), slot, @next_number)
+  }
+
   @records.replace_range(record.start, record.end, replacement)
+  prove @rows() == rows_in(front) + [Row { number, slot }] + rows_in(back)
 }
 
 // The most that a number's slot could take, if it has one.
@@ -269,6 +280,11 @@ pub fn Page.delete_row(edit self, number: Int) -> Bool {
     self == old self
   }
 
+  claim every other: Int {
+    @contents().slot(other)
+      == if result and other == number { none } else { (old self).contents().slot(other) }
+  }
+
   record = @find(number) else return false
   if slot_in(@records, record) is not :row(_) { return false }
   @remove(record)
@@ -279,6 +295,10 @@ fn Page.remove(edit self, record: Record) {
   proved require lies_in(@records, record)
   claim @next_number == old @next_number
   claim @rows() == (old self).rows().filter(row => row.number != record.number)
+  claim @contents().slot(record.number) is none
+  claim every other: Int {
+    other == record.number or @contents().slot(other) == (old self).contents().slot(other)
+  }
 
   proof joined(@records[..record.start], @records[record.end..])
   proof without_row(
@@ -300,6 +320,9 @@ pub fn Page.each_slot<E>(self, visit: fn(Int, Slot) fails E) {
 }
 
 fn slot_in(records: [u8], record: Record) -> Slot {
+  proved require is_record(records, record)
+  claim result == first_row(records[record.start..]).slot
+
   tag = records.load_le16(record.start)
   body = records[record.start + row_overhead..record.end]
   if tag < guest_tag { return :row(body) }
@@ -404,6 +427,7 @@ fn is_well_formed(records: [u8], next_number: RowNumber) -> Bool {
   while record_at(records, at) is some(record) and record.number > last_number {
     invariant at <= records.size and are_whole(records[..at])
     invariant last_number == if at == 0 { 0 } else { rows_in(records[..at]).last()?.number }
+    invariant are_numbered_below(rows_in(records[..at]), last_number + 1)
 
     proof next_record(records, record)
     (at, last_number) = (record.end, record.number)

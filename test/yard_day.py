@@ -77,8 +77,8 @@ def rows_keep_their_ids_as_four_writers_update_them():
         for writer, name in enumerate("1234"):
             write_script(name, [f"update {row_id} {row}" for row_id, row in changes[writer::4]])
 
-        answers = rowroom("run", "growing", *"1234")
-        assert sorted(line[2:] for line in answers) == sorted(f"updated {row_id}" for row_id, _ in changes)
+        answers = sorted(line[2:] for line in rowroom("run", "growing", *"1234"))
+        assert answers == sorted(f"updated {row_id}" for row_id, _ in changes)
         rows.update(changes)
 
     in_order = sorted(rows, key=lambda row_id: [int(part) for part in row_id.split(":")])
@@ -88,7 +88,8 @@ def rows_keep_their_ids_as_four_writers_update_them():
     # No copy is left behind.
     write_script("leaving", ["delete " + row_id for row_id in rows])
     rowroom("run", "growing", "leaving")
-    assert {line.split(" ", 1)[1] for line in rowroom("map", "growing")} == {"free=8176 shown=8160 right"}
+    pages = {line.split(" ", 1)[1] for line in rowroom("map", "growing")}
+    assert pages == {"free=8176 shown=8160 right"}
 
 
 def a_kill_keeps_the_rows_and_leaves_the_map_wrong():

@@ -68,3 +68,19 @@ proof fn without_row(front: [Row], gone: Row, back: [Row], next_number: Int) {
   rows = front + [gone] + back
   prove every i in 0..front.size { rows[i] == front[i] and front[i].number < gone.number }
 }
+
+proof fn with_slot(front: [Row], was: Row, back: [Row], slot: Slot, next_number: Int) {
+  require are_numbered_below(front + [was] + back, next_number)
+
+  spec before = Contents { rows: front + [was] + back, next_number }
+  spec after = Contents { rows: front + [Row { number: was.number, slot }] + back, next_number }
+  claim are_numbered_below(after.rows, next_number)
+  claim before.slot(was.number) == was.slot and after.slot(was.number) == slot
+  claim every other: Int {
+    other == was.number or after.slot(other) == before.slot(other)
+  }
+
+  prove every i in 0..after.rows.size { after.rows[i].number == before.rows[i].number }
+  prove before.rows[front.size] == was and after.rows[front.size].slot == slot
+  prove every i in 0..after.rows.size { i == front.size or after.rows[i] == before.rows[i] }
+}
