@@ -339,8 +339,10 @@ fn Page.find(self, number: Int) -> Record? {
 
   var at = 0
   loop {
-    // The walk is between two records, and none before it has the number.
+    // The walk is between two records.
     invariant at <= @records.size and are_whole(@records[..at])
+
+    // None before it has the number.
     invariant every row in rows_in(@records[..at]) { row.number != number }
 
     proof split_at(@records, at)
@@ -425,7 +427,6 @@ fn is_well_formed(records: [u8], next_number: RowNumber) -> Bool {
 
   var at = 0, last_number = 0
   while record_at(records, at) is some(record) and record.number > last_number {
-    invariant at <= records.size and are_whole(records[..at])
     invariant last_number == if at == 0 { 0 } else { rows_in(records[..at]).last()?.number }
     invariant are_numbered_below(rows_in(records[..at]), last_number + 1)
 

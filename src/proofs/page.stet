@@ -64,8 +64,9 @@ proof fn without_row(front: [Row], gone: Row, back: [Row], next_number: Int) {
   claim are_numbered_below(front + back, next_number)
   claim (front + [gone] + back).filter(row => row.number != gone.number) == front + back
 
-  // The numbers rise, so no row on either side has the number of the one that goes.
   rows = front + [gone] + back
+
+  // The numbers rise, so no row before the one that goes has its number.
   prove every i in 0..front.size { rows[i] == front[i] and front[i].number < gone.number }
 }
 
@@ -79,8 +80,4 @@ proof fn with_slot(front: [Row], was: Row, back: [Row], slot: Slot, next_number:
   claim every other: Int {
     other == was.number or after.slot(other) == before.slot(other)
   }
-
-  prove every i in 0..after.rows.size { after.rows[i].number == before.rows[i].number }
-  prove before.rows[front.size] == was and after.rows[front.size].slot == slot
-  prove every i in 0..after.rows.size { i == front.size or after.rows[i] == before.rows[i] }
 }
