@@ -108,3 +108,15 @@ test "a page that rows have moved to is named once if it can't be read, and hide
   expect Stdout.out.utf8_lossy() == "2:2 b\n"
   expect Log.lines == ["rowroom: page 1 can't be read"]
 }
+
+test "one page's moved rows are printed in small pieces, and not gathered first" {
+  engine.create("yard")
+  var opened = engine.open("yard", 1)
+  ids = List.filled_by(30, _ => opened.insert(0, "lift"))
+  for id in ids { expect opened.update(0, id, row_in(0)) }
+
+  _ = print_rows(opened)
+  expect Stdout.out.utf8_lossy() == ids.map(id => "{id} {row_in(0)}\n").join("")
+  writes = Stdout.write_unbuffered.calls.map(call => call.args.data.size)
+  expect writes.sum() == Stdout.out.size and writes.all(size => size < piece_size + 8192)
+}
