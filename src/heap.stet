@@ -10,7 +10,7 @@
 import bytes { Bytes }
 import io
 import ./log { WriteAheadLog }
-import ./page { Contents, Free, Page, Row, Slot, page_size }
+import ./page { Contents, Free, Page, Row, RowNumber, Slot, page_size }
 import ./row_id { RowId }
 
 part proofs/heap
@@ -47,6 +47,7 @@ pub type HeapFile {
   log: WriteAheadLog,
   backlog: Backlog,
   pub readonly page_count: Size,
+  first_number: RowNumber,           // where a new page's row numbers begin
   changed: Map<Size, Page> = Map(),  // the pages that are newer than the file's
   uncommitted: List<u8> = [],        // encoded changes
 }
@@ -243,7 +244,7 @@ pub spec fn HeapFile.has_numbers_of(self, was: HeapFile, saved: [u8]) -> Bool {
   }
 }
 
-pub fn create(folder: io.Folder) { _ = log.create(folder, 0) }
+pub fn create(folder: io.Folder) { _ = log.create(folder, page_count: 0, first_number: 1) }
 
 // Opens the heap, and finishes what a crash left in its log.
 pub fn open(folder: io.Folder, backlog: Backlog = max_backlog) -> HeapFile {
@@ -287,8 +288,8 @@ fn replay_all(
   commits: [List<u8>],
   backlog: Backlog,
 ) -> HeapFile {
-  page_count = opened_log.header.page_count
-  var heap = HeapFile { file, log: opened_log, backlog, page_count }
+  (page_count, first_number) = (opened_log.header.page_count, opened_log.header.first_number)
+  var heap = HeapFile { file, log: opened_log, backlog, page_count, first_number }
   for commit in commits { heap.replay(commit) }
   if heap.file is some(found) and found.size() > heap.page_count * page_size { fail ForeignLog {} }
 
@@ -466,7 +467,7 @@ pub fn HeapFile.add_page(edit self) {
   claim @page_count == old @page_count + 1
   claim @name() == old @name()
   claim every saved: List<u8> {
-    @page_at(saved, old @page_count) == Contents { rows: [], next_number: 1 }
+    @page_at(saved, old @page_count) == Contents { rows: [], next_number: @first_number }
       and every other in 0..old @page_count {
         @page_at(saved, other) == (old self).page_at(saved, other)
       }
@@ -475,7 +476,7 @@ pub fn HeapFile.add_page(edit self) {
   claim every saved: List<u8> { @has_slots_of(old self, saved, excepted: []) }
   claim every saved: List<u8> { @has_rows_of(old self, saved, excepted: none) }
 
-  @start_changing(@page_count, Page.empty())
+  @start_changing(@page_count, Page.empty(@first_number))
   @page_count += 1
 }
 
@@ -790,8 +791,9 @@ pub fn HeapFile.checkpoint(edit self, folder: io.Folder) {
   }
 
   // Neither the log nor memory lets go of a page until it has been written and synced.
-  claim before WriteAheadLog.reset(_, _, pages) {
+  claim before WriteAheadLog.reset(_, _, pages, first_number) {
     pages == old @page_count
+      and first_number == old @first_number
       and (every position, _ in old @changed { HeapFile.write_page(_, position) returned _ })
       and after HeapFile.write_page(_, _) returned _ {
         any io.File.sync(synced) returned _ { synced.name == old @name() }
@@ -812,7 +814,7 @@ pub fn HeapFile.checkpoint(edit self, folder: io.Folder) {
   }
 
   @open_file().sync()
-  @log.reset(folder, @page_count)
+  @log.reset(folder, @page_count, @first_number)
   @changed.clear()
 }
 

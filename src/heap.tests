@@ -231,3 +231,16 @@ test "a forward that leads to no guest is damage, and reaches no other row" {
   expect heap.delete(one) fails DamagedPage { position: 0 }
   expect heap.get(other) == "three".bytes
 }
+
+test "a new page's numbers begin where the log says, after a checkpoint or a recovery too" {
+  _ = log.create(here(), page_count: 0, first_number: 7)
+  var heap = open(here())
+  heap.add_page()
+  expect heap.insert(0, "one") == RowId { page: 0, number: 7 }
+  if each(false, true) { heap.checkpoint(here()) } else { heap.commit() }
+
+  Disk.restart(0)
+  var reopened = open(here())
+  reopened.add_page()
+  expect reopened.insert(1, "two") == RowId { page: 1, number: 7 }
+}

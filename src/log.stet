@@ -1,16 +1,20 @@
 // The write-ahead log, which holds the commits since the last checkpoint.
 //
 //     header: "rowroom1" | pages in the heap at the checkpoint (8) | salt (8) | checksum (4)
+//         or: "rowroom2" | the same two | the first row number of a new page (8) | checksum (4)
 //     commit: size (8) | checksum of the body (4) | seal (4) | body
+//
+// The first kind of header is used for as long as that number is 1.
 //
 // A seal covers the 12 bytes before it, the commit's offset and the file's random salt. So neither
 // a row's contents nor what's left of an older log can pass for a commit. A body is never empty,
 // or else the zeros that a crash leaves would pass for one wherever the seal came to zero.
 import crc
 import io
+import ./page { RowNumber }
 
-const magic = "rowroom1"
-const header_size = 28
+const short_magic = "rowroom1"
+const long_magic = "rowroom2"
 const commit_header_size = 16
 
 pub data Damaged {}
@@ -19,13 +23,13 @@ pub Damaged is Shown {
   fn text(self) -> LogLine { "the log is damaged" }
 }
 
-pub type Header { pub readonly page_count: Size, salt: u64 }
+pub type Header { pub readonly page_count: Size, pub readonly first_number: RowNumber, salt: u64 }
 
 pub type WriteAheadLog { file: io.File, pub readonly header: Header, pub readonly size: Size }
 
 // Replaces the folder's log with an empty one, all at once.
-pub fn create(folder: io.Folder, page_count: Size) -> WriteAheadLog {
-  write_anew(folder, page_count, [])
+pub fn create(folder: io.Folder, page_count: Size, first_number: RowNumber) -> WriteAheadLog {
+  write_anew(folder, page_count, first_number, [])
 }
 
 // What a log was found to hold. It may not be durable yet.
@@ -40,7 +44,7 @@ pub fn load(folder: io.Folder) -> Found {
   contents = folder.read("log")
   header = parse_header(contents) else fail Damaged {}
   commits = parse_commits(contents, header)
-  dropped = contents.size - header_size - commits.sum(body => commit_header_size + body.size)
+  dropped = contents.size - header.size() - commits.sum(body => commit_header_size + body.size)
   if dropped > 0 {
     Log.line("rowroom: dropped {dropped} bytes from the end of the log")
   }
@@ -50,11 +54,12 @@ pub fn load(folder: io.Folder) -> Found {
 
 // Returns the log once the commits that were found in it are durable.
 pub fn open(folder: io.Folder, found: Found) -> WriteAheadLog {
-  if found.file_size == header_size { return open_at_end(folder, found.header, header_size) }
+  header = found.header
+  if found.file_size == header.size() { return open_at_end(folder, header, header.size()) }
 
   // After a sync has failed, bytes can still be read that no later sync will save. Only a copy is
   // sure to be on the disk. Making one also drops a torn end.
-  write_anew(folder, found.header.page_count, found.commits)
+  write_anew(folder, header.page_count, header.first_number, found.commits)
 }
 
 // Needs no space, and returns a log that refuses every append. The commits that were found are
@@ -89,17 +94,29 @@ pub fn WriteAheadLog.append(edit self, body: [u8]) {
   @size += framed.size
 }
 
-pub fn WriteAheadLog.is_empty(self) -> Bool { @size == header_size }
+pub fn WriteAheadLog.is_empty(self) -> Bool { @size == @header.size() }
 
 // Empties the log, once the heap file has all of its changes.
-pub fn WriteAheadLog.reset(edit self, folder: io.Folder, page_count: Size) {
-  claim if succeeds { @is_empty() and @header.page_count == page_count }
+pub fn WriteAheadLog.reset(
+  edit self,
+  folder: io.Folder,
+  page_count: Size,
+  first_number: RowNumber,
+) {
+  claim if succeeds {
+    @is_empty() and @header.page_count == page_count and @header.first_number == first_number
+  }
 
-  self = create(folder, page_count)
+  self = create(folder, page_count, first_number)
 }
 
-fn write_anew(folder: io.Folder, page_count: Size, commits: [List<u8>]) -> WriteAheadLog {
-  header = Header { page_count, salt: Random.bytes(8).load_le64(0) }
+fn write_anew(
+  folder: io.Folder,
+  page_count: Size,
+  first_number: RowNumber,
+  commits: [List<u8>],
+) -> WriteAheadLog {
+  header = Header { page_count, first_number, salt: Random.bytes(8).load_le64(0) }
   var contents = header.encode()
   for body in commits { contents.append(frame(header, contents.size, body)) }
   folder.save("log", contents)
@@ -111,16 +128,30 @@ fn open_at_end(folder: io.Folder, header: Header, size: Size) -> WriteAheadLog {
   WriteAheadLog { file: folder.open_to_write("log"), header, size }
 }
 
+fn Header.is_long(self) -> Bool { @first_number > 1 }
+
+fn Header.size(self) -> Size {
+  if @is_long() { 36 } else { 28 }
+}
+
 fn Header.encode(self) -> List<u8> {
-  var encoded = copy magic.bytes
+  var encoded = List<u8>()
+  encoded.extend(if @is_long() { long_magic } else { short_magic })
   encoded.put_le64(u64(@page_count))
   encoded.put_le64(@salt)
+  if @is_long() { encoded.put_le64(u64(@first_number)) }
   encoded.put_le32(crc.crc32c(0, encoded))
   encoded
 }
 
 fn parse_header(contents: [u8]) -> Header? {
-  header = Header { page_count: try Size.of(try contents.le_i64(8)), salt: try contents.le64(16) }
+  first_number = if contents.starts_with(long_magic) { try contents.le_i64(24) } else { 1 }
+  header = Header {
+    page_count: try Size.of(try contents.le_i64(8)),
+    first_number: try RowNumber.of(first_number),
+    salt: try contents.le64(16),
+  }
+
   if contents.starts_with(header.encode()) { header } else { none }
 }
 
@@ -156,7 +187,7 @@ fn commit_at(contents: [u8], header: Header, offset: Size) -> [u8]? {
 }
 
 fn parse_commits(contents: [u8], header: Header) -> List<List<u8>> {
-  var commits = List<List<u8>>(), offset = header_size
+  var commits = List<List<u8>>(), offset = header.size()
   while commit_at(contents, header, offset) is some(body) {
     commits.push(body)
     offset += commit_header_size + body.size

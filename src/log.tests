@@ -4,8 +4,11 @@ with Fs, Disk, FileInfo, FileControl = FakeDisk.new(), Log = FakeLog {}
 
 fn here() -> io.Folder { io.Folder.open_to_edit(".") }
 
-fn write_log(bodies: [Str]) {
-  var log = create(here(), 5)
+// The size of a header whose first number is 1.
+const header_size = 28
+
+fn write_log(bodies: [Str], first_number: RowNumber = 1) {
+  var log = create(here(), 5, first_number)
   for body in bodies { log.append(body) }
 }
 
@@ -24,7 +27,7 @@ test "commits come back in order, until the log is reset" {
 
   var log = reopen()
   expect log.header.page_count == 5
-  log.reset(here(), 7)
+  log.reset(here(), 7, 1)
   expect read_log() == []
   expect reopen().header.page_count == 7
 }
@@ -58,7 +61,7 @@ test "a commit from an older log isn't replayed" {
 }
 
 test "a commit whose sync failed is durable once it has been read back" {
-  var log = create(here(), 0)
+  var log = create(here(), 0, 1)
   Disk.failing_syncs = 1
   expect log.append("x".repeat(10_000)) fails io.Error { .. }
   expect read_log().size == 1
@@ -70,7 +73,7 @@ test "a commit whose sync failed is durable once it has been read back" {
 // Makes a log with the salt under which twelve zeros at this offset have a seal of zero. Every salt
 // has such an offset in its first 4 GiB.
 fn create_unlucky_at(offset: Size) -> WriteAheadLog {
-  header = Header { page_count: 5, salt: 0xf39818b6 ^ u64(offset) }
+  header = Header { page_count: 5, first_number: 1, salt: 0xf39818b6 ^ u64(offset) }
   expect seal(header, offset, List.filled(12, u8(0))) == 0
   io.save("log", header.encode())
   reopen()
@@ -138,7 +141,7 @@ test "damage to a body before the last is reported, whatever has become of the l
   flipped: Flip,
   tear: Tear,
 ) {
-  var log = create(here(), 5)
+  var log = create(here(), 5, 1)
   for _ in 0..earlier_count % 3 { log.append("earlier") }
   log.append(List.filled(256, u8('x')))
   end = log.size
@@ -158,7 +161,7 @@ test "bytes only leave the log once they've been reported, wherever its opening 
   tear: Tear?,
   power_lasts_for: u8?,
 ) {
-  var log = create(here(), 5)
+  var log = create(here(), 5, 1)
   for _ in 0..earlier_count % 3 { log.append("earlier") }
   start = log.size
   log.append("x".repeat(300))
@@ -183,4 +186,29 @@ test "bytes only leave the log once they've been reported, wherever its opening 
   } else if has_opened or io.read("log") != contents {
     expect Log.lines == [warning]
   }
+}
+
+test "the first number outlasts a reset, a commit and the copy that drops a torn end" (
+  first_number: RowNumber,
+) {
+  var log = create(here(), 5, 1)
+  log.reset(here(), 7, first_number)
+  expect log.is_empty() and reopen().is_empty()
+
+  log.append("one")
+  io.save("log", io.read("log") + "torn".bytes)
+  expect read_log() == ["one"]
+  expect reopen().header.page_count == 7 and reopen().header.first_number == first_number
+  expect Log.lines == ["rowroom: dropped 4 bytes from the end of the log"]
+}
+
+test "a long header that's damaged or cut short is reported" {
+  write_log([], first_number: 9)
+  var contents = io.read("log")
+  expect contents.size == 36
+
+  at = each(0..36)
+  if each(false, true) { contents.truncate(at) } else { contents[at] ^= each(u8(1), 3, 8, 0x80) }
+  io.save("log", contents)
+  expect read_log() fails Damaged {}
 }

@@ -33,8 +33,8 @@ pub type Slot =
 // The number of bytes that a page has left.
 pub type Free = Int where 0 <= it <= capacity
 
-// A page numbers its rows from 1, and never uses a number twice.
-type RowNumber = Int where 1 <= it < 1 << 47
+// A page numbers its rows in order, and never uses a number twice.
+pub type RowNumber = Int where 1 <= it < 1 << 47
 
 pub type Page { pub readonly next_number: RowNumber = 1, pub readonly records: List<u8> = [] }
   where records.size <= capacity
@@ -155,7 +155,7 @@ pub fn Slot.footprint(self) -> Int {
   }
 }
 
-pub fn Page.empty() -> Page { Page {} }
+pub fn Page.empty(first_number: RowNumber = 1) -> Page { Page { next_number: first_number } }
 
 pub fn Page.free(self) -> Free {
   claim result == room_beside(@rows())
