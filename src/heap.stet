@@ -6,6 +6,9 @@
 // A row that has moved is a guest in another page, and its home has a forward that leads straight
 // there. Both sides of a move are changed with no commit between them.
 //
+// A trim is logged like any other change, and the next checkpoint cuts the file. The pages that go
+// take their row counters with them, so later pages begin counting where the highest left off.
+//
 // After an `io.Error`, drop the heap. Opening it again recovers every commit that succeeded.
 import bytes { Bytes }
 import io
@@ -27,6 +30,7 @@ type Change =
   | delete(position: Size, number: Size)
   | insert_guest(position: Size, row: [u8])
   | replace(position: Size, number: Size, slot: Slot)
+  | trim(page_count: Size, first_number: RowNumber)
 
 Change is Bytes { is_saved = true }
 
@@ -256,7 +260,7 @@ pub fn open(folder: io.Folder, backlog: Backlog = max_backlog) -> HeapFile {
 pub fn open_to_read(folder: io.Folder) -> HeapFile {
   logged = log.load(folder)
   recover(folder, logged, max_backlog) catch io.Error(e) {
-    // However far that got, it only touched pages that the log has in full.
+    // However far that got, it only touched pages that the log has in full, or has trimmed.
     needs_file = logged.header.page_count > 0 or folder.exists("heap")
     file = if needs_file { folder.open("heap") } else { none }
     opened_log = log.open_to_read(folder, logged)
@@ -291,7 +295,10 @@ fn replay_all(
   (page_count, first_number) = (opened_log.header.page_count, opened_log.header.first_number)
   var heap = HeapFile { file, log: opened_log, backlog, page_count, first_number }
   for commit in commits { heap.replay(commit) }
-  if heap.file is some(found) and found.size() > heap.page_count * page_size { fail ForeignLog {} }
+
+  // The file may still have the pages that a trim in the log has removed.
+  max_size = max(page_count, heap.page_count) * page_size
+  if heap.file is some(found) and found.size() > max_size { fail ForeignLog {} }
 
   heap
 }
@@ -320,6 +327,10 @@ fn HeapFile.replay(edit self, commit: [u8]) {
       :delete(position, number) => {
         edit target = @changed.get(position) else fail log.Damaged {}
         if not target.delete(number) { fail log.Damaged {} }
+      }
+      :trim(page_count, first_number) => {
+        if page_count >= @page_count or first_number < @first_number { fail log.Damaged {} }
+        @drop_pages_from(page_count, first_number)
       }
     }
   }
@@ -691,6 +702,41 @@ pub fn HeapFile.delete(edit self, id: RowId) -> RowId? {
   place
 }
 
+// Removes the empty pages at the end, but for the first `min_pages`. Returns the damage that
+// stopped it, if any did.
+pub fn HeapFile.trim(edit self, min_pages: Size) -> DamagedPage? fails io.Error {
+  var page_count = @page_count, first_number = @first_number, damage: DamagedPage? = none
+
+  // Every read comes before the change, so that a failure removes nothing.
+  while page_count > min_pages {
+    last_page = @with_page(
+      page_count - 1,
+      found => (found.free(), found.next_number),
+    ) catch DamagedPage(found) {
+      damage = found
+      break
+    }
+
+    (free, next_number) = last_page
+    if free < page.capacity { break }
+    page_count -= 1
+    first_number = max(first_number, next_number)
+  }
+
+  if page_count < @page_count {
+    @note(:trim(page_count, first_number))
+    @drop_pages_from(page_count, first_number)
+  }
+
+  damage
+}
+
+fn HeapFile.drop_pages_from(edit self, page_count: Size, first_number: RowNumber) {
+  @changed.retain((position, _) => position < page_count)
+  @page_count = page_count
+  @first_number = first_number
+}
+
 // Brings a page into memory, where a change to it can't fail.
 fn HeapFile.hold(edit self, position: Size) {
   claim @page_count == old @page_count and @name() == old @name()
@@ -782,7 +828,7 @@ pub spec fn HeapFile.has_small_backlog(self) -> Bool {
   @log.size + @uncommitted.size < 32 << 20 and @changed.size * 8192 < 32 << 20
 }
 
-// Commits, moves the changed pages into the file and empties the log.
+// Commits, cuts any trimmed pages off the file, moves the changed ones into it and empties the log.
 pub fn HeapFile.checkpoint(edit self, folder: io.Folder) {
   claim @page_count == old @page_count
   claim before HeapFile.write_page(_, _) { HeapFile.commit returned _ }
@@ -805,6 +851,8 @@ pub fn HeapFile.checkpoint(edit self, folder: io.Folder) {
 
   @commit()
   if @changed.is_empty() and @log.is_empty() { return }
+
+  if @page_count < @log.header.page_count { @open_file().resize(@page_count * page_size) }
 
   positions = @changed.keys().sorted()
   for done, position in positions {

@@ -119,7 +119,7 @@ test "a commit that doesn't fit its pages is refused, and the heap file is left 
   _ = heap.insert(0, "three")
   empty = Page.empty()
   too_large = List.filled(8152, u8(0))
-  match each(0..12) {
+  match each(0..14) {
     0 => heap.note(:image(2, empty.encode(2)))
     1 => heap.note(:image(1, empty.encode(0)))
     2 => heap.note(:insert(1, "four"))
@@ -131,6 +131,11 @@ test "a commit that doesn't fit its pages is refused, and the heap file is left 
     8 => heap.note(:replace(1, 1, :row("four")))
     9 => heap.note(:replace(0, 4, :row("four")))
     10 => heap.note(:replace(0, 1, :row(too_large)))
+    11 => heap.note(:trim(2, 1))
+    12 => {
+      heap.add_page()
+      for change in [Change.trim(1, 5), :trim(0, 4)] { heap.note(change) }
+    }
     else => heap.uncommitted.push(0xff)
   }
 
@@ -243,4 +248,88 @@ test "a new page's numbers begin where the log says, after a checkpoint or a rec
   var reopened = open(here())
   reopened.add_page()
   expect reopened.insert(1, "two") == RowId { page: 1, number: 7 }
+}
+
+// The same two rows, and then three empty pages, which have given out 1, 3 and 2 numbers.
+fn with_empty_end() -> HeapFile {
+  write_two_rows()
+  var heap = open(here())
+  for count in [1, 3, 2] {
+    heap.add_page()
+    for _ in 0..count { _ = heap.delete(heap.insert(heap.page_count - 1, "gone")) }
+  }
+
+  heap.checkpoint(here())
+  heap
+}
+
+test "a trim stops at a row or at the pages that it has to keep, and a checkpoint cuts the file" {
+  var heap = with_empty_end()
+  (min_pages, left) = each((0, 1), (1, 1), (3, 3), (4, 4))
+  expect heap.trim(min_pages) is none
+  expect heap.page_count == left and heap.uncommitted.is_empty() == (left == 4)
+
+  heap.checkpoint(here())
+  Disk.restart(0)
+  expect io.read("heap").size == left * page_size
+  expect rows(open(here())) == ["one", "two"]
+}
+
+test "a page isn't empty if it has an empty row, a guest or a forward" {
+  var heap = with_empty_end()
+  match each(0..3) {
+    0 => _ = heap.insert(2, "")
+    1 => heap.update(one, one, 2, "")
+    else => {
+      id = heap.insert(2, "")
+      heap.update(id, id, 0, "moved")
+    }
+  }
+
+  expect heap.trim(0) is none and heap.page_count == 3
+}
+
+test "a trim stops at a damaged page, and removes nothing if a read fails" {
+  var heap = with_empty_end()
+  heap.open_file().write_at(page_size + 9, "?")
+  Fs.failing_calls = [each(0..3)]
+  expect heap.trim(0) fails io.Error { .. }
+  expect heap.page_count == 4 and heap.uncommitted.is_empty()
+
+  expect heap.trim(0) == DamagedPage { position: 1 }
+  expect heap.page_count == 2
+}
+
+test "a trimmed page's ids aren't given out again, whatever comes between" {
+  var heap = with_empty_end()
+  _ = heap.trim(0)
+  heap.add_page()
+  _ = heap.trim(0)
+  match each(0..3) {
+    0 => {}
+    1 => heap.commit()
+    else => heap.checkpoint(here())
+  }
+
+  if heap.uncommitted.is_empty() {
+    Disk.restart(each(0..3))
+    heap = open(here())
+  }
+
+  for _ in 0..2 { heap.add_page() }
+  expect heap.insert(2, "three") == RowId { page: 2, number: 4 }
+  heap.commit()
+
+  Disk.restart(0)
+  expect rows(open(here())) == ["one", "two", "three"]
+  expect io.read("heap").size == 3 * page_size
+}
+
+test "a log with a trim is still refused if it's older than the heap" {
+  var heap = with_empty_end()
+  _ = heap.trim(0)
+  heap.commit()
+  heap.open_file().write_at(4 * page_size, "newer")
+  expect open(here()) fails ForeignLog {}
+  expect io.read("heap").ends_with("newer")
 }
