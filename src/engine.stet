@@ -660,3 +660,20 @@ pub fn Engine.sweep(edit self) -> Sweep fails io.Error {
   @map_file.save_durably(@folder, @map.entries)
   report
 }
+
+// How many pages a trim removed, and the damage that stopped it, if any did.
+pub data Trim { removed: Size, damage: DamagedPage? = none }
+
+// Removes pages from the end for as long as the last one is empty and unclaimed. The heap file
+// shrinks at the next checkpoint.
+pub fn Engine.trim(edit self) -> Trim fails io.Error {
+  var min_pages: Size = 0
+  for held in @claims {
+    if held is some(position) { min_pages = max(min_pages, position + 1) }
+  }
+
+  before = @heap.page_count
+  damage = @heap.trim(min_pages)
+  @map.truncate(@heap.page_count)
+  Trim { removed: before - @heap.page_count, damage }
+}

@@ -219,3 +219,46 @@ test "an update passes over pages that are damaged or can't be read" {
   expect engine.page_after_update(0, 5000) == 3
   expect engine.map.entries == [129, 0, 0, 5] and Log.lines.size == 2
 }
+
+fn Engine.empty_pages(edit self, positions: [Size]) {
+  for page in positions { expect @delete(RowId { page, number: 1 }) }
+}
+
+test "a trim stops at any writer's page, and goes on once that writer lets go" {
+  var engine = table_of([8000, 8000, 8000, 8000], [0, 0, 0, 0])
+  engine.empty_pages([2])
+  writer = each(0, 1)
+  expect engine.delete(engine.insert(writer, "lift"))
+  engine.empty_pages([1, 3])
+
+  expect engine.trim() == Trim { removed: 1 }
+  expect engine.trim() == Trim { removed: 0 }
+  engine.release(writer)
+  expect engine.trim() == Trim { removed: 2 }
+  expect engine.insert(writer, row_of(8000)) == RowId { page: 1, number: 3 }
+}
+
+test "a trim goes by the pages, and leaves the other entries as they were, right or wrong" {
+  write_table([8000, 8000, 8000, 8000])
+  var emptied = open("yard", 1)
+  emptied.empty_pages([0, 2, 3])
+  emptied.checkpoint()
+  Disk.kill_process()
+
+  io.save("yard/map", [7, 255, 0, 9])
+  var engine = open("yard", 1)
+  expect engine.trim() == Trim { removed: 2 }
+  engine.checkpoint()
+  expect engine.map.entries == [7, 255] and io.read("yard/map") == [7, 255]
+}
+
+test "a trim keeps a damaged page and its entry" {
+  var engine = table_of([8000, 8000, 8000], [1, 2, 3])
+  engine.empty_pages([0, 2])
+  io.open_to_write("yard/heap").write_at(8192 + 100, "?")
+  damaged = io.read("yard/heap")[8192..2 * 8192]
+
+  expect engine.trim() == Trim { removed: 1, damage: DamagedPage { position: 1 } }
+  engine.checkpoint()
+  expect engine.map.entries == [255, 2] and io.read("yard/heap")[8192..] == damaged
+}

@@ -93,6 +93,17 @@ pub fn FreeMap.add_page(edit self) {
   if @entries.size > @tree.width { @tree = MaxTree.of(unclaimed_entries(@entries, @is_claimed)) }
 }
 
+// Keeps the first `page_count` pages as they are, and forgets the rest.
+pub fn FreeMap.truncate(edit self, page_count: Size) {
+  require page_count <= @entries.size
+  claim @entries == (old @entries)[..page_count] and @is_claimed == (old @is_claimed)[..page_count]
+
+  if page_count == @entries.size { return }
+  @entries.truncate(page_count)
+  @is_claimed.truncate(page_count)
+  @tree = MaxTree.of(unclaimed_entries(@entries, @is_claimed))
+}
+
 fn unclaimed_entries(entries: [u8], is_claimed: [Bool]) -> List<u8> {
   require entries.size == is_claimed.size
 
@@ -123,4 +134,14 @@ test "a claimed page stays hidden as its entry changes and the tree grows" {
 
   map.release(0)
   expect map.find(4000) == 0
+}
+
+test "a search finds no page that was cut off, and a claimed one stays hidden" {
+  var map = FreeMap.of([9, 5, 255, 255])
+  map.claim_page(0)
+  map.truncate(each(2, 1))
+  expect map.find(200) is none
+
+  map.release(0)
+  expect map.find(200) == 0
 }

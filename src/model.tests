@@ -3,7 +3,7 @@
 import io
 import random
 import system { FakeDisk }
-import ./engine { Engine, NoRoomToMove }
+import ./engine { Engine, NoRoomToMove, Trim }
 import ./row_id { RowId }
 
 with Fs, Disk, FileInfo, FileControl = FakeDisk.new()
@@ -20,6 +20,7 @@ type Step =
   | commit
   | checkpoint
   | sweep
+  | trim
   | power_cut(seed: u8)
   | replace_map(entries: List<u8>)
 
@@ -136,6 +137,17 @@ fn check_update(edit real: Engine, edit model: Model, writer: Writer, index: Siz
   }
 }
 
+fn check_trim(edit real: Engine, model: Model) {
+  before = copy real.map.entries
+  var left = before.size
+  while left > 0 and model.free(left - 1) == 8176 and not model.pages.values().has(left - 1) {
+    left -= 1
+  }
+
+  expect real.trim() == Trim { removed: before.size - left }
+  expect real.heap.page_count == left and real.map.entries == before[..left]
+}
+
 fn restart(edit real: Engine, edit model: Model) {
   real = engine.open("yard", writer_count)
   model.rows = model.committed
@@ -168,11 +180,13 @@ fn take_step(edit real: Engine, edit model: Model, step: Step) {
     :checkpoint => {
       real.checkpoint()
       model.commit()
+      expect Fs.files["yard/heap"].size == real.heap.page_count * 8192
     }
     :sweep => {
       _ = real.sweep()
       for page, entry in real.map.entries { expect entry == model.free(page) / 32 }
     }
+    :trim => check_trim(edit real, model)
     :power_cut(seed) => {
       Disk.restart(seed)
       restart(edit real, edit model)
@@ -234,4 +248,23 @@ test "it does so as rows grow and shrink" {
       },
     )
   )
+}
+
+// The table fills and drains by turns, so that the same pages go and come back again and again.
+test "it does so as the file grows and is trimmed" {
+  var rng = random.new(each(1..=5))
+  check_steps(List.filled_by(400, done => match rng.below(30) {
+    0 => Step.power_cut(u8(rng.below(256)))
+    1 => :replace_map(List.filled_by(rng.below(30), _ => u8(rng.below(256))))
+    2 => :checkpoint
+    3..=6 => :release(rng.below(writer_count))
+    7..=11 => :commit
+    12..=16 => :trim
+    17..=18 => :update(rng.below(writer_count), u8(rng.below(256)), rng.below(8153))
+    else => if done % 50 < 20 {
+      :insert(rng.below(writer_count), rng.below(8153) >> rng.below(2))
+    } else {
+      :delete(u8(rng.below(256)))
+    }
+  }))
 }
