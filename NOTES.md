@@ -52,4 +52,3 @@ A log that's lost, cut short, or damaged so that it looks torn is outside rules 
 - Only a trim shrinks the heap file. One that got no answer may be finished by the next command.
 - A page that's added after a trim numbers its rows from above every number that any trimmed page had given out, even if the file has never been that long.
 - A trim stops at a claimed page without reading it, so it doesn't report damage there. It doesn't set the entry of a damaged page that it stops at.
-- A trim's answer is printed before the next request is carried out.

@@ -12,11 +12,12 @@ import ./writers
 // Answers have one way out, which commits first. A listing has nothing to commit.
 claim never uses io.write_stdout except [session.Session.send_answers, listing.print]
 
-// Rows and pages only come, change and go by the three calls whose claims tie them to the map.
+// Rows and pages only come, change and go by the four calls whose claims tie them to the map.
 claim never uses heap.HeapFile.insert except [engine.Engine.insert]
 claim never uses heap.HeapFile.add_page except [engine.Engine.insert, engine.Engine.update]
 claim never uses heap.HeapFile.update except [engine.Engine.update]
 claim never uses heap.HeapFile.delete except [engine.Engine.delete]
+claim never uses heap.HeapFile.trim except [engine.Engine.trim]
 
 // A path may come to lead to another table. So a table's files are only reached through its open
 // folder, which is the one that was locked, and which follows no link.
@@ -53,6 +54,7 @@ type Command =
   | scan(table: cli.File)  // print every row
   | map(table: cli.File)  // print each page's free space, and what the map shows
   | sweep(table: cli.File)  // set every map entry from its page
+  | trim(table: cli.File)  // remove the empty pages at the end of the heap file
   // run a writer for each script, or for standard input
   | run(table: cli.File, scripts: List<cli.File>)
 
@@ -79,6 +81,7 @@ fn perform(command: Command) -> u8 {
     :scan(folder) => listing_code(listing.print_rows(engine.open_to_read(folder.path())))
     :map(folder) => listing_code(listing.print_map(engine.open_to_read(folder.path())))
     :sweep(folder) => answer_all(folder.path(), [:sweep])
+    :trim(folder) => answer_all(folder.path(), [:trim])
     :run(folder, scripts) => answers_code(writers.run(folder.path(), open_scripts(scripts)))
   }
 }

@@ -43,6 +43,8 @@ test "a row that's too large is refused, and the others go in" with scenarios {
   })
 }
 
+const bad_line = "refused: expected insert ROW, update ID ROW, get ID, delete ID, sweep or trim"
+
 // Runs a script, and checks each line's answer.
 fn expect_answers(exit_code: Int, exchanges: [(Text, Text)]) {
   script = exchanges.map(((request, _)) => "{request}\n").join("")
@@ -60,7 +62,7 @@ test "a row is updated, and keeps its id" with scenarios {
       ("update 0:2 ", "updated 0:2"),
       ("get 0:2", "found 0:2 "),
       ("update 0:3 open CAIU5", "missing 0:3"),
-      ("update 0:1", "refused: expected insert ROW, update ID ROW, get ID, delete ID or sweep"),
+      ("update 0:1", bad_line),
       ("update 0:1 {"x".repeat(8153)}", too_large),
       ("update 7:1 {"x".repeat(8153)}", too_large),
       ("get 0:1", "found 0:1 lifted MSKU1  by crane 4"),
@@ -162,6 +164,99 @@ test "a sweep recovers the room that a lost map knew of" with scenarios {
   })
 }
 
+fn heap_size() -> Size? { read_file_bytes("yard/heap")?.size }
+
+test "a trim removes the empty end, once its writer has let go of it" with scenarios {
+  with_table(() => {
+    expect_answers(0, [
+      ("trim", "trimmed pages=0 removed=0"),
+      ("insert {"a".repeat(8000)}", "inserted 0:1"),
+      ("insert {"b".repeat(8000)}", "inserted 1:1"),
+      ("insert {"c".repeat(8000)}", "inserted 2:1"),
+      ("insert {"d".repeat(8000)}", "inserted 3:1"),
+      ("insert {"e".repeat(8000)}", "inserted 4:1"),
+      ("delete 1:1", "deleted 1:1"),
+      ("delete 3:1", "deleted 3:1"),
+      ("delete 4:1", "deleted 4:1"),
+      ("trim", "trimmed pages=5 removed=0"),
+    ])
+
+    expect heap_size() == 5 * 8192
+    expect run_command("trim yard") == printed(["trimmed pages=3 removed=2"])
+    expect heap_size() == 3 * 8192
+    expect run_command("map yard") == printed([
+      "page=0 free=168 shown=160 right",
+      "page=1 free=8176 shown=8160 right",
+      "page=2 free=168 shown=160 right",
+    ])
+
+    expect_answers(1, [
+      ("get 4:1", "missing 4:1"),
+      ("delete 3:1", "missing 3:1"),
+      ("trim", "trimmed pages=3 removed=0"),
+      ("trim now", bad_line),
+      ("insert {"f".repeat(8000)}", "inserted 1:2"),
+      ("sweep", "swept pages=3 raised=0 lowered=0 damaged=0"),
+    ])
+
+    // The file grows again, and the old id stays missing.
+    expect_answers(1, [
+      ("insert {"g".repeat(8000)}", "inserted 3:2"),
+      ("get 3:1", "missing 3:1"),
+      ("update 3:1 x", "missing 3:1"),
+      ("delete 3:1", "missing 3:1"),
+    ])
+  })
+}
+
+test "a trim keeps a page that has a moved row or an empty one, and may leave none" with scenarios {
+  with_table(() => {
+    expect_answers(0, [
+      ("insert open MSKU1", "inserted 0:1"),
+      ("insert {"b".repeat(8100)}", "inserted 0:2"),
+      ("update 0:1 {"A".repeat(500)}", "updated 0:1"),
+      ("insert {"c".repeat(8000)}", "inserted 2:1"),
+      ("insert ", "inserted 2:2"),
+      ("delete 0:2", "deleted 0:2"),
+      ("insert {"d".repeat(8000)}", "inserted 0:3"),
+      ("delete 2:1", "deleted 2:1"),
+      ("trim", "trimmed pages=3 removed=0"),
+      ("delete 2:2", "deleted 2:2"),
+      ("trim", "trimmed pages=2 removed=1"),
+      ("update 0:1 done MSKU1", "updated 0:1"),
+      ("trim", "trimmed pages=1 removed=1"),
+      ("get 0:1", "found 0:1 done MSKU1"),
+    ])
+
+    expect_answers(0, [
+      ("delete 0:1", "deleted 0:1"),
+      ("delete 0:3", "deleted 0:3"),
+      ("trim", "trimmed pages=0 removed=1"),
+      ("sweep", "swept pages=0 raised=0 lowered=0 damaged=0"),
+    ])
+
+    expect heap_size() == 0
+    expect run_command("insert yard lift") == printed(["inserted 0:4"])
+  })
+}
+
+test "a trim reports a damaged page, and removes the empty ones after it" with scenarios {
+  with_table(() => {
+    write_file("yard/log", "rowroom1\u{1}\0\0\0\0\0\0\0salt0004]nTd")
+    write_file("yard/heap", "x".repeat(8192))
+    expect_answers(0, [("insert lift MSKU1", "inserted 1:1"), ("delete 1:1", "deleted 1:1")])
+
+    for removed in [1, 0] {
+      expect run_command("trim yard") == CommandResult {
+        ..printed(["trimmed pages=1 removed={removed}"], 1),
+        stderr: "rowroom: page 0 is damaged\n",
+      }
+    }
+
+    expect read_file_bytes("yard/heap") == "x".repeat(8192).bytes
+  })
+}
+
 test "a scan prints every row that can be read" with scenarios {
   with_table(() => {
     expect run_command("scan yard") == printed([])
@@ -242,6 +337,7 @@ const commands: List<Text> = [
   "scan yard",
   "map yard",
   "sweep yard",
+  "trim yard",
   "run yard",
   "update yard 0:1 shift",
 ]
@@ -454,7 +550,8 @@ test "a torn end that there's no space to drop is reported each time" with scena
 test "a command that can't start exits with 2" with scenarios {
   with_table(() => {
     expect run_command("create yard") == stopped(2, "that folder already has a table's files")
-    expect run_command("sweep dock") == stopped(2, "there's no table in that folder")
+    expect run_command(each("sweep dock", "trim dock"))
+      == stopped(2, "there's no table in that folder")
     expect run_command(each("get yard 7", "get yard", "insert yard")).exit_code == 2
     expect run_command(each("update yard 0:1", "update yard 7 x", "update yard 0:1 x y")).exit_code
       == 2
@@ -467,7 +564,7 @@ test "each line of a script gets one answer" with scenarios {
     answers: [Str] = [
       "inserted 0:1",
       "found 0:1 lift MSKU1",
-      "refused: expected insert ROW, update ID ROW, get ID, delete ID or sweep",
+      bad_line,
       "refused: a row can't have more than 8152 bytes",
       "swept pages=1 raised=0 lowered=0 damaged=0",
       "refused: the last line has no line break",
@@ -555,6 +652,7 @@ table Concurrent | arguments: Str {
   delete         | "delete yard 0:1"
   get            | "get yard 0:1 0:2"
   sweep          | "sweep yard"
+  trim           | "trim yard"
 }
 
 test "two commands at once act as if one ran after the other" (

@@ -3,7 +3,7 @@ import ./engine
 import ./row_id
 import ./session { Request }
 
-pub const usage = "expected insert ROW, update ID ROW, get ID, delete ID or sweep"
+pub const usage = "expected insert ROW, update ID ROW, get ID, delete ID, sweep or trim"
 
 // An id may be padded with zeros, but has to end within this many bytes of the line's start.
 const max_id_end = "insert ".size + engine.max_row_size
@@ -23,7 +23,8 @@ pub fn parse(line: [u8]) -> Request? {
   if line.size > max_id_end { return none }
   if line.strip_prefix("get ") is some(id) { return :get(try row_id.parse(id)) }
   if line.strip_prefix("delete ") is some(id) { return :delete(try row_id.parse(id)) }
-  if line == "sweep" { :sweep } else { none }
+  if line == "sweep" { return :sweep }
+  if line == "trim" { :trim } else { none }
 }
 
 // Cuts input into lines as it arrives. Of a line that's too long, it keeps just enough to show
@@ -63,6 +64,7 @@ expect parse("update 3:17 ") == :update(row_id.RowId { page: 3, number: 17 }, ""
 test "other lines aren't requests" {
   expect parse(each("", "insert", "get 3", "delete 3:17 3:18", "sweep now", "SWEEP")) is none
   expect parse(each("update", "update ", "update 3:17", "update 3 x", "update  3:17 x")) is none
+  expect parse(each("trim ", "trim now", "trim\r", "TRIM")) is none
 }
 
 test "an update's row is never cut down to one that fits, however its id is padded" {

@@ -14,6 +14,7 @@ pub type Request =
   | get(RowId)
   | delete(RowId)
   | sweep
+  | trim
 
 pub type Session {
   pub readonly engine: Engine,
@@ -72,6 +73,7 @@ fn Session.carry_out(edit self, writer: Size, request: Request) {
       @answer_missing(writer, id)
     }
     :sweep => @sweep(writer)
+    :trim => @trim(writer)
   }
 }
 
@@ -82,11 +84,28 @@ fn Session.get(edit self, writer: Size, id: RowId) {
 
 fn Session.sweep(edit self, writer: Size) {
   report = @engine.sweep()
-  for position in report.damaged { Log.line("rowroom: {DamagedPage { position }}") }
-  if not report.damaged.is_empty() { @has_setbacks = true }
+  for position in report.damaged { @report_damage(DamagedPage { position }) }
 
   changes = "raised={report.raised} lowered={report.lowered} damaged={report.damaged.size}"
   @answer(writer, "swept pages={@engine.heap.page_count} {changes}")
+}
+
+fn Session.trim(edit self, writer: Size) {
+  report = @engine.trim()
+  if report.damage is some(damage) { @report_damage(damage) }
+
+  if report.removed > 0 {
+    // An earlier trim's answer may be waiting, and has to go before a checkpoint can grow the file.
+    @send_answers()
+    @engine.checkpoint()
+  }
+
+  @answer(writer, "trimmed pages={@engine.heap.page_count} removed={report.removed}")
+}
+
+fn Session.report_damage(edit self, damage: DamagedPage) {
+  @has_setbacks = true
+  Log.line("rowroom: {damage}")
 }
 
 fn Session.answer_missing(edit self, writer: Size, id: RowId) {

@@ -117,11 +117,18 @@ test "a page that can't be read stops any request but an insert, and isn't calle
   engine.create("yard")
   var opened = open("yard", 1)
   opened.handle(0, :insert("lift"))
+  opened.release(0)
   opened.finish()
 
   id = RowId { page: 0, number: 1 }
   Disk.read_at.answer_next(:failed(:other))
-  request = each(Request.sweep, Request.get(id), Request.update(id, "stack"), Request.delete(id))
+  request = each(
+    Request.sweep,
+    Request.trim,
+    Request.get(id),
+    Request.update(id, "stack"),
+    Request.delete(id),
+  )
   expect opened.handle(0, request) fails io.Error { .. }
   expect opened.answers.is_empty() and Log.lines == []
 }
