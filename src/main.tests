@@ -421,6 +421,20 @@ test "a table from before rows could move still opens, and its rows can be updat
   })
 }
 
+test "a killed table from before trim can be trimmed" with scenarios {
+  with_table(() => {
+    var saved_page = codec.from_hex(old_page) else panic("it should be hex")
+    saved_page.grow_to(8192, 0)
+    write_file("yard/heap", saved_page)
+    write_file("yard/log", codec.from_hex(old_log) else panic("it should be hex"))
+
+    expect run_command("trim yard") == printed(["trimmed pages=1 removed=0"])
+    expect run_command("delete yard 0:1 0:3") == printed(["deleted 0:1", "deleted 0:3"])
+    expect run_command("trim yard") == printed(["trimmed pages=0 removed=1"])
+    expect run_command("insert yard lift") == printed(["inserted 0:4"])
+  })
+}
+
 const behind = "rowroom: the table's files couldn't be brought up to date: "
 
 fn warns_that_files_are_behind(result: CommandResult) -> Bool {
@@ -714,6 +728,27 @@ test "whatever fails, a row that two writers move is there once, and whole" with
     // With both rows gone, nothing takes any room.
     expect run_command("delete yard 0:1 0:2").exit_code == 0
     expect run_command("map yard").stdout.lines().all(line => line.contains(" free=8176 "))
+  })
+}
+
+test "whatever fails, a trim beside another writer keeps every row and every id" with scenarios {
+  with_table(() => {
+    large = "x".repeat(8152)
+    _ = run_command("insert yard {large} {large} {large}")
+    _ = run_command("delete yard 1:1 2:1")
+    write_file("first", "trim\n")
+    write_file("second", "insert lift\n")
+    answers = simulate(() => run_command("run yard first second")).stdout
+    power_loss()
+
+    if answers.contains("trimmed") { expect (heap_size() else 0) <= 2 * 8192 }
+    scanned = run_command("scan yard")
+    expect scanned.exit_code == 0
+    expect scanned.stdout == "0:1 {large}\n1:2 lift\n"
+      or (scanned.stdout == "0:1 {large}\n" and not answers.contains("inserted"))
+
+    expect run_command("insert yard {large} {large}").exit_code == 0
+    expect run_command("get yard 1:1 2:1") == printed(["missing 1:1", "missing 2:1"], 1)
   })
 }
 
