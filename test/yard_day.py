@@ -92,6 +92,36 @@ def rows_keep_their_ids_as_four_writers_update_them():
     assert pages == {"free=8176 shown=8160 right"}
 
 
+def a_trim_gives_back_the_end_of_a_peak():
+    rowroom("create", "peak")
+    rows = {f"{page}:1": f"job {page} ".ljust(8000, "x") for page in range(9601)}
+    write_script("arriving", ["insert " + row for row in rows.values()])
+    rowroom("run", "peak", "arriving")
+    gone = list(rows)[2168:]
+    write_script("leaving", ["delete " + row_id for row_id in gone])
+    rowroom("run", "peak", "leaving")
+    for row_id in gone:
+        del rows[row_id]
+
+    # The file has shrunk by the time of the answer, while the writer is still running.
+    command = [PROGRAM, "run", "peak"]
+    pipes = {"stdin": subprocess.PIPE, "stdout": subprocess.PIPE}
+    with subprocess.Popen(command, text=True, **pipes) as process:
+        try:
+            print("trim", file=process.stdin, flush=True)
+            assert process.stdout.readline() == "trimmed pages=2168 removed=7433\n"
+            assert os.path.getsize("peak/heap") == 2168 * 8192
+        finally:
+            process.kill()
+
+    assert scan("peak") == rows
+    assert verdicts("peak") == {"right"}
+
+    # At the next peak the pages come back, and their old ids don't.
+    new_ids = [line.split()[1] for line in rowroom("run", "peak", "arriving")]
+    assert new_ids == [f"{page}:2" for page in range(2168, 2168 + 9601)]
+
+
 def a_kill_keeps_the_rows_and_leaves_the_map_wrong():
     large, small = "x" * 8000, "y" * 1000
     rowroom("create", "killed")
@@ -118,4 +148,5 @@ def a_kill_keeps_the_rows_and_leaves_the_map_wrong():
 
 the_file_stays_its_size_as_rows_come_and_go()
 rows_keep_their_ids_as_four_writers_update_them()
+a_trim_gives_back_the_end_of_a_peak()
 a_kill_keeps_the_rows_and_leaves_the_map_wrong()
