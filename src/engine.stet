@@ -176,6 +176,13 @@ pub fn Engine.insert(edit self, writer: Size, row: [u8]) -> RowId {
     }
   }
 
+  // That id had never been given out, even by a page that has since been trimmed.
+  claim every saved: List<u8> {
+    if succeeds and @heap.reads_as(saved) {
+      not (old @heap).is_used_up(saved, result) and @heap.is_used_up(saved, result)
+    }
+  }
+
   claim every saved: List<u8> {
     if fails { @heap.has_rows_of(old @heap, saved, excepted: none) }
   }
@@ -415,6 +422,12 @@ fn Engine.claim_room(edit self, writer: Size, needed: Room) -> Size {
 
   // It may add an empty page, but leaves the others alone.
   claim @heap.name() == old @heap.name()
+  claim every saved: List<u8> {
+    every id: RowId {
+      @heap.is_used_up(saved, id) == (old @heap).is_used_up(saved, id)
+    }
+  }
+
   claim every saved: List<u8> {
     @heap.has_rows_of(old @heap, saved, excepted: none) and every other in 0..old @heap.page_count {
       @heap.page_at(saved, other) == (old @heap).page_at(saved, other)
@@ -667,6 +680,46 @@ pub data Trim { removed: Size, damage: DamagedPage? = none }
 // Removes pages from the end for as long as the last one is empty and unclaimed. The heap file
 // shrinks at the next checkpoint.
 pub fn Engine.trim(edit self) -> Trim fails io.Error {
+  claim never uses files except [files.read]
+  claim if fails { identical(self, old self) and io.File.read_exact failed _ }
+  claim if succeeds { result.removed == old @heap.page_count - @heap.page_count }
+
+  // No row is lost, changed or moved.
+  claim every saved: List<u8> {
+    if @heap.reads_as(saved) {
+      @heap.has_rows_of(old @heap, saved, excepted: none)
+        and @heap.has_slots_of(old @heap, saved, excepted: [])
+    }
+  }
+
+  claim every saved: List<u8> {
+    if @heap.reads_as(saved) and (old @heap).has_sound_forwards(saved) {
+      @heap.has_sound_forwards(saved)
+    }
+  }
+
+  // The pages that went were empty and unclaimed, and the last one that's left isn't both.
+  claim every saved: List<u8> {
+    if @heap.reads_as(saved) {
+      every position in @heap.page_count..old @heap.page_count {
+        (old @heap).room_at(saved, position) == 8176 and not @claims.has(position)
+      }
+    }
+  }
+
+  claim every saved: List<u8> {
+    if succeeds and @heap.reads_as(saved) {
+      if @heap.page_count == 0 or @claims.has(@heap.page_count - 1) {
+        result.damage is none
+      } else {
+        @heap.stops_trim(saved, result.damage)
+      }
+    }
+  }
+
+  // The others keep their entries, and the writers keep their pages.
+  claim @map.entries == (old @map.entries)[..@heap.page_count] and @claims == old @claims
+
   var min_pages: Size = 0
   for held in @claims {
     if held is some(position) { min_pages = max(min_pages, position + 1) }

@@ -56,9 +56,9 @@ pub type HeapFile {
   uncommitted: List<u8> = [],        // encoded changes
 }
   // No page is lost, and an id that was given out never comes to name another row. A checkpoint
-  // writes the file and an update changes a row, so they have claims of their own. `replay` is only
-  // tested.
-  claim every pub method except [checkpoint, update] {
+  // writes the file, an update changes a row and a trim removes empty pages, so they have claims of
+  // their own. `replay` is only tested.
+  claim every pub method except [checkpoint, update, trim] {
     @page_count >= old @page_count and every saved: List<u8> {
       if @reads_as(saved) {
         every position in 0..old @page_count {
@@ -67,6 +67,16 @@ pub type HeapFile {
           } else {
             @page_at(saved, position) is none
           }
+        }
+      }
+    }
+  }
+  // A number that's used up stays so, even while its page is gone.
+  claim every pub method except [checkpoint] {
+    every saved: List<u8> {
+      if @reads_as(saved) {
+        every id: RowId {
+          if (old self).is_used_up(saved, id) { @is_used_up(saved, id) }
         }
       }
     }
@@ -234,6 +244,19 @@ pub spec fn HeapFile.has_deleted(self, was: HeapFile, saved: [u8], id: RowId) ->
 pub spec fn HeapFile.is_next_id(self, saved: [u8], at: RowId) -> Bool {
   @slot_at(saved, at) is none
     and (at.page >= @page_count or @page_at(saved, at.page)?.next_number == at.number)
+}
+
+// Whether the last page isn't empty, and `damage` names it just if it's damaged.
+pub spec fn HeapFile.stops_trim(self, saved: [u8], damage: DamagedPage?) -> Bool {
+  position = Size.of(@page_count - 1) else return false
+  @room_at(saved, position) < 8176
+    and damage?.position == if @page_at(saved, position) is none { position } else { none }
+}
+
+// Whether an id can no longer be given out. A damaged page gives out none.
+pub spec fn HeapFile.is_used_up(self, saved: [u8], id: RowId) -> Bool {
+  if id.page >= @page_count { return id.number < @first_number }
+  if @page_at(saved, id.page) is some(found) { id.number < found.next_number } else { true }
 }
 
 // Whether the pages that were there are as readable as they were, and none has gone back on a
@@ -475,7 +498,7 @@ fn HeapFile.locate_from(self, home: Page, id: RowId) -> Location? {
 
 // Grows the file by an empty page.
 pub fn HeapFile.add_page(edit self) {
-  claim @page_count == old @page_count + 1
+  claim @page_count == old @page_count + 1 and @first_number == old @first_number
   claim @name() == old @name()
   claim every saved: List<u8> {
     @page_at(saved, old @page_count) == Contents { rows: [], next_number: @first_number }
@@ -705,22 +728,54 @@ pub fn HeapFile.delete(edit self, id: RowId) -> RowId? {
 // Removes the empty pages at the end, but for the first `min_pages`. Returns the damage that
 // stopped it, if any did.
 pub fn HeapFile.trim(edit self, min_pages: Size) -> DamagedPage? fails io.Error {
+  claim min(min_pages, old @page_count) <= @page_count <= old @page_count
+  claim never uses files except [files.read]
+  claim @name() == old @name()
+  claim if fails { identical(self, old self) and io.File.read_exact failed _ }
+  claim if succeeds and @page_count == old @page_count { identical(self, old self) }
+  claim every saved: List<u8> {
+    every position in 0..@page_count {
+      @page_at(saved, position) == (old self).page_at(saved, position)
+    }
+  }
+
+  claim every saved: List<u8> {
+    if @reads_as(saved) {
+      every position in @page_count..old @page_count { (old self).room_at(saved, position) == 8176 }
+    }
+  }
+
+  claim every saved: List<u8> {
+    if @reads_as(saved) { @has_slots_of(old self, saved, excepted: []) }
+  }
+
+  claim every saved: List<u8> {
+    if succeeds and @reads_as(saved) {
+      if @page_count <= min_pages { result is none } else { @stops_trim(saved, result) }
+    }
+  }
+
   var page_count = @page_count, first_number = @first_number, damage: DamagedPage? = none
 
   // Every read comes before the change, so that a failure removes nothing.
   while page_count > min_pages {
-    last_page = @with_page(
-      page_count - 1,
-      found => (found.free(), found.next_number),
-    ) catch DamagedPage(found) {
+    // A new page would begin above every number that's been given out in the pages that go.
+    invariant first_number >= @first_number
+    invariant every saved: List<u8> {
+      if @reads_as(saved) {
+        every position in page_count..@page_count {
+          @page_at(saved, position) is some(gone) and gone.next_number <= first_number
+        }
+      }
+    }
+
+    next_number = @next_number_if_empty(page_count - 1) catch DamagedPage(found) {
       damage = found
       break
     }
 
-    (free, next_number) = last_page
-    if free < page.capacity { break }
+    first_number = max(first_number, next_number else break)
     page_count -= 1
-    first_number = max(first_number, next_number)
   }
 
   if page_count < @page_count {
@@ -729,6 +784,14 @@ pub fn HeapFile.trim(edit self, min_pages: Size) -> DamagedPage? fails io.Error 
   }
 
   damage
+}
+
+fn HeapFile.next_number_if_empty(self, position: Size) -> RowNumber? {
+  @with_page(position, found => if found.free() == page.capacity {
+    found.next_number
+  } else {
+    none
+  })
 }
 
 fn HeapFile.drop_pages_from(edit self, page_count: Size, first_number: RowNumber) {
@@ -830,7 +893,7 @@ pub spec fn HeapFile.has_small_backlog(self) -> Bool {
 
 // Commits, cuts any trimmed pages off the file, moves the changed ones into it and empties the log.
 pub fn HeapFile.checkpoint(edit self, folder: io.Folder) {
-  claim @page_count == old @page_count
+  claim @page_count == old @page_count and @first_number == old @first_number
   claim before HeapFile.write_page(_, _) { HeapFile.commit returned _ }
   claim if succeeds {
     @log.is_empty() and @uncommitted.is_empty() and @changed.is_empty()
@@ -842,6 +905,19 @@ pub fn HeapFile.checkpoint(edit self, folder: io.Folder) {
       and first_number == old @first_number
       and (every position, _ in old @changed { HeapFile.write_page(_, position) returned _ })
       and after HeapFile.write_page(_, _) returned _ {
+        any io.File.sync(synced) returned _ { synced.name == old @name() }
+      }
+  }
+
+  // The file is only cut once the trim is committed, and just after the last page that's left. The
+  // log keeps the trim until that cut has been synced.
+  claim before io.File.resize(file, size) {
+    HeapFile.commit returned _ and file.name == old @name() and size == old @page_count * 8192
+  }
+
+  claim before WriteAheadLog.reset(_, _, _, _) {
+    (old @page_count >= old @log.header.page_count or io.File.resize returned _)
+      and after io.File.resize(_, _) returned _ {
         any io.File.sync(synced) returned _ { synced.name == old @name() }
       }
   }

@@ -91,6 +91,12 @@ fn Session.sweep(edit self, writer: Size) {
 }
 
 fn Session.trim(edit self, writer: Size) {
+  // If pages went, there's no answer until a checkpoint has taken them off the file.
+  claim before Session.answer(session, _, _) {
+    session.engine.heap.page_count == old @engine.heap.page_count
+      or after Engine.trim(_) returned _ { HeapFile.checkpoint returned _ }
+  }
+
   report = @engine.trim()
   if report.damage is some(damage) { @report_damage(damage) }
 
