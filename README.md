@@ -33,11 +33,12 @@ updated 0:2
 | `scan TABLE` | Prints every row after its id, in order of id |
 | `map TABLE` | Prints each page's true free space, what the map shows, and whether that's `right`, `low` or `high` |
 | `sweep TABLE` | Sets every map entry from its page |
+| `trim TABLE` | Removes the empty pages at the end of the heap file |
 | `run TABLE [SCRIPT...]` | Runs one concurrent writer for each script, which may be a named pipe, or one for standard input |
 
-A script's lines are `insert ROW`, `update ID ROW`, `get ID`, `delete ID` and `sweep`. An update's ROW is all that follows the one space after the id, and may be empty. Each request gets one line, which begins with `inserted`, `updated`, `found`, `deleted`, `swept`, `missing` or `refused:`. With several scripts, the script's number comes first. What an answer says is durable by the time it's printed.
+A script's lines are `insert ROW`, `update ID ROW`, `get ID`, `delete ID`, `sweep` and `trim`. An update's ROW is all that follows the one space after the id, and may be empty. Each request gets one line, which begins with `inserted`, `updated`, `found`, `deleted`, `swept`, `trimmed`, `missing` or `refused:`. With several scripts, the script's number comes first. What an answer says is durable by the time it's printed.
 
-The exit code is 1 if a row was missing, a request was refused or a damaged page couldn't be listed or swept. It's 2 for a wrong command line, or a table that's missing, already there or in use. It's 3 if a file or the output failed, or the log is damaged. A request that then got no answer may or may not have been carried out. `scan` and `map` name each page that can't be read, and list all the others before they exit with 3.
+The exit code is 1 if a row was missing, a request was refused, or a listing, a sweep or a trim came to a damaged page. It's 2 for a wrong command line, or a table that's missing, already there or in use. It's 3 if a file or the output failed, or the log is damaged. A request that then got no answer may or may not have been carried out. `scan` and `map` name each page that can't be read, and list all the others before they exit with 3.
 
 ### Updating a row
 A row's home is the page in its id. Its new bytes go to the first of these that can take them, counting the room that the row already takes there:
@@ -51,6 +52,15 @@ A moved row keeps 20 bytes of its home, and takes its size plus 8 in the other p
 
 Tables from before `update` open as they are. A release from before it can't read a page that has part of a moved row, or a log that has an update, and calls them damaged.
 
+### Trimming the file
+A trim removes pages from the end for as long as the last one is empty and no writer has claimed it, not even the one that asks. It answers with the pages that are left and those that went, as in `trimmed pages=3 removed=2`, once the heap file has shrunk. No row moves, so one row in the last page keeps the file as long as it is. Nothing trims unless it's asked to.
+
+A trim stops at a damaged page, which it keeps and reports, and still removes the empty pages after it. If a page can't be read, it removes nothing and exits with 3. It needs disk space for its commit and a checkpoint, so it may fail on a full disk.
+
+An id in a page that went stays `missing`, even once the file has grown again. So the rows of a page that's added after a trim may not be numbered from 1.
+
+Tables from before `trim` open as they are. Once a trim has removed a page, a release from before it may call the log damaged.
+
 ### Feeding `run` from `scan`
 ```sh
 rowroom scan yard | awk '$2 == "done" { print "delete " $1 }' | rowroom run yard
@@ -62,7 +72,7 @@ It can send updates in the same way. The listing is the table as it stood before
 
 ## How it works
 - **`heap`** has pages of 8,192 bytes, each with a checksum and 8,176 bytes for rows. A row takes its size plus 8, and has up to 8,152 bytes, with no line break. A row that has moved is a *guest* in its new page, and its home has a *forward* that leads straight there.
-- **`log`** has the commits since the last checkpoint. There's one when a command ends, and whenever the log or the changed pages reach 32 MiB, so the log passes that size by one request at most. Every command first finishes what a crash left there, and says if it drops a torn end. If the disk is too full for that, `get`, `scan` and `map` warn, and read the changes from the log.
+- **`log`** has the commits since the last checkpoint, and the number that a new page's rows begin at. There's a checkpoint when a command ends, when a trim has removed pages, and whenever the log or the changed pages reach 32 MiB, so the log passes that size by one request at most. Every command first finishes what a crash left there, and says if it drops a torn end. If the disk is too full for that, `get`, `scan` and `map` warn, and read the changes from the log.
 - **`map`** has each page's free space in steps of 32 bytes. It's written at checkpoints, with no sync, and may hold any bytes at all.
 
 A writer claims the first page that shows enough room, which hides that page from the other writers, and fills it until a row doesn't fit. If the page turns out to be fuller than the map said, the insert corrects the entry and searches again. src/engine.stet has that logic.
@@ -80,6 +90,8 @@ A proof can't see the disk. Sentences marked † hold if the heap file's bytes s
 - Whatever the map holds, an update of up to 8,152 bytes only fails if the row's own pages are damaged or it has no room to move, and then it changes nothing. ‡
 - A get returns the row that its id names, or none if there's no such row. It only calls a page damaged if it is, or if its forward leads to no guest. †
 - No insert, update, delete or commit makes an id that was given out name another row, even once its own row has gone. † That recovery keeps to this is only tested.
+- An insert's id has never been given out before, even by a page that has since been trimmed. † That checkpoints and recovery keep track of those ids is only tested.
+- A trim changes and moves no row, and keeps each forward leading to its own guest. The pages that it removes are empty and unclaimed, and the last one that it leaves isn't both. It names that page just if it's damaged and unclaimed. † If a read fails, it removes nothing. Cutting the file is under "Proved of the log".
 - A page's bytes decode to the same rows, guests and forwards, and the same next row number, that were encoded.
 
 **Proved of the map**
@@ -90,18 +102,22 @@ A proof can't see the disk. Sentences marked † hold if the heap file's bytes s
 - An update leaves right the entry of each page that it changes, and makes no entry wrong. ‡
 - A delete sets the entries of its row's one or two pages to the true free space, rounded down to the step, and changes no other entry. †
 - After a sweep, every entry is its page's true free space, rounded down to the step, or zero if the page is damaged. † It lists all the damaged pages and no others. † It has also saved those entries durably.
+- A trim leaves every claim, and the entry of each page that's left, as it was.
 - No two writers hold the same page, and an insert's row goes into its own writer's page. When the end or the failure of a writer's input is handled, its claim ends, and the others keep theirs.
 
 **Proved of the log**
 - Answers are printed, and a checkpoint writes its pages, only after a commit has succeeded. A commit that has changes writes to the end of the log, and then syncs.
 - A checkpoint writes each changed page in its own place, as bytes that decode to that page, and syncs the heap file, all before it empties the log.
-- After each request that `insert`, `update`, `delete`, `sweep` or `run` carries out, the log and the changes that are waiting for it come to less than 32 MiB. So do the changed pages in memory.
+- A trim that removed pages is only answered after a checkpoint. A checkpoint only cuts the heap file after a commit has succeeded, and just after the last page that's left. If the table has fewer pages than the log began with, it makes that cut and syncs it before it empties the log.
+- After each request that `insert`, `update`, `delete`, `sweep`, `trim` or `run` carries out, the log and the changes that are waiting for it come to less than 32 MiB. So do the changed pages in memory.
 
 **Only tested**
 - Answered requests survive kills, power cuts, torn writes and failed syncs, even during recovery, and during or after a checkpoint that a long `run` makes by itself. No proof covers what the log's commits hold, or how they're replayed.
 - After a crash, an updated row is there once, wholly old or wholly new, and no stray copy takes room.
+- After a crash at any point in a trim or its recovery, the table opens with all of its rows, and without the pages if the trim was answered.
+- The heap file is no larger than a trim's answer says, when that's printed.
 - A get reads two pages at most.
-- A table from before `update` opens, even after a kill.
+- A table from before `update` or `trim` opens, even after a kill, and can be trimmed.
 - An id that was printed isn't used for another row after a crash.
 - Recovery tells a torn last commit from damage to an earlier one, where that can be told. NOTES.md says where it can't.
 - Bytes that are dropped from the log are reported first, with their number.
