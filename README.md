@@ -78,26 +78,32 @@ It can send updates in the same way. The listing is the table as it stood before
 A writer claims the first page that shows enough room, which hides that page from the other writers, and fills it until a row doesn't fit. If the page turns out to be fuller than the map said, the insert corrects the entry and searches again. src/engine.stet has that logic.
 
 ## How we know
-A proof can't see the disk. Sentences marked † hold if the heap file's bytes stay the same while one request reads them. Those marked ‡ also need those reads to succeed. A page counts as damaged if it's cut short, or its checksum or its records are wrong. A page's true free space is 8,176 less what its rows, guests and forwards take.
+The proofs of rows and of the map are about what one request does to the open table, before that's saved. They leave three gaps:
+- **Saving the rows can still fail,** as on a full disk. The command then exits with 3, and a request that got no answer may or may not have been carried out.
+- **Keeping the table is only tested.** No proof says that its rows, its forwards and the ids that it has given out are the same after a checkpoint, or when it's opened again, with or without a crash.
+- **A proof can't see the disk.** Sentences marked † hold if the heap file's bytes stay the same while the request reads them. Those marked ‡ also need those reads to succeed. An older copy of a page or of the heap file can pass for the current one, and then rows are lost and ids are reused with no warning.
+
+A page counts as damaged if it's cut short, or its checksum or its records are wrong. A page's true free space is 8,176 less what its rows, guests and forwards take.
 
 **Proved of rows**
-- Whatever the map holds, the insert of a row of up to 8,152 bytes doesn't fail. ‡ Even on a bad disk, it can only fail by reading the page that it has chosen, and never by one that it passes over.
+- Whatever the map holds, the insert of a row of up to 8,152 bytes doesn't fail. ‡ A failed read only stops it at the page that it has chosen, and never at one that it passes over.
 - An insert only uses a new page, or one that it has just seen to have the room. It never tries to overfill one. †
 - An insert adds its row under an id that named none, an update gives its id the new bytes, and a delete removes the row that it's asked to. † One that fails changes no row. †
-- Every other id names the same bytes as before, in that page and in all the others. † Where a moved row is updated or deleted, or a row moves, that needs each forward to lead to a guest of its own, or to a damaged page. That's so before any row has moved, and each insert, update and delete that's carried out keeps it so. † That checkpoints and recovery do is only tested.
+- None of the three changes any other row. † For a row that moves or has moved, this relies on each forward leading to a guest of its own, or to a damaged page. Inserts, updates, deletes and trims that succeed all keep that true. †
 - An update leaves no old copy of its row, and a delete removes both parts of a moved one. †
-- An update goes home or stays where it lies whenever the list above says so, and then changes no claim. Otherwise it goes to the page that its writer then holds. It never moves a row into another writer's page. † That this is the very page that an insert would take is only tested.
+- An update goes home or stays where it lies whenever "Updating a row" says so, and then every writer keeps its page. Otherwise it goes to the page that its writer then holds. It never moves a row into another writer's page. † That this is the very page that an insert would take is only tested.
 - Whatever the map holds, an update of up to 8,152 bytes only fails if the row's own pages are damaged or it has no room to move, and then it changes nothing. ‡
 - A get returns the row that its id names, or none if there's no such row. It only calls a page damaged if it is, or if its forward leads to no guest. †
-- No insert, update, delete or commit makes an id that was given out name another row, even once its own row has gone. † That recovery keeps to this is only tested.
-- An insert's id has never been given out before, even by a page that has since been trimmed. † That checkpoints and recovery keep track of those ids is only tested.
-- A trim changes and moves no row, and keeps each forward leading to its own guest. The pages that it removes are empty and unclaimed, and the last one that it leaves isn't both. It names that page just if it's damaged and unclaimed. † If a read fails, it removes nothing. Cutting the file is under "Proved of the log".
+- No insert, update, delete or commit makes an id that was given out name another row, even once its own row has gone. †
+- An insert's id has never been given out before, even by a page that has since been trimmed. †
+- A trim loses, changes and moves no row. †
+- A trim removes all the empty, unclaimed pages at the end, and no others. † It reports damage exactly when it stops at a damaged page that's unclaimed. † If a read fails, it removes nothing. That the file itself then shrinks is only tested.
 - A page's bytes decode to the same rows, guests and forwards, and the same next row number, that were encoded.
 
 **Proved of the map**
 - A search of the map finds an unclaimed page that shows enough room, whenever there is one. An insert's search makes no more looks than there are pages, so it ends.
 - An insert only sets an entry from that entry's page, or to zero if the page is damaged or can't be read. It leaves its own page's entry right, and makes no entry wrong. ‡
-- An insert adds at most one page, and succeeds in doing so only if every page that still shows enough room is another writer's. So is every page that showed the room beforehand and really had it. ‡
+- An insert adds at most one page. If it adds one and succeeds, every page that still shows enough room is another writer's. So is every page that showed the room beforehand and really had it. ‡
 - An update adds at most one page, and only if every page that showed the room and really had it is claimed. ‡ Apart from these two and recovery, nothing adds a page.
 - An update leaves right the entry of each page that it changes, and makes no entry wrong. ‡
 - A delete sets the entries of its row's one or two pages to the true free space, rounded down to the step, and changes no other entry. †
@@ -106,9 +112,12 @@ A proof can't see the disk. Sentences marked † hold if the heap file's bytes s
 - No two writers hold the same page, and an insert's row goes into its own writer's page. When the end or the failure of a writer's input is handled, its claim ends, and the others keep theirs.
 
 **Proved of the log**
+
+These are about the order of the steps, and the log's size. That a commit holds all of a request's changes is only tested.
 - Answers are printed, and a checkpoint writes its pages, only after a commit has succeeded. A commit that has changes writes to the end of the log, and then syncs.
 - A checkpoint writes each changed page in its own place, as bytes that decode to that page, and syncs the heap file, all before it empties the log.
-- A trim that removed pages is only answered after a checkpoint. A checkpoint only cuts the heap file after a commit has succeeded, and just after the last page that's left. If the table has fewer pages than the log began with, it makes that cut and syncs it before it empties the log.
+- A trim that removed pages is only answered after a checkpoint.
+- A checkpoint only cuts the heap file after a commit has succeeded, and cuts it at the end of the last page that's left. If the table has shrunk since the previous checkpoint, the log isn't emptied until that cut has been made and synced.
 - After each request that `insert`, `update`, `delete`, `sweep`, `trim` or `run` carries out, the log and the changes that are waiting for it come to less than 32 MiB. So do the changed pages in memory.
 
 **Only tested**
@@ -132,4 +141,4 @@ A proof can't see the disk. Sentences marked † hold if the heap file's bytes s
 - All that's around the engine: reading scripts, noticing that they've ended or are the same pipe, passing each request on, wording the answers, `scan`, `map`, the lock and the exit codes.
 - The program doesn't panic. The proofs of what a call returns say nothing of one that does.
 
-**Checked on every call:** a page that's read from the disk has to match its checksum, and if one changed between an insert's or an update's two reads of it, the program would stop sooner than overfill it.
+**Checked on every call:** a page that's read from the disk has to match its checksum. If a page changes on the disk in the middle of an insert or an update, the program stops rather than overfill it.
