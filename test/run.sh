@@ -45,5 +45,37 @@ expect_text err "two of the scripts are the same pipe"
 expect_exit 0 "$PROGRAM" scan dock
 cmp /dev/null out
 
+# While a snapshot shares the table's files, no command takes either of them.
+expect_exit 0 "$PROGRAM" create quay
+expect_exit 0 "$PROGRAM" insert quay first
+cp -al quay snapshot
+cat quay/* > before
+for table in quay snapshot; do
+  for command in "insert $table second" "update $table 0:1 x" "get $table 0:1" "delete $table 0:1" \
+    "scan $table" "map $table" "sweep $table" "trim $table" "run $table /dev/null"; do
+    expect_exit 3 "$PROGRAM" $command
+    expect_text err "hard link"
+    cmp /dev/null out
+    cat $table/* | cmp - before
+  done
+done
+
+rm -r snapshot quay/map
+ln quay/heap quay/map
+expect_exit 3 "$PROGRAM" insert quay second
+expect_text err "hard link"
+
+# A map that's another file's second name fails no request, and that file keeps its bytes.
+echo 'crane 4 is out of order' > notes
+for command in "insert quay second" "sweep quay"; do
+  ln -f notes quay/map
+  expect_exit 0 "$PROGRAM" $command
+  cmp /dev/null err
+  echo 'crane 4 is out of order' | cmp - notes
+done
+
+expect_exit 0 "$PROGRAM" get quay 0:1
+expect_text out "found 0:1 first"
+
 expect_exit 0 "$PROGRAM" --help
 expect_text out usage
