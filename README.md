@@ -70,6 +70,9 @@ It can send updates in the same way. The listing is the table as it stood before
 - `run` waits 10 s for the table, so `scan` has to finish reading it within 10 s of the first request. If it doesn't, `run` exits with 2 and changes nothing. 200,000 of the largest rows, 1.6 GB, took under 3 s from the cache. For a slower scan, go through a file.
 - If another of that run's scripts sends a request before `scan` has the table, `scan` has to wait for the run, and may exit with 2.
 
+### Hard links
+While `heap` or `log` has a second name, as after `cp -al`, a command that takes the table changes nothing, says `hard link` and exits with 3. Remove the other name, and the table works again. A `map` that has a second name is replaced when it's next saved, and the other file keeps its bytes.
+
 ## How it works
 - **`heap`** has pages of 8,192 bytes, each with a checksum and 8,176 bytes for rows. A row takes its size plus 8, and has up to 8,152 bytes, with no line break. A row that has moved is a *guest* in its new page, and its home has a *forward* that leads straight there.
 - **`log`** has the commits since the last checkpoint, and the number that a new page's rows begin at. There's a checkpoint when a command ends, when a trim has removed pages, and whenever the log or the changed pages reach 32 MiB, so the log passes that size by one request at most. Every command first finishes what a crash left there, and says if it drops a torn end. If the disk is too full for that, `get`, `scan` and `map` warn, and read the changes from the log.
@@ -135,6 +138,7 @@ These are about the order of the steps, and the log's size. That a commit holds 
 - `scan` can feed `run`, and a scan into a file keeps none of its listing in memory.
 - A table whose heap file has gone gets no new one.
 - A table that's moved while it's open keeps its rows, and leaves alone the table that takes its name. The compiler checks that no table's file is opened by its path.
+- A hard link loses no answered change, even if it's made during a `run`, and a file that's linked to `map` keeps its bytes.
 - The log's size in the middle of a request.
 - A map file that's missing, short or unreadable doesn't stop a table from opening, and a checkpoint saves the map.
 - The checksum notices damage. The proofs take it as it is.

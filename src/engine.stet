@@ -3,6 +3,7 @@
 //
 // Changes are durable after `commit`. After an `io.Error`, drop the engine and open it again.
 import io
+import ./file_names
 import ./free_map { FreeMap, Room }
 import ./heap { Backlog, DamagedPage, HeapFile, Location }
 import ./map_file { MapFile }
@@ -19,6 +20,12 @@ pub table Refusal | message: LogLine {
   no_table        | "there's no table in that folder"
   already_exists  | "that folder already has a table's files"
   in_use          | "another process is using the table"
+}
+
+pub data HardLink { file: Text }
+
+pub HardLink is Shown {
+  fn text(self) -> LogLine { "{@file} has a hard link, so remove its other name first" }
 }
 
 pub data RowTooLarge {}
@@ -97,7 +104,7 @@ pub fn open_found(
 ) -> Engine {
   claim if succeeds { result.claims.size == writer_count }
 
-  folder_lock = lock(folder)
+  folder_lock = take_table(folder)
   heap_file = heap.open(folder, backlog)
   with_map(folder, folder_lock, heap_file, writer_count)
 }
@@ -105,7 +112,7 @@ pub fn open_found(
 // Opens a table even on a full disk. It has no writers, and may be unable to make a checkpoint.
 pub fn open_to_read(path: Path) -> Engine {
   folder = find(path)
-  folder_lock = lock(folder)
+  folder_lock = take_table(folder)
   heap_file = heap.open_to_read(folder)
   with_map(folder, folder_lock, heap_file, 0)
 }
@@ -135,6 +142,17 @@ fn with_map(
     map_file: saved_map,
     claims: List<Size?>.filled(writer_count, none),
   }
+}
+
+// The lock only covers this folder. Through a second name, another folder's log could be replayed
+// into this heap file, or this log into another.
+fn take_table(folder: io.Folder) -> io.Lock {
+  folder_lock = lock(folder)
+  for name in ["heap", "log"] {
+    if file_names.has_other_names(folder, name) { fail HardLink { file: folder.name_of(name) } }
+  }
+
+  folder_lock
 }
 
 fn lock(folder: io.Folder) -> io.Lock {

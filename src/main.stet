@@ -1,5 +1,6 @@
 // The command line. README.md describes the commands and their exit codes.
 import cli
+import file_details
 import io
 import system
 import ./engine
@@ -28,8 +29,10 @@ claim never uses files except [
   io.Folder.open_to_edit,
   io.Folder.lock,
   io.Folder.exists,
+  file_details.metadata_in,
   io.Folder.read,
   io.Folder.save,
+  io.Folder.remove,
   io.Folder.sync,
   io.Folder.open,
   io.Folder.open_to_write,
@@ -43,6 +46,9 @@ claim never uses files except [
 
 claim never uses io.Folder.open_or_create except [engine.create]
 claim never uses io.Folder.open_to_edit except [engine.create, engine.find]
+
+// The map is the only file that's ever removed.
+claim before io.Folder.remove(_, name, _) { name == "map" }
 
 // Keeps rows in a heap file, with a map of free space that finds room for them.
 type Command =

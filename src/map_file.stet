@@ -1,6 +1,7 @@
 // The map's entries on disk, one byte for each page. The file has no log and no checksum, since
 // any bytes at all will do.
 import io
+import ./file_names
 
 const block_size = 4096
 
@@ -36,6 +37,8 @@ pub fn MapFile.entries(self, page_count: Size) -> List<u8> {
 pub fn MapFile.save(edit self, folder: io.Folder, entries: [u8]) {
   if entries == @saved { return }
 
+  @leave_shared_file(folder)
+
   // If a write fails, nothing is known about the file any more.
   before = replace(edit @saved, [])
   file = folder.open_to_write("map", durable: false)
@@ -50,7 +53,16 @@ pub fn MapFile.save(edit self, folder: io.Folder, entries: [u8]) {
 
 // Replaces the whole file, so that a crash can't undo it.
 pub fn MapFile.save_durably(edit self, folder: io.Folder, entries: [u8]) {
+  @leave_shared_file(folder)
   @saved.clear()
   folder.save("map", entries)
   @saved = entries
+}
+
+// A file that has another name isn't ours to write, so the map starts again in a new one.
+fn MapFile.leave_shared_file(edit self, folder: io.Folder) {
+  if not file_names.has_other_names(folder, "map") { return }
+
+  @saved.clear()
+  folder.remove("map", durable: false)
 }

@@ -1,3 +1,4 @@
+import file_details
 import system { FakeDisk }
 
 with Fs, Disk, FileInfo, FileControl = FakeDisk.new()
@@ -32,4 +33,16 @@ test "a save that failed is made up by the next" {
 
   file.save(here(), [1, 1])
   expect io.read("map") == [1, 1]
+}
+
+test "a file that has another name keeps its bytes, even a read-only one, and the map is whole" {
+  var entries = List.filled(2 * block_size, u8(1))
+  io.save("notes", entries)
+  file_details.chmod("notes", each(0o644, 0o444))
+  file_details.make_hard_link("notes", "map")
+  var file = load(here(), entries.size)
+
+  entries[0] = 2
+  if each(false, true) { file.save(here(), entries) } else { file.save_durably(here(), entries) }
+  expect io.read("map") == entries and io.read("notes").all(byte => byte == 1)
 }
