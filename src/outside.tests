@@ -24,7 +24,7 @@ table Link      | path: Path {
   snapshot_map  | "snapshot/map"
 }
 
-type Request = insert | sweep | checkpoint
+type Request = insert | sweep | trim | checkpoint
 
 type Step =
   | request(Request)  // this starts a command, unless one is running
@@ -33,10 +33,15 @@ type Step =
   | link_all
   | unlink_all
   | use_snapshot
+  | swap(File, during: Request?)  // a request may come while the name leads nowhere
 
 const notes = "crane 4 is out of order"
 
-type Yard { running: Engine? = none, answered: List<(RowId, Text)> = [] }
+type Yard {
+  running: Engine? = none,
+  swapped: List<Text> = [],  // the files that have been swapped since that command started
+  answered: List<(RowId, Text)> = [],
+}
 
 fn name_count(path: Path) -> Int { file_details.metadata(path, follow: false)?.links else 0 }
 
@@ -63,8 +68,16 @@ fn start() -> Engine? {
   none
 }
 
+// A command may only stop at a file that was swapped, and has to name it.
+fn Yard.request(edit self, request: Request) {
+  if @running is none { (@running, @swapped) = (start(), []) }
+  @carry_out(request) catch e {
+    expect @swapped.any(name => name != "map" and "{e}".contains("yard/{name}"))
+    @running = none
+  }
+}
+
 fn Yard.carry_out(edit self, request: Request) {
-  if @running is none { @running = start() }
   edit opened = @running else return
   match request {
     :insert => {
@@ -74,8 +87,28 @@ fn Yard.carry_out(edit self, request: Request) {
       @answered.push((id, row))
     }
     :sweep => _ = opened.sweep()
+    :trim => {
+      expect opened.delete(opened.insert(0, "x".repeat(8152)))
+      opened.release(0)
+      expect opened.trim().removed == 1
+      opened.checkpoint()
+    }
     :checkpoint => opened.checkpoint()
   }
+}
+
+fn Yard.swap(edit self, file: File, during: Request?) {
+  if not io.exists(file.path) { return }
+
+  moved: Path = "./{file.name} {Fs.changes_tried}"
+  io.rename(file.path, moved)
+  @swapped.push(file.name)
+  if @running is not none and during is some(request) { @request(request) }
+
+  // Like `cp`, this writes in place if the name has been taken again.
+  copied = io.open_to_write(file.path)
+  copied.resize(0)
+  copied.write_at(0, io.read(moved))
 }
 
 fn link(file: File, name: Link) {
@@ -87,7 +120,7 @@ fn link(file: File, name: Link) {
 
 fn Yard.take_step(edit self, step: Step) {
   match step {
-    :request(request) => @carry_out(request)
+    :request(request) => @request(request)
     :kill => @running = none
     :link(file, name) => link(file, name)
     :link_all => {
@@ -102,6 +135,7 @@ fn Yard.take_step(edit self, step: Step) {
       _ = snapshot.insert(0, "only in the snapshot")
       snapshot.checkpoint()
     }
+    :swap(file, during) => @swap(file, during)
   }
 }
 
@@ -125,7 +159,7 @@ test "whatever is done to its files, a table keeps its answered rows" (steps: Li
 // Generated lists are short, and seldom get far between two links.
 test "it does so through a long day" {
   var rng = random.new(each(1..=20))
-  check_steps(List.filled_by(60, _ => match rng.below(16) {
+  check_steps(List.filled_by(60, _ => match rng.below(21) {
     0..=1 => Step.kill
     2..=3 => :link(File.all[rng.below(4)], Link.all[rng.below(4)])
     4 => :link_all
@@ -133,6 +167,9 @@ test "it does so through a long day" {
     7..=8 => :use_snapshot
     9 => :request(:sweep)
     10..=11 => :request(:checkpoint)
+    12 => :request(:trim)
+    13..=14 => :swap(File.all[rng.below(4)], none)
+    15 => :swap(File.all[rng.below(4)], Request.all[rng.below(4)])
     else => :request(:insert)
   }))
 }
