@@ -17,7 +17,7 @@ None.
 11. After any crash, an updated row is there once, wholly old or wholly new, and no stray copy takes room.
 12. A trim never loses or changes a row.
 13. After a crash at any point in a trim, the table opens with all of its rows. If I was answered, the pages are gone.
-14. A hard link never loses an answered change.
+14. A hard link, or a swap of a file for an exact copy, never loses an answered change.
 
 A log that's lost, cut short, or damaged so that it looks torn is outside rules 1, 6, 10, 11 and 13.
 
@@ -29,6 +29,7 @@ A log that's lost, cut short, or damaged so that it looks torn is outside rules 
 - `run` reports a missing table at once, but only takes the table when the first byte of a request arrives, an input fails or all of its inputs have ended. So that's when it reports a table that's in use or damaged.
 - A command keeps to the folder that it opened, even if that's then moved and another table takes its name. The folder may be reached through a link, but a `heap` or `log` that's a link stops every command, and a `map` that's a link or a pipe can't be read or saved.
 - Hard links to `heap` and `log` are looked for when a command takes the table. A `run` that already has it goes on.
+- If `log` is moved away or replaced while a command has the table, that command stops with 3 at its next commit or checkpoint. For `heap`, it stops at its next checkpoint, and the changes that it answered until then stay in the log.
 - A writer keeps its claim while it's idle, until its input ends. Others may still read, update and delete rows in that page.
 - A script's last line is refused if it has no line break, since it may have been cut short. A carriage return is part of the row.
 - An id may be padded with zeros, but a script's line is refused if it takes more than 8,159 bytes to get to the end of its id.

@@ -70,8 +70,10 @@ It can send updates in the same way. The listing is the table as it stood before
 - `run` waits 10 s for the table, so `scan` has to finish reading it within 10 s of the first request. If it doesn't, `run` exits with 2 and changes nothing. 200,000 of the largest rows, 1.6 GB, took under 3 s from the cache. For a slower scan, go through a file.
 - If another of that run's scripts sends a request before `scan` has the table, `scan` has to wait for the run, and may exit with 2.
 
-### Hard links
+### Hard links and swapped files
 While `heap` or `log` has a second name, as after `cp -al`, a command that takes the table changes nothing, says `hard link` and exits with 3. Remove the other name, and the table works again. A `map` that has a second name is replaced when it's next saved, and the other file keeps its bytes.
+
+If `heap` or `log` is swapped for an exact copy during a command, every answered change is kept. The command may stop with 3, naming the file.
 
 ## How it works
 - **`heap`** has pages of 8,192 bytes, each with a checksum and 8,176 bytes for rows. A row takes its size plus 8, and has up to 8,152 bytes, with no line break. A row that has moved is a *guest* in its new page, and its home has a *forward* that leads straight there.
@@ -139,6 +141,7 @@ These are about the order of the steps, and the log's size. That a commit holds 
 - A table whose heap file has gone gets no new one.
 - A table that's moved while it's open keeps its rows, and leaves alone the table that takes its name. The compiler checks that no table's file is opened by its path.
 - A hard link loses no answered change, even if it's made during a `run`, and a file that's linked to `map` keeps its bytes.
+- Nor does swapping a file for an exact copy.
 - The log's size in the middle of a request.
 - A map file that's missing, short or unreadable doesn't stop a table from opening, and a checkpoint saves the map.
 - The checksum notices damage. The proofs take it as it is.

@@ -619,7 +619,7 @@ fn Engine.set_entry(edit self, position: Size) {
   @map.record(position, @heap.free(position))
 }
 
-pub fn Engine.commit(edit self) { @heap.commit() }
+pub fn Engine.commit(edit self) { @heap.commit(@folder) }
 
 pub fn Engine.checkpoint_if_due(edit self) {
   if @heap.is_checkpoint_due() { @checkpoint() }

@@ -12,6 +12,7 @@
 // After an `io.Error`, drop the heap. Opening it again recovers every commit that succeeded.
 import bytes { Bytes }
 import io
+import ./file_names
 import ./log { WriteAheadLog }
 import ./page { Contents, Free, Page, Row, RowNumber, Slot, page_size }
 import ./row_id { RowId }
@@ -872,12 +873,12 @@ fn HeapFile.start_changing(edit self, position: Size, take current: Page) {
 fn HeapFile.note(edit self, change: Change) { bytes.encode_to(change, edit @uncommitted) }
 
 // Makes every change so far durable. A crash keeps all of a commit or none of it.
-pub fn HeapFile.commit(edit self) {
+pub fn HeapFile.commit(edit self, folder: io.Folder) {
   claim @page_count == old @page_count
   claim if succeeds and not (old @uncommitted).is_empty() { WriteAheadLog.append returned _ }
 
   if @uncommitted.is_empty() { return }
-  @log.append(@uncommitted)
+  @log.append(folder, @uncommitted)
   @uncommitted.clear()
 }
 
@@ -922,10 +923,19 @@ pub fn HeapFile.checkpoint(edit self, folder: io.Folder) {
       }
   }
 
+  // The log is only emptied if the file that took the pages was still the table's afterwards.
+  claim before WriteAheadLog.reset(_, _, _, _) {
+    after HeapFile.write_page(_, _) returned _ {
+      any file_names.check_leads_to(_, name, file) returned _ {
+        name == "heap" and file.name == old @name()
+      }
+    }
+  }
+
   claim before HeapFile.write_page(heap, _) { identical(heap.changed, old @changed) }
   claim identical(@changed, old @changed) or WriteAheadLog.reset returned _
 
-  @commit()
+  @commit(folder)
   if @changed.is_empty() and @log.is_empty() { return }
 
   if @page_count < @log.header.page_count { @open_file().resize(@page_count * page_size) }
@@ -938,6 +948,7 @@ pub fn HeapFile.checkpoint(edit self, folder: io.Folder) {
   }
 
   @open_file().sync()
+  file_names.check_leads_to(folder, "heap", @open_file())
   @log.reset(folder, @page_count, @first_number)
   @changed.clear()
 }

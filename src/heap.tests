@@ -32,7 +32,7 @@ test "a power cut keeps what was committed, and nothing else" {
   expect heap.delete(one) == one
   heap.add_page()
   expect heap.insert(1, "three") == RowId { page: 1, number: 1 }
-  heap.commit()
+  heap.commit(here())
   _ = heap.insert(0, "four")
 
   Disk.restart(each(0..5))
@@ -44,7 +44,7 @@ test "a page that a checkpoint tore is restored from the log" {
   write_two_rows()
   var heap = open(here())
   _ = heap.insert(0, "three")
-  heap.commit()
+  heap.commit(here())
 
   heap.open_file().write_at(0, "torn")
   expect rows(open(here())) == ["one", "two", "three"]
@@ -55,7 +55,7 @@ test "a checkpoint whose sync failed is done again" {
   var heap = open(here())
   heap.add_page()
   _ = heap.insert(0, "one")
-  heap.commit()
+  heap.commit(here())
   Disk.failing_syncs = 1
   expect heap.checkpoint(here()) fails io.Error { .. }
 
@@ -104,7 +104,7 @@ test "an id isn't given out again after a crash, even if its row came and went i
   write_two_rows()
   var heap = open(here())
   expect heap.delete(heap.insert(0, "three")) is not none
-  if each(false, true) { heap.checkpoint(here()) } else { heap.commit() }
+  if each(false, true) { heap.checkpoint(here()) } else { heap.commit(here()) }
 
   Disk.restart(each(0..3))
   var reopened = open(here())
@@ -139,7 +139,7 @@ test "a commit that doesn't fit its pages is refused, and the heap file is left 
     else => heap.uncommitted.push(0xff)
   }
 
-  heap.commit()
+  heap.commit(here())
   expect open(here()) fails log.Damaged {}
   expect io.read("heap") == before
 }
@@ -149,7 +149,7 @@ test "a reader does without a heap file that it can't make, if the log has every
   var heap = open(here())
   heap.add_page()
   _ = heap.insert(0, "one")
-  heap.commit()
+  heap.commit(here())
   io.remove("heap")
 
   Fs.fullness = :full
@@ -186,7 +186,7 @@ test "a moved row goes home, stays or moves on, and a power cut keeps that" {
   (position, expected) =
     each((0, [8153, 8176, 8176]), (1, [8145, 8164, 8176]), (2, [8145, 8176, 8164]))
   heap.update(one, guest, position, "lift")
-  heap.commit()
+  heap.commit(here())
 
   Disk.restart(each(0..3))
   reopened = open(here())
@@ -242,7 +242,7 @@ test "a new page's numbers begin where the log says, after a checkpoint or a rec
   var heap = open(here())
   heap.add_page()
   expect heap.insert(0, "one") == RowId { page: 0, number: 7 }
-  if each(false, true) { heap.checkpoint(here()) } else { heap.commit() }
+  if each(false, true) { heap.checkpoint(here()) } else { heap.commit(here()) }
 
   Disk.restart(0)
   var reopened = open(here())
@@ -307,7 +307,7 @@ test "a trimmed page's ids aren't given out again, whatever comes between" {
   _ = heap.trim(0)
   match each(0..3) {
     0 => {}
-    1 => heap.commit()
+    1 => heap.commit(here())
     else => heap.checkpoint(here())
   }
 
@@ -318,7 +318,7 @@ test "a trimmed page's ids aren't given out again, whatever comes between" {
 
   for _ in 0..2 { heap.add_page() }
   expect heap.insert(2, "three") == RowId { page: 2, number: 4 }
-  heap.commit()
+  heap.commit(here())
 
   Disk.restart(0)
   expect rows(open(here())) == ["one", "two", "three"]
@@ -328,7 +328,7 @@ test "a trimmed page's ids aren't given out again, whatever comes between" {
 test "a log with a trim is still refused if it's older than the heap" {
   var heap = with_empty_end()
   _ = heap.trim(0)
-  heap.commit()
+  heap.commit(here())
   heap.open_file().write_at(4 * page_size, "newer")
   expect open(here()) fails ForeignLog {}
   expect io.read("heap").ends_with("newer")

@@ -11,6 +11,7 @@
 // or else the zeros that a crash leaves would pass for one wherever the seal came to zero.
 import crc
 import io
+import ./file_names
 import ./page { RowNumber }
 
 const short_magic = "rowroom1"
@@ -80,7 +81,7 @@ pub fn open_to_read(folder: io.Folder, found: Found) -> WriteAheadLog {
 
 // Returns once the commit is durable. After a failure it may or may not be, and the log has to be
 // opened again before it's used.
-pub fn WriteAheadLog.append(edit self, body: [u8]) {
+pub fn WriteAheadLog.append(edit self, folder: io.Folder, body: [u8]) {
   require not body.is_empty()
   claim before io.File.write_at(_, at, written) { at == old @size and written.ends_with(body) }
   claim if succeeds { io.File.write_at returned _ }
@@ -88,9 +89,19 @@ pub fn WriteAheadLog.append(edit self, body: [u8]) {
     after io.File.write_at(_, _, _) returned _ { io.File.sync returned _ }
   }
 
+  // The file that took the commit was still the table's log afterwards.
+  claim if succeeds {
+    after io.File.write_at(written, _, _) returned _ {
+      any file_names.check_leads_to(_, name, file) returned _ {
+        name == "log" and file.name == written.name
+      }
+    }
+  }
+
   framed = frame(@header, @size, body)
   @file.write_at(@size, framed)
   @file.sync()
+  file_names.check_leads_to(folder, "log", @file)
   @size += framed.size
 }
 
@@ -107,6 +118,8 @@ pub fn WriteAheadLog.reset(
     @is_empty() and @header.page_count == page_count and @header.first_number == first_number
   }
 
+  // If the log has been moved away, a copy of it may be about to land on the new one.
+  file_names.check_leads_to(folder, "log", @file)
   self = create(folder, page_count, first_number)
 }
 

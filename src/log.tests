@@ -9,7 +9,7 @@ const header_size = 28
 
 fn write_log(bodies: [Str], first_number: RowNumber = 1) {
   var log = create(here(), 5, first_number)
-  for body in bodies { log.append(body) }
+  for body in bodies { log.append(here(), body) }
 }
 
 fn reopen() -> WriteAheadLog { open(here(), load(here())) }
@@ -38,7 +38,7 @@ test "a torn last commit is dropped, and the log goes on from there" {
   io.save("log", contents[..contents.size - each(1..=19)])
 
   var log = reopen()
-  log.append("three")
+  log.append(here(), "three")
   expect read_log() == ["one", "three"]
 }
 
@@ -63,7 +63,7 @@ test "a commit from an older log isn't replayed" {
 test "a commit whose sync failed is durable once it has been read back" {
   var log = create(here(), 0, 1)
   Disk.failing_syncs = 1
-  expect log.append("x".repeat(10_000)) fails io.Error { .. }
+  expect log.append(here(), "x".repeat(10_000)) fails io.Error { .. }
   expect read_log().size == 1
 
   Disk.restart(0)
@@ -81,8 +81,8 @@ fn create_unlucky_at(offset: Size) -> WriteAheadLog {
 
 test "the zeros that a power cut leaves in the last commit aren't taken for a commit" {
   var log = create_unlucky_at(600)
-  log.append("one")
-  log.append("x".repeat(2000))
+  log.append(here(), "one")
+  log.append(here(), "x".repeat(2000))
 
   log.file.write_at(512, List.filled(512, u8(0)))
   expect read_log() == ["one"]
@@ -112,8 +112,8 @@ test "however the last commit is torn, and whatever the salt, the ones before it
   body = "{last}{"x".repeat(500)}"
   unlucky = Int(tear.holes.first()?.0 else 0) % (commit_header_size + body.size)
   var log = create_unlucky_at(start + unlucky)
-  log.append("one")
-  log.append(body)
+  log.append(here(), "one")
+  log.append(here(), body)
 
   whole = io.read("log")
   torn = whole[..start] + tear.applied_to(whole[start..])
@@ -142,10 +142,10 @@ test "damage to a body before the last is reported, whatever has become of the l
   tear: Tear,
 ) {
   var log = create(here(), 5, 1)
-  for _ in 0..earlier_count % 3 { log.append("earlier") }
-  log.append(List.filled(256, u8('x')))
+  for _ in 0..earlier_count % 3 { log.append(here(), "earlier") }
+  log.append(here(), List.filled(256, u8('x')))
   end = log.size
-  for body in ["later", "last"] { log.append(body) }
+  for body in ["later", "last"] { log.append(here(), body) }
 
   whole = io.read("log")
   var contents = whole[..end] + tear.applied_to(whole[end..])
@@ -162,9 +162,9 @@ test "bytes only leave the log once they've been reported, wherever its opening 
   power_lasts_for: u8?,
 ) {
   var log = create(here(), 5, 1)
-  for _ in 0..earlier_count % 3 { log.append("earlier") }
+  for _ in 0..earlier_count % 3 { log.append(here(), "earlier") }
   start = log.size
-  log.append("x".repeat(300))
+  log.append(here(), "x".repeat(300))
 
   whole = io.read("log")
   contents = if tear is some(cut) { whole[..start] + cut.applied_to(whole[start..]) } else { whole }
@@ -195,7 +195,7 @@ test "the first number outlasts a reset, a commit and the copy that drops a torn
   log.reset(here(), 7, first_number)
   expect log.is_empty() and reopen().is_empty()
 
-  log.append("one")
+  log.append(here(), "one")
   io.save("log", io.read("log") + "torn".bytes)
   expect read_log() == ["one"]
   expect reopen().header.page_count == 7 and reopen().header.first_number == first_number

@@ -29,6 +29,7 @@ claim never uses files except [
   io.Folder.open_to_edit,
   io.Folder.lock,
   io.Folder.exists,
+  io.Folder.stat,
   file_details.metadata_in,
   io.Folder.read,
   io.Folder.save,
@@ -37,6 +38,7 @@ claim never uses files except [
   io.Folder.open,
   io.Folder.open_to_write,
   io.File.size,
+  io.File.stat,
   io.File.read_exact,
   io.File.read_with,
   io.File.write_at,

@@ -100,7 +100,7 @@ fn Yard.carry_out(edit self, request: Request) {
 fn Yard.swap(edit self, file: File, during: Request?) {
   if not io.exists(file.path) { return }
 
-  moved: Path = "./{file.name} {Fs.changes_tried}"
+  moved: Path = "snapshot/old {Fs.changes_tried}"
   io.rename(file.path, moved)
   @swapped.push(file.name)
   if @running is not none and during is some(request) { @request(request) }
@@ -128,7 +128,10 @@ fn Yard.take_step(edit self, step: Step) {
       link(:log, :snapshot_log)
       link(:map, :snapshot_map)
     }
-    :unlink_all => for name in Link.all { io.remove(name.path) }
+    :unlink_all => {
+      io.remove("yard/map")
+      for name in io.list_names("snapshot") { io.remove("snapshot/{name}") }
+    }
     :use_snapshot => {
       // It needn't be a table that works.
       var snapshot = engine.open("snapshot", 1) catch _ { return }
