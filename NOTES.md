@@ -13,7 +13,7 @@ None.
 7. No bytes are dropped from the log without my being told.
 8. `scan` shows me every row that I was told is there, unless the log, that row's home or the page that it has moved to is damaged or unreadable, even on a full disk.
 9. Reading a table on a full disk never loses an answered change.
-10. An id gives me the bytes that I last stored under it, however often its row has moved, and no other id reaches them.
+10. An id gives me the bytes that I last stored under it, however often its row has moved, and no other id reaches them, even after a page write that the disk lost.
 11. After any crash, an updated row is there once, wholly old or wholly new, and no stray copy takes room.
 12. A trim never loses or changes a row.
 13. After a crash at any point in a trim, the table opens with all of its rows. If I was answered, the pages are gone.
@@ -42,7 +42,7 @@ A log that's lost, cut short, or damaged so that it looks torn is outside rules 
 - An insert also warns, sets the entry to zero and goes on if the disk fails to read a page that the map offers. It stops the command if that's the page that it has chosen.
 - An update that looks for a new page treats damaged and unreadable pages as an insert does.
 - If a row's home or the page that it has moved to is damaged, `get`, `update` and `delete` answer `refused: page 3 is damaged` and change nothing, even if the new bytes would fit at home. If both are damaged, they name the home.
-- If a home page points to a moved row that isn't there, as after a write that the disk lost, that row is refused and left out as if its home were damaged. The page's other rows can still be used.
+- If a home page points to a moved row that isn't there, as after a write that the disk lost, that row is refused and left out as if its home were damaged, whichever rows move later. The page's other rows can still be used. Two ids that an older release had already let share a row go on sharing it.
 - `scan` leaves out a row whose home or new page is bad. It reports each bad page once, when it first needs it, so the reports may not be in order.
 - `scan` and `map` say `page 3 can't be read` for each page that the disk fails to read, go on, and exit with 3, even if another page was damaged. A sweep, a trim, a get, an update or a delete stops the command there, so that a brief fault is never taken for damage.
 - Damage to the log stops every command, unless it looks like a write that a crash tore. That's damage to the last commit, a log that's cut short, or damage to a commit's first 16 bytes with no whole commit after it. The commits from there on are dropped, and their ids may be given out again.

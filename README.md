@@ -50,7 +50,7 @@ A moved row keeps 20 bytes of its home, and takes its size plus 8 in the other p
 
 **A short row may be unable to leave a full page.** If its old size and its home's free space come to less than 12 bytes, an update that doesn't fit there gets `refused: no room to move 0:1`, and changes nothing. That can't happen to a row of 12 bytes or more. Deleting or shrinking other rows in that page makes the room.
 
-Tables from before `update` open as they are. A release from before it can't read a page that has part of a moved row, or a log that has an update, and calls them damaged.
+Tables from before `update` open as they are. A release from before it can't read a page that has part of a moved row, or a log that has an update, and calls them damaged. Once this release has moved a row, any earlier one may call the log damaged.
 
 ### Trimming the file
 A trim removes pages from the end for as long as the last one is empty and no writer has claimed it, not even the one that asks. It answers with the pages that are left and those that went, as in `trimmed pages=3 removed=2`, once the heap file has shrunk. No row moves, so one row in the last page keeps the file as long as it is. Nothing trims unless it's asked to.
@@ -76,8 +76,8 @@ While `heap` or `log` has a second name, as after `cp -al`, a command that takes
 If `heap` or `log` is swapped for an exact copy during a command, every answered change is kept. The command may stop with 3, naming the file.
 
 ## How it works
-- **`heap`** has pages of 8,192 bytes, each with a checksum and 8,176 bytes for rows. A row takes its size plus 8, and has up to 8,152 bytes, with no line break. A row that has moved is a *guest* in its new page, and its home has a *forward* that leads straight there.
-- **`log`** has the commits since the last checkpoint, and the number that a new page's rows begin at. There's a checkpoint when a command ends, when a trim has removed pages, and whenever the log or the changed pages reach 32 MiB, so the log passes that size by one request at most. Every command first finishes what a crash left there, and says if it drops a torn end. If the disk is too full for that, `get`, `scan` and `map` warn, and read the changes from the log.
+- **`heap`** has pages of 8,192 bytes, each with a checksum and 8,176 bytes for rows. A row takes its size plus 8, and has up to 8,152 bytes, with no line break. A row that has moved is a *guest* in its new page, and its home has a *forward* that leads straight there. Guests are numbered by one count for the whole table, so a forward whose guest the disk has lost never leads to another.
+- **`log`** has the commits since the last checkpoint, the number that a new page's rows begin at, and that count. There's a checkpoint when a command ends, when a trim has removed pages, and whenever the log or the changed pages reach 32 MiB, so the log passes that size by one request at most. Every command first finishes what a crash left there, and says if it drops a torn end. If the disk is too full for that, `get`, `scan` and `map` warn, and read the changes from the log.
 - **`map`** has each page's free space in steps of 32 bytes. It's written at checkpoints, with no sync, and may hold any bytes at all.
 
 A writer claims the first page that shows enough room, which hides that page from the other writers, and fills it until a row doesn't fit. If the page turns out to be fuller than the map said, the insert corrects the entry and searches again. src/engine.stet has that logic.
@@ -94,7 +94,7 @@ A page counts as damaged if it's cut short, or its checksum or its records are w
 - Whatever the map holds, the insert of a row of up to 8,152 bytes doesn't fail. ‡ A failed read only stops it at the page that it has chosen, and never at one that it passes over.
 - An insert only uses a new page, or one that it has just seen to have the room. It never tries to overfill one. †
 - An insert adds its row under an id that named none, an update gives its id the new bytes, and a delete removes the row that it's asked to. † One that fails changes no row. †
-- None of the three changes any other row. † For a row that moves or has moved, this relies on each forward leading to a guest of its own, or to a damaged page. Inserts, updates, deletes and trims that succeed all keep that true. †
+- None of the three changes any other row. † Nor does it give a row to another id whose forward has lost its guest. † For a row that moves or has moved, this relies on no two forwards leading to the same place, and none to a place that a new guest could get. Inserts, updates, deletes and trims that succeed all keep that true, and a new guest's number is above all that the table has counted. †
 - An update leaves no old copy of its row, and a delete removes both parts of a moved one. †
 - An update goes home or stays where it lies whenever "Updating a row" says so, and then every writer keeps its page. Otherwise it goes to the page that its writer then holds. It never moves a row into another writer's page. † That this is the very page that an insert would take is only tested.
 - Whatever the map holds, an update of up to 8,152 bytes only fails if the row's own pages are damaged or it has no room to move, and then it changes nothing. ‡
@@ -131,6 +131,7 @@ These are about the order of the steps, and the log's size. That a commit holds 
 - After a crash at any point in a trim or its recovery, the table opens with all of its rows, and without the pages if the trim was answered.
 - The heap file is no larger than a trim's answer says, when that's printed.
 - A get reads two pages at most.
+- Whichever page writes the disk has lost, no id comes to reach another's moved row, through checkpoints and crashes, and in an older table too.
 - A table from before `update` or `trim` opens, even after a kill, and can be trimmed.
 - An id that was printed isn't used for another row after a crash.
 - Recovery tells a torn last commit from damage to an earlier one, where that can be told. NOTES.md says where it can't.

@@ -4,7 +4,8 @@
 // so recovery never has to read a page that a crash may have torn.
 //
 // A row that has moved is a guest in another page, and its home has a forward that leads straight
-// there. Both sides of a move are changed with no commit between them.
+// there. Both sides of a move are changed with no commit between them. Guests are numbered by one
+// count that the log keeps, so a forward whose guest was lost never comes to lead to another.
 //
 // A trim is logged like any other change, and the next checkpoint cuts the file. The pages that go
 // take their row counters with them, so later pages begin counting where the highest left off.
@@ -14,7 +15,7 @@ import bytes { Bytes }
 import io
 import ./file_names
 import ./log { WriteAheadLog }
-import ./page { Contents, Free, Page, Row, RowNumber, Slot, page_size }
+import ./page { Contents, Free, GuestNumber, Page, Row, RowNumber, Slot, page_size }
 import ./row_id { RowId }
 
 part proofs/heap
@@ -29,9 +30,10 @@ type Change =
   | image(position: Size, contents: [u8])
   | insert(position: Size, row: [u8])
   | delete(position: Size, number: Size)
-  | insert_guest(position: Size, row: [u8])
+  | insert_guest(position: Size, row: [u8])  // an older release's, under a row number
   | replace(position: Size, number: Size, slot: Slot)
   | trim(page_count: Size, first_number: RowNumber)
+  | add_guest(position: Size, row: [u8])
 
 Change is Bytes { is_saved = true }
 
@@ -53,6 +55,7 @@ pub type HeapFile {
   backlog: Backlog,
   pub readonly page_count: Size,
   first_number: RowNumber,           // where a new page's row numbers begin
+  next_guest: GuestNumber,           // above every number that a guest has had
   changed: Map<Size, Page> = Map(),  // the pages that are newer than the file's
   uncommitted: List<u8> = [],        // encoded changes
 }
@@ -82,6 +85,8 @@ pub type HeapFile {
       }
     }
   }
+  // So does a guest's.
+  claim every pub method { @next_guest >= old @next_guest }
 
 // The file that `reads_as` is about.
 pub spec fn HeapFile.name(self) -> Str { @file?.name else "" }
@@ -160,13 +165,15 @@ pub spec fn HeapFile.has_slots_of(self, was: HeapFile, saved: [u8], excepted: [R
   }
 }
 
-// Whether each forward leads to a guest or a damaged page, and no two lead to the same one. That's
-// true of a table in which no row has moved, and each insert, update and delete keeps it so.
+// Whether no forward leads to a slot that a new guest could get, and no two lead to the same one.
+// That's true of a table in which no row has moved, and each insert, update and delete keeps it so.
+// A forward may have lost its guest.
 pub spec fn HeapFile.has_sound_forwards(self, saved: [u8]) -> Bool {
   (every id: RowId {
     if @slot_at(saved, id) is some(:forward(to)) {
-      to.page < @page_count
-        and (@page_at(saved, to.page) is none or @slot_at(saved, to) is some(:guest(_)))
+      to.number < @next_guest
+        or (to.page < @page_count
+          and (@page_at(saved, to.page) is none or @slot_at(saved, to) is some(:guest(_))))
     }
   })
     and every a: RowId {
@@ -227,7 +234,7 @@ pub spec fn HeapFile.has_updated(self, was: HeapFile, saved: [u8], id: RowId, ro
   left = was.place_of(saved, id)
   place = @place_of(saved, id)
   @row_at(saved, id) == row
-    and (place == id or place == left or was.is_next_id(saved, place))
+    and (place == id or place == left or @has_new_guest(was, saved, place))
     and (left == id or left == place or @slot_at(saved, left) is none)
     and @has_slots_of(was, saved, excepted: [id, left, place])
 }
@@ -240,11 +247,9 @@ pub spec fn HeapFile.has_deleted(self, was: HeapFile, saved: [u8], id: RowId) ->
     and @has_slots_of(was, saved, excepted: [id, left])
 }
 
-// Whether that's the next number that its page will give out, or is in a page that's yet to be
-// added.
-pub spec fn HeapFile.is_next_id(self, saved: [u8], at: RowId) -> Bool {
-  @slot_at(saved, at) is none
-    and (at.page >= @page_count or @page_at(saved, at.page)?.next_number == at.number)
+// Whether that slot was empty, and its guest number has been given out since `was`, and not before.
+pub spec fn HeapFile.has_new_guest(self, was: HeapFile, saved: [u8], at: RowId) -> Bool {
+  was.slot_at(saved, at) is none and was.next_guest <= at.number < @next_guest
 }
 
 // Whether the last page isn't empty, and `damage` names it just if it's damaged.
@@ -260,10 +265,10 @@ pub spec fn HeapFile.is_used_up(self, saved: [u8], id: RowId) -> Bool {
   if @page_at(saved, id.page) is some(found) { id.number < found.next_number } else { true }
 }
 
-// Whether the pages that were there are as readable as they were, and none has gone back on a
-// number that it had given out.
+// Whether the pages that were there are as readable as they were, and neither they nor the table
+// have gone back on a number that was given out.
 pub spec fn HeapFile.has_numbers_of(self, was: HeapFile, saved: [u8]) -> Bool {
-  every position in 0..was.page_count {
+  @next_guest >= was.next_guest and every position in 0..was.page_count {
     if was.page_at(saved, position) is some(before) {
       @page_at(saved, position) is some(now) and now.next_number >= before.next_number
     } else {
@@ -316,8 +321,8 @@ fn replay_all(
   commits: [List<u8>],
   backlog: Backlog,
 ) -> HeapFile {
-  (page_count, first_number) = (opened_log.header.page_count, opened_log.header.first_number)
-  var heap = HeapFile { file, log: opened_log, backlog, page_count, first_number }
+  log.Header { page_count, first_number, next_guest, .. } = opened_log.header
+  var heap = HeapFile { file, log: opened_log, backlog, page_count, first_number, next_guest }
   for commit in commits { heap.replay(commit) }
 
   // The file may still have the pages that a trim in the log has removed.
@@ -342,10 +347,15 @@ fn HeapFile.replay(edit self, commit: [u8]) {
       }
       :insert(position, row) => @replay_insert(position, :row(row))
       :insert_guest(position, row) => @replay_insert(position, :guest(row))
+      :add_guest(position, row) => {
+        target = @changed.get(position) else fail log.Damaged {}
+        if page.footprint(row) > target.free() { fail log.Damaged {} }
+        _ = @place_guest(position, row)
+      }
       :replace(position, number, slot) => {
         edit target = @changed.get(position) else fail log.Damaged {}
         room = target.room_to_replace(number) else fail log.Damaged {}
-        if slot.footprint() > room { fail log.Damaged {} }
+        if slot.footprint() > room or not page.may_hold(number, slot) { fail log.Damaged {} }
         target.replace(number, slot)
       }
       :delete(position, number) => {
@@ -638,7 +648,7 @@ pub fn HeapFile.update(edit self, id: RowId, place: RowId, position: Size, row: 
     if @reads_as(saved) { @has_slots_of(old self, saved, excepted: []) }
   }
 
-  slot: Slot = if position == id.page { :row(row) } else { :forward(@insert_guest(position, row)) }
+  slot: Slot = if position == id.page { :row(row) } else { :forward(@add_guest(position, row)) }
   @replace(id, slot)
   if place != id { @remove(place) }
   prove every saved: List<u8> {
@@ -835,14 +845,13 @@ fn HeapFile.hold(edit self, position: Size) {
 }
 
 // This and the next two change a page that's held.
-fn HeapFile.insert_guest(edit self, position: Size, row: [u8]) -> RowId {
+fn HeapFile.add_guest(edit self, position: Size, row: [u8]) -> RowId {
   require position < @page_count
   claim result.page == position and @only_sets(old self, result, :guest(row))
-  claim every saved: List<u8> { (old self).is_next_id(saved, result) }
+  claim every saved: List<u8> { @has_new_guest(old self, saved, result) }
 
-  number = @changed[position].insert(:guest(row))
-  @note(:insert_guest(position, row))
-  RowId { page: position, number }
+  @note(:add_guest(position, row))
+  @place_guest(position, row)
 }
 
 fn HeapFile.replace(edit self, at: RowId, slot: Slot) {
@@ -863,6 +872,12 @@ fn HeapFile.remove(edit self, at: RowId) {
 
   if not @changed[at.page].delete(at.number) { panic("only a slot that's there is removed") }
   @note(:delete(at.page, at.number))
+}
+
+fn HeapFile.place_guest(edit self, position: Size, row: [u8]) -> RowId {
+  number = @changed[position].add_guest(@next_guest, row)
+  @next_guest = number + 1
+  RowId { page: position, number }
 }
 
 fn HeapFile.start_changing(edit self, position: Size, take current: Page) {
@@ -901,9 +916,10 @@ pub fn HeapFile.checkpoint(edit self, folder: io.Folder) {
   }
 
   // Neither the log nor memory lets go of a page until it has been written and synced.
-  claim before WriteAheadLog.reset(_, _, pages, first_number) {
+  claim before WriteAheadLog.reset(_, _, pages, first_number, next_guest) {
     pages == old @page_count
       and first_number == old @first_number
+      and next_guest == old @next_guest
       and (every position, _ in old @changed { HeapFile.write_page(_, position) returned _ })
       and after HeapFile.write_page(_, _) returned _ {
         any io.File.sync(synced) returned _ { synced.name == old @name() }
@@ -916,7 +932,7 @@ pub fn HeapFile.checkpoint(edit self, folder: io.Folder) {
     HeapFile.commit returned _ and file.name == old @name() and size == old @page_count * 8192
   }
 
-  claim before WriteAheadLog.reset(_, _, _, _) {
+  claim before WriteAheadLog.reset(_, _, _, _, _) {
     (old @page_count >= old @log.header.page_count or io.File.resize returned _)
       and after io.File.resize(_, _) returned _ {
         any io.File.sync(synced) returned _ { synced.name == old @name() }
@@ -924,7 +940,7 @@ pub fn HeapFile.checkpoint(edit self, folder: io.Folder) {
   }
 
   // The log is only emptied if the file that took the pages was still the table's afterwards.
-  claim before WriteAheadLog.reset(_, _, _, _) {
+  claim before WriteAheadLog.reset(_, _, _, _, _) {
     after HeapFile.write_page(_, _) returned _ {
       any file_names.check_leads_to(_, name, file) returned _ {
         name == "heap" and file.name == old @name()
@@ -949,7 +965,7 @@ pub fn HeapFile.checkpoint(edit self, folder: io.Folder) {
 
   @open_file().sync()
   file_names.check_leads_to(folder, "heap", @open_file())
-  @log.reset(folder, @page_count, @first_number)
+  @log.reset(folder, @page_count, @first_number, @next_guest)
   @changed.clear()
 }
 

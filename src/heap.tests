@@ -119,7 +119,7 @@ test "a commit that doesn't fit its pages is refused, and the heap file is left 
   _ = heap.insert(0, "three")
   empty = Page.empty()
   too_large = List.filled(8152, u8(0))
-  match each(0..14) {
+  match each(0..17) {
     0 => heap.note(:image(2, empty.encode(2)))
     1 => heap.note(:image(1, empty.encode(0)))
     2 => heap.note(:insert(1, "four"))
@@ -136,6 +136,9 @@ test "a commit that doesn't fit its pages is refused, and the heap file is left 
       heap.add_page()
       for change in [Change.trim(1, 5), :trim(0, 4)] { heap.note(change) }
     }
+    13 => heap.note(:add_guest(1, "four"))
+    14 => heap.note(:add_guest(0, too_large))
+    15 => heap.note(:replace(0, heap.add_guest(0, "four").number, :row("five")))
     else => heap.uncommitted.push(0xff)
   }
 
@@ -166,7 +169,7 @@ fn with_moved_row() -> HeapFile {
   heap
 }
 
-const guest = RowId { page: 1, number: 1 }
+const guest = RowId { page: 1, number: page.first_guest }
 
 fn free_space(heap: HeapFile) -> List<Int> { List.filled_by(heap.page_count, at => heap.free(at)) }
 
@@ -235,6 +238,35 @@ test "a forward that leads to no guest is damage, and reaches no other row" {
   expect heap.get(one) fails DamagedPage { position: 0 }
   expect heap.delete(one) fails DamagedPage { position: 0 }
   expect heap.get(other) == "three".bytes
+}
+
+test "an older release's guest is replayed under its row number, and can change and move on" {
+  write_two_rows()
+  var heap = open(here())
+  heap.add_page()
+  heap.hold(0)
+  old_guest = RowId { page: 1, number: 1 }
+  heap.note(:insert_guest(1, "moved"))
+  heap.note(:replace(0, 1, :forward(old_guest)))
+  heap.commit(here())
+
+  var reopened = open(here())
+  expect rows(reopened) == ["moved", "two"]
+  reopened.add_page()
+  reopened.update(one, old_guest, each(0..3), "lift")
+  reopened.commit(here())
+  expect rows(open(here())) == ["lift", "two"]
+}
+
+test "a log that has lost a write doesn't give a page two guests with one number" {
+  _ = with_moved_row()
+  _ = log.create(here(), page_count: 3, first_number: 1)
+  var heap = open(here())
+  two = RowId { page: 0, number: 2 }
+  heap.update(two, two, 1, "moved too")
+  if each(false, true) { heap.checkpoint(here()) } else { heap.commit(here()) }
+
+  expect rows(open(here())) == ["moved", "moved too"]
 }
 
 test "a new page's numbers begin where the log says, after a checkpoint or a recovery too" {

@@ -2,9 +2,10 @@
 //
 //     header: "rowroom1" | pages in the heap at the checkpoint (8) | salt (8) | checksum (4)
 //         or: "rowroom2" | the same two | the first row number of a new page (8) | checksum (4)
+//         or: "rowroom3" | the same three | the next guest number (8) | checksum (4)
 //     commit: size (8) | checksum of the body (4) | seal (4) | body
 //
-// The first kind of header is used for as long as that number is 1.
+// A shorter header is used for as long as the numbers that it lacks have their first values.
 //
 // A seal covers the 12 bytes before it, the commit's offset and the file's random salt. So neither
 // a row's contents nor what's left of an older log can pass for a commit. A body is never empty,
@@ -12,10 +13,8 @@
 import crc
 import io
 import ./file_names
-import ./page { RowNumber }
+import ./page { GuestNumber, RowNumber, first_guest }
 
-const short_magic = "rowroom1"
-const long_magic = "rowroom2"
 const commit_header_size = 16
 
 pub data Damaged {}
@@ -24,13 +23,23 @@ pub Damaged is Shown {
   fn text(self) -> LogLine { "the log is damaged" }
 }
 
-pub type Header { pub readonly page_count: Size, pub readonly first_number: RowNumber, salt: u64 }
+pub type Header {
+  pub readonly page_count: Size,
+  pub readonly first_number: RowNumber,
+  pub readonly next_guest: GuestNumber,
+  salt: u64,
+}
 
 pub type WriteAheadLog { file: io.File, pub readonly header: Header, pub readonly size: Size }
 
 // Replaces the folder's log with an empty one, all at once.
-pub fn create(folder: io.Folder, page_count: Size, first_number: RowNumber) -> WriteAheadLog {
-  write_anew(folder, page_count, first_number, [])
+pub fn create(
+  folder: io.Folder,
+  page_count: Size,
+  first_number: RowNumber,
+  next_guest: GuestNumber = first_guest,
+) -> WriteAheadLog {
+  write_anew(folder, page_count, first_number, next_guest, [])
 }
 
 // What a log was found to hold. It may not be durable yet.
@@ -60,7 +69,7 @@ pub fn open(folder: io.Folder, found: Found) -> WriteAheadLog {
 
   // After a sync has failed, bytes can still be read that no later sync will save. Only a copy is
   // sure to be on the disk. Making one also drops a torn end.
-  write_anew(folder, header.page_count, header.first_number, found.commits)
+  write_anew(folder, header.page_count, header.first_number, header.next_guest, found.commits)
 }
 
 // Needs no space, and returns a log that refuses every append. The commits that were found are
@@ -113,23 +122,28 @@ pub fn WriteAheadLog.reset(
   folder: io.Folder,
   page_count: Size,
   first_number: RowNumber,
+  next_guest: GuestNumber,
 ) {
   claim if succeeds {
-    @is_empty() and @header.page_count == page_count and @header.first_number == first_number
+    @is_empty()
+      and @header.page_count == page_count
+      and @header.first_number == first_number
+      and @header.next_guest == next_guest
   }
 
   // If the log has been moved away, a copy of it may be about to land on the new one.
   file_names.check_leads_to(folder, "log", @file)
-  self = create(folder, page_count, first_number)
+  self = create(folder, page_count, first_number, next_guest)
 }
 
 fn write_anew(
   folder: io.Folder,
   page_count: Size,
   first_number: RowNumber,
+  next_guest: GuestNumber,
   commits: [List<u8>],
 ) -> WriteAheadLog {
-  header = Header { page_count, first_number, salt: Random.bytes(8).load_le64(0) }
+  header = Header { page_count, first_number, next_guest, salt: Random.bytes(8).load_le64(0) }
   var contents = header.encode()
   for body in commits { contents.append(frame(header, contents.size, body)) }
   folder.save("log", contents)
@@ -141,27 +155,31 @@ fn open_at_end(folder: io.Folder, header: Header, size: Size) -> WriteAheadLog {
   WriteAheadLog { file: folder.open_to_write("log"), header, size }
 }
 
-fn Header.is_long(self) -> Bool { @first_number > 1 }
-
-fn Header.size(self) -> Size {
-  if @is_long() { 36 } else { 28 }
+fn Header.version(self) -> Size {
+  if @next_guest > first_guest { 3 } else if @first_number > 1 { 2 } else { 1 }
 }
+
+fn Header.size(self) -> Size { 20 + 8 * @version() }
 
 fn Header.encode(self) -> List<u8> {
   var encoded = List<u8>()
-  encoded.extend(if @is_long() { long_magic } else { short_magic })
+  encoded.extend("rowroom{@version()}")
   encoded.put_le64(u64(@page_count))
   encoded.put_le64(@salt)
-  if @is_long() { encoded.put_le64(u64(@first_number)) }
+  if @version() >= 2 { encoded.put_le64(u64(@first_number)) }
+  if @version() >= 3 { encoded.put_le64(u64(@next_guest)) }
   encoded.put_le32(crc.crc32c(0, encoded))
   encoded
 }
 
 fn parse_header(contents: [u8]) -> Header? {
-  first_number = if contents.starts_with(long_magic) { try contents.le_i64(24) } else { 1 }
+  version = try contents.get("rowroom".size)?.to_digit(10)
+  first_number = if version >= 2 { try contents.le_i64(24) } else { 1 }
+  next_guest = if version >= 3 { try contents.le_i64(32) } else { first_guest }
   header = Header {
     page_count: try Size.of(try contents.le_i64(8)),
     first_number: try RowNumber.of(first_number),
+    next_guest: try GuestNumber.of(next_guest),
     salt: try contents.le64(16),
   }
 

@@ -4,11 +4,11 @@ with Fs, Disk, FileInfo, FileControl = FakeDisk.new(), Log = FakeLog {}
 
 fn here() -> io.Folder { io.Folder.open_to_edit(".") }
 
-// The size of a header whose first number is 1.
+// The size of the shortest header.
 const header_size = 28
 
-fn write_log(bodies: [Str], first_number: RowNumber = 1) {
-  var log = create(here(), 5, first_number)
+fn write_log(bodies: [Str]) {
+  var log = create(here(), 5, 1)
   for body in bodies { log.append(here(), body) }
 }
 
@@ -27,7 +27,7 @@ test "commits come back in order, until the log is reset" {
 
   var log = reopen()
   expect log.header.page_count == 5
-  log.reset(here(), 7, 1)
+  log.reset(here(), 7, 1, first_guest)
   expect read_log() == []
   expect reopen().header.page_count == 7
 }
@@ -73,7 +73,13 @@ test "a commit whose sync failed is durable once it has been read back" {
 // Makes a log with the salt under which twelve zeros at this offset have a seal of zero. Every salt
 // has such an offset in its first 4 GiB.
 fn create_unlucky_at(offset: Size) -> WriteAheadLog {
-  header = Header { page_count: 5, first_number: 1, salt: 0xf39818b6 ^ u64(offset) }
+  header = Header {
+    page_count: 5,
+    first_number: 1,
+    next_guest: first_guest,
+    salt: 0xf39818b6 ^ u64(offset),
+  }
+
   expect seal(header, offset, List.filled(12, u8(0))) == 0
   io.save("log", header.encode())
   reopen()
@@ -188,26 +194,29 @@ test "bytes only leave the log once they've been reported, wherever its opening 
   }
 }
 
-test "the first number outlasts a reset, a commit and the copy that drops a torn end" (
+test "the header's numbers outlast a reset, a commit and the copy that drops a torn end" (
   first_number: RowNumber,
+  next_guest: GuestNumber,
 ) {
   var log = create(here(), 5, 1)
-  log.reset(here(), 7, first_number)
+  log.reset(here(), 7, first_number, next_guest)
   expect log.is_empty() and reopen().is_empty()
 
   log.append(here(), "one")
   io.save("log", io.read("log") + "torn".bytes)
   expect read_log() == ["one"]
   expect reopen().header.page_count == 7 and reopen().header.first_number == first_number
+  expect reopen().header.next_guest == next_guest
   expect Log.lines == ["rowroom: dropped 4 bytes from the end of the log"]
 }
 
 test "a long header that's damaged or cut short is reported" {
-  write_log([], first_number: 9)
+  (next_guest, size) = each((first_guest, 36), (first_guest + 1, 44))
+  _ = create(here(), 5, 9, next_guest)
   var contents = io.read("log")
-  expect contents.size == 36
+  expect contents.size == size
 
-  at = each(0..36)
+  at = each(0..size)
   if each(false, true) { contents.truncate(at) } else { contents[at] ^= each(u8(1), 3, 8, 0x80) }
   io.save("log", contents)
   expect read_log() fails Damaged {}

@@ -2,7 +2,7 @@
 // piece, and all of it can be used.
 //
 //     page:    checksum (4) | size of the records (4) | next row number (8) | records | zeros
-//     record:  row number (6) and tag (2), as one word | body
+//     record:  row or guest number (6) and tag (2), as one word | body
 //     tag:     the slot's kind (top 3 bits) and the body's size
 //     body:    the row's bytes, or for a forward, its guest's page (6) and number (6)
 //
@@ -35,6 +35,12 @@ pub type Free = Int where 0 <= it <= capacity
 
 // A page numbers its rows in order, and never uses a number twice.
 pub type RowNumber = Int where 1 <= it < 1 << 47
+
+// A page that loses a write forgets which numbers it has used, while a forward in another page may
+// still have one. So guests are numbered by the table, above all rows. Only a guest that an older
+// release wrote has a row number.
+pub type GuestNumber = Int where first_guest <= it < 1 << 48
+pub const first_guest = 1 << 47
 
 pub type Page { pub readonly next_number: RowNumber = 1, pub readonly records: List<u8> = [] }
   where records.size <= capacity
@@ -133,11 +139,16 @@ spec fn six_bytes_at(records: [u8], at: Int) -> Int {
     + (records[at + 5] << 40)
 }
 
-// The numbers rise, so no two rows have the same one.
+// The row numbers rise, and so do the guest numbers among them, so no two rows have the same one.
 pub spec fn are_numbered_below(rows: [Row], next_number: Int) -> Bool {
-  (every row in rows { 1 <= row.number < next_number }) and every i in 0..rows.size {
-    every j in i + 1..rows.size { rows[i].number < rows[j].number }
-  }
+  (every row in rows {
+    if row.number < 1 << 47 { 1 <= row.number < next_number } else { row.slot is :guest(_) }
+  })
+    and every i in 0..rows.size {
+      every j in i + 1..rows.size {
+        rows[i].number < rows[j].number or rows[j].number < 1 << 47 <= rows[i].number
+      }
+    }
 }
 
 // Where one row's record lies in a page.
@@ -155,6 +166,9 @@ pub fn Slot.footprint(self) -> Int {
   }
 }
 
+// Whether that kind of slot may have that number.
+pub fn may_hold(number: Int, slot: Slot) -> Bool { number < first_guest or slot is :guest(_) }
+
 pub fn Page.empty(first_number: RowNumber = 1) -> Page { Page { next_number: first_number } }
 
 pub fn Page.free(self) -> Free {
@@ -164,7 +178,7 @@ pub fn Page.free(self) -> Free {
   capacity - @records.size
 }
 
-// Adds a slot, and returns its number.
+// Adds a slot under the next row number, and returns that.
 pub fn Page.insert(edit self, slot: Slot) -> Int {
   require slot.footprint() <= @free()
   claim @free() == (old self).free() - room_for(slot)
@@ -185,8 +199,43 @@ pub fn Page.insert(edit self, slot: Slot) -> Int {
   number
 }
 
-fn put_record(edit records: List<u8>, number: RowNumber, slot: Slot) {
-  require slot.footprint() <= capacity
+// Adds a guest, and returns its number. That's `lowest`, unless the page has a guest that's as
+// high, as it may if the log has lost a write. It also uses up a row number.
+pub fn Page.add_guest(edit self, lowest: GuestNumber, row: [u8]) -> GuestNumber {
+  require footprint(row) <= @free()
+  claim result >= lowest and @next_number == old @next_number + 1
+  claim @rows() == (old self).rows() + [Row { number: result, slot: :guest(row) }]
+  claim (old self).contents().slot(result) is none and @contents().slot(result) == :guest(row)
+  claim every other: Int {
+    other == result or @contents().slot(other) == (old self).contents().slot(other)
+  }
+
+  number = GuestNumber(max(lowest, @highest_number() + 1))
+  spec before = @records
+  put_record(edit @records, number, :guest(row))
+  @next_number += 1
+  proof joined(before, @records[before.size..])
+  number
+}
+
+fn Page.highest_number(self) -> Int {
+  claim every row in @rows() { row.number <= result }
+
+  var at = 0, highest = 0
+  while record_at(@records, at) is some(record) {
+    invariant at <= @records.size and are_whole(@records[..at])
+    invariant every row in rows_in(@records[..at]) { row.number <= highest }
+
+    proof next_record(@records, record)
+    (at, highest) = (record.end, max(highest, record.number))
+  }
+
+  proof split_at(@records, at)
+  highest
+}
+
+fn put_record(edit records: List<u8>, number: Int, slot: Slot) {
+  require 1 <= number < 1 << 48, slot.footprint() <= capacity
   claim records.starts_with(old records) and records.size == old records.size + room_for(slot)
   claim if slot is :row(bytes) | :guest(bytes) { records.ends_with(bytes) }
   claim are_whole(records[old records.size..])
@@ -198,7 +247,7 @@ fn put_record(edit records: List<u8>, number: RowNumber, slot: Slot) {
     :forward(_) => forward_tag
   }
 
-  records.put_le64(u64((number << 16) + tag))
+  records.put_le64((u64(number) << 16) + u64(tag))
   match slot {
     :row(bytes) | :guest(bytes) => records.extend(bytes)
     :forward(to) => {
@@ -227,6 +276,7 @@ pub fn Page.get(self, number: Int) -> Slot? {
 
 // Changes what a number stands for. Its slot has to be there, and the new one has to fit.
 pub fn Page.replace(edit self, number: Int, slot: Slot) {
+  require may_hold(number, slot)
   claim @next_number == old @next_number
   claim (old self).contents().slot(number) is some(was)
     and @free() == (old self).free() + room_for(was) - room_for(slot)
@@ -310,7 +360,7 @@ fn Page.remove(edit self, record: Record) {
   @records.remove_range(record.start, record.end)
 }
 
-// Visits the slots in the order of their numbers.
+// Visits the slots in the order that they were added, so the row numbers rise.
 pub fn Page.each_slot<E>(self, visit: fn(Int, Slot) fails E) {
   var at = 0
   while record_at(@records, at) is some(record) {
@@ -425,15 +475,29 @@ pub fn decode(position: Size, image: [u8]) -> Page? {
 fn is_well_formed(records: [u8], next_number: RowNumber) -> Bool {
   claim result == (are_whole(records) and are_numbered_below(rows_in(records), next_number))
 
-  var at = 0, last_number = 0
-  while record_at(records, at) is some(record) and record.number > last_number {
-    invariant last_number == if at == 0 { 0 } else { rows_in(records[..at]).last()?.number }
-    invariant are_numbered_below(rows_in(records[..at]), last_number + 1)
+  var at = 0, last_row = 0, last_guest = 0
+  while record_at(records, at) is some(record) {
+    invariant at <= records.size and are_whole(records[..at])
+    invariant 0 <= last_row < first_guest and last_guest >= 0
+    invariant are_numbered_below(rows_in(records[..at]), last_row + 1)
+    invariant every row in rows_in(records[..at]) { row.number <= max(last_row, last_guest) }
+    invariant last_row == 0 or any row in rows_in(records[..at]) { row.number == last_row }
+    invariant last_guest == 0
+      or (last_guest >= first_guest
+        and any row in rows_in(records[..at]) { row.number == last_guest })
 
     proof next_record(records, record)
-    (at, last_number) = (record.end, record.number)
+    if record.number < first_guest {
+      if record.number <= last_row { return false }
+      last_row = record.number
+    } else {
+      if record.number <= last_guest or slot_in(records, record) is not :guest(_) { return false }
+      last_guest = record.number
+    }
+
+    at = record.end
   }
 
   proof split_at(records, at)
-  at == records.size and last_number < next_number
+  at == records.size and last_row < next_number
 }

@@ -1,6 +1,20 @@
-type Step = insert(Sample) | replace(Number, Sample) | delete(Number) | delete_row(Number) | reread
+type Step =
+  | insert(Sample)
+  | add_guest(lowest: Small, RowSize)
+  | replace(Number, Sample)
+  | delete(Number)
+  | delete_row(Number)
+  | reread
+
 type RowSize = Int where 0 <= it <= 3000
-type Number = Int where 0 <= it <= 6
+type Small = Int where 0 <= it <= 6
+
+// A row's number or a guest's, from the few that a short test reaches.
+data Number { is_guest: Bool, offset: Small }
+
+fn Number.value(self) -> Int {
+  @offset + if @is_guest { first_guest } else { 0 }
+}
 
 // A slot that owns its bytes.
 type Sample = row(RowSize, filler: u8) | guest(RowSize, filler: u8) | forward(Wide, Wide)
@@ -42,20 +56,30 @@ test "a page agrees with a plain list of slots" (steps: List<Step>) {
         sample.with_slot(slot => { expect page.insert(slot) == inserts })
         model.push((inserts, sample))
       }
-      :replace(number, sample) => if model.find_where(entry => entry.0 == number) is some(at) {
+      :add_guest(lowest, size) => if size + 8 <= page.free() {
+        inserts += 1
+        number = max(first_guest + lowest, (model.map(entry => entry.0).max() else 0) + 1)
+        expect page.add_guest(first_guest + lowest, List.filled(size, u8(7))) == number
+        model.push((number, :guest(size, 7)))
+      }
+      :replace(drawn, sample) => if model.find_where(entry => entry.0 == drawn.value())
+          is some(at) {
+        number = drawn.value()
         room = page.free() + model[at].1.size()
         expect page.room_to_replace(number) == room
-        if sample.size() <= room {
+        if sample.size() <= room and (number < first_guest or sample is :guest(_, _)) {
           sample.with_slot(slot => page.replace(number, slot))
           model[at] = (number, sample)
         }
       }
-      :delete(number) => {
+      :delete(drawn) => {
+        number = drawn.value()
         expect page.delete(number) == model.any(entry => entry.0 == number)
         expect page.get(number) is none
         model.retain(entry => entry.0 != number)
       }
-      :delete_row(number) => {
+      :delete_row(drawn) => {
+        number = drawn.value()
         is_row = model.any(entry => entry.0 == number and entry.1 is :row(_, _))
         expect page.delete_row(number) == is_row
         if is_row { model.retain(entry => entry.0 != number) }
@@ -133,4 +157,12 @@ test "a record's tag says what it holds, and a row's is its size, as it was befo
 
 test "a forward that's the wrong size is refused" {
   expect decode(0, image_of(2, [0, 0x40, 1, 0, 0, 0, 0, 0])) is none
+}
+
+test "guest numbers are only for guests, and have to rise" {
+  var page = Page.empty()
+  _ = page.add_guest(first_guest, "")
+  expect decode(0, image_of(2, page.records)) == page
+  expect decode(0, image_of(2, page.records + page.records)) is none
+  expect decode(0, image_of(2, [0, 0, 0, 0, 0, 0, 0, 0x80])) is none
 }

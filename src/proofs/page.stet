@@ -66,12 +66,13 @@ proof fn without_row(front: [Row], gone: Row, back: [Row], next_number: Int) {
 
   rows = front + [gone] + back
 
-  // The numbers rise, so no row before the one that goes has its number.
-  prove every i in 0..front.size { rows[i] == front[i] and front[i].number < gone.number }
+  // No row before the one that goes has its number.
+  prove every i in 0..front.size { rows[i] == front[i] and front[i].number != gone.number }
 }
 
 proof fn with_slot(front: [Row], was: Row, back: [Row], slot: Slot, next_number: Int) {
   require are_numbered_below(front + [was] + back, next_number)
+  require was.number < 1 << 47 or slot is :guest(_)
 
   spec before = Contents { rows: front + [was] + back, next_number }
   spec after = Contents { rows: front + [Row { number: was.number, slot }] + back, next_number }
