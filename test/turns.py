@@ -1,5 +1,6 @@
 #!/usr/bin/env python3
 """Checks that the writers of one `run` of the built program, $PROGRAM, take turns."""
+import contextlib
 import itertools
 import os
 import signal
@@ -46,18 +47,41 @@ def answers_ahead_of_a_get(run, sender):
         return "".join(later).split("found 0:1 first")[0].count("\n")
 
 
-def a_request_waits_briefly_beside_a_file():
+def a_request_waits_briefly(busy_scripts, line, idle_count, is_named_first):
+    """Each busy script is a file, a pipe or standard input, and has the same line over and over."""
     new_table()
-    write("batch", INSERT * 1_000_000)
-    command = [PROGRAM, "run", "yard", "batch", "/dev/stdin"]
-    with open("answers", "w") as answers:
-        with subprocess.Popen(command, stdin=subprocess.PIPE, stdout=answers) as run:
-            try:
-                ahead = answers_ahead_of_a_get(run, run.stdin.fileno())
-            finally:
-                run.kill()
+    with contextlib.ExitStack() as stack:
+        def start(*command, **options):
+            process = stack.enter_context(subprocess.Popen(command, **options))
+            stack.callback(process.kill)
+            return process
 
-    assert ahead * len(INSERT) < 4 * TURN_BYTES, ahead
+        def new_pipe():
+            ends = os.pipe()
+            for end in ends:
+                stack.callback(os.close, end)
+            return ends
+
+        pipes = [new_pipe() for _ in range(1 + idle_count)]
+        names = [f"/dev/fd/{end}" for end, _ in pipes]
+        for script in busy_scripts:
+            if script == "pipe":
+                pipes.append(new_pipe())
+                start("cat", "batch", stdout=pipes[-1][1])
+                script = f"/dev/fd/{pipes[-1][0]}"
+
+            names.insert(len(names) if is_named_first else 0, script)
+
+        run = start(
+            *[PROGRAM, "run", "yard", *names],
+            stdin=stack.enter_context(open("batch")),
+            stdout=stack.enter_context(open("answers", "w")),
+            pass_fds=[end for end, _ in pipes],
+        )
+        ahead = answers_ahead_of_a_get(run, pipes[0][1])
+
+    case = (busy_scripts, line, idle_count, is_named_first)
+    assert ahead * len(line) < 4 * TURN_BYTES * len(busy_scripts), (case, ahead)
 
 
 def files_run_side_by_side():
@@ -68,5 +92,12 @@ def files_run_side_by_side():
     assert sum(turns) == 300_000 and max(turns) * len(INSERT) < 3 * TURN_BYTES, turns
 
 
-a_request_waits_briefly_beside_a_file()
+BUSY_SCRIPTS = [["batch"], ["/dev/stdin"], ["pipe"], ["batch", "batch", "pipe"]]
+
+# Some of these never sync, and some never reach the table.
+for line in [INSERT, "get 0:9999\n", "this is no request\n"]:
+    write("batch", line * 1_000_000)
+    for scripts, idle, is_first in itertools.product(BUSY_SCRIPTS, [0, 30], [False, True]):
+        a_request_waits_briefly(scripts, line, idle, is_first)
+
 files_run_side_by_side()
