@@ -18,12 +18,13 @@ None.
 12. A trim never loses or changes a row.
 13. After a crash at any point in a trim, the table opens with all of its rows. If I was answered, the pages are gone.
 14. A hard link, or a swap of a file for an exact copy, never loses an answered change.
+15. Sweeps and trims aside, a busy script doesn't hold up the other writers' requests.
 
 A log that's lost, cut short, or damaged so that it looks torn is outside rules 1, 6, 10, 11 and 13.
 
 ## Other rules
 - A process waits up to 10 s for a table that's in use, and then exits with 2. That goes for `scan` and `get` too.
-- The concurrent writers are the inputs of one process, which owns the table.
+- The concurrent writers are the inputs of one process, which owns the table. They take turns, and a turn is one read of a script, which is up to 64 KiB.
 - Only the map's bytes are saved. The tree is rebuilt from them when the table is opened.
 - `scan` and `map` list the table as it stood at one moment, and let go of it once they've read it, whether or not their output has been read.
 - `run` reports a missing table at once, but only takes the table when the first byte of a request arrives, an input fails or all of its inputs have ended. So that's when it reports a table that's in use or damaged.

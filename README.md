@@ -34,7 +34,7 @@ updated 0:2
 | `map TABLE` | Prints each page's true free space, what the map shows, and whether that's `right`, `low` or `high` |
 | `sweep TABLE` | Sets every map entry from its page |
 | `trim TABLE` | Removes the empty pages at the end of the heap file |
-| `run TABLE [SCRIPT...]` | Runs one concurrent writer for each script, which may be a named pipe, or one for standard input |
+| `run TABLE [SCRIPT...]` | Runs one concurrent writer for each script, which may be a named pipe, or one for standard input. They take turns |
 
 A script's lines are `insert ROW`, `update ID ROW`, `get ID`, `delete ID`, `sweep` and `trim`. An update's ROW is all that follows the one space after the id, and may be empty. Each request gets one line, which begins with `inserted`, `updated`, `found`, `deleted`, `swept`, `trimmed`, `missing` or `refused:`. With several scripts, the script's number comes first. What an answer says is durable by the time it's printed.
 
@@ -138,6 +138,7 @@ These are about the order of the steps, and the log's size. That a commit holds 
 - Bytes that are dropped from the log are reported first, with their number.
 - On a full disk, `get`, `scan` and `map` show every answered change and lose none. A power cut doesn't undo what they showed, unless a sync has failed.
 - `scan` and `map` either list or report each page, whichever others are damaged or can't be read. `scan` lists a moved row once, in order, and reports a bad page once.
+- A request only waits for a few turns of a busy script, whether that's a file or a pipe.
 - `scan` can feed `run`, and a scan into a file keeps none of its listing in memory.
 - A table whose heap file has gone gets no new one.
 - A table that's moved while it's open keeps its rows, and leaves alone the table that takes its name. The compiler checks that no table's file is opened by its path.

@@ -743,6 +743,15 @@ test "a writer's page goes to another writer once its input has ended" with scen
   })
 }
 
+test "an empty script leaves the other its turns, and its number" with scenarios {
+  with_table(() => {
+    write_file("idle", "")
+    write_file("batch", "insert open MSKU1\nupdate 0:1 done MSKU1\nget 0:1\n")
+    expect run_command("run yard idle batch")
+      == printed(["2 inserted 0:1", "2 updated 0:1", "2 found 0:1 done MSKU1"])
+  })
+}
+
 test "a script that can't be read doesn't stop the others" with scenarios {
   with_table(() => {
     write_file("a", "insert lift\n")

@@ -1,5 +1,8 @@
 // Runs several writers at once. Each has a task that waits for its input, so a quiet writer holds
 // up nobody. One more task owns the table, and commits all that has arrived with one sync.
+//
+// The writers take turns. Each round has at most one piece of each writer's input, since a file
+// always has more, and would otherwise take every place in the queue.
 import io
 import queue { Queue }
 import tasks
@@ -14,16 +17,23 @@ type Input = piece(List<u8>) | ended | broken(reason: Text)
 // carried out in full.
 pub fn run(folder: Path, take inputs: List<io.Reader>) -> Bool {
   writer_count = inputs.size
+  new_round = tasks.Notify.new()
   Queue<Arrival>.new(writer_count).with_handle(arrivals => {
     (_, is_complete) = tasks.all(
       () => {
         tasks.each(edit inputs, (writer, reader) => {
-          forward(edit reader, input => queue.put(arrivals, Arrival { writer, input }))
+          forward(edit reader, input => new_round.watch(round => {
+            queue.put(arrivals, Arrival { writer, input }) and round.wait() is :woke
+          }))
         })
 
         queue.close(arrivals)
       },
-      () => serve(folder, writer_count, () => queue.pop_many(arrivals, writer_count)),
+      () => serve(folder, writer_count, () => {
+        next = queue.pop_many(arrivals, writer_count)
+        new_round.wake_all()
+        next
+      }),
     )
 
     is_complete

@@ -40,6 +40,9 @@ def answers_ahead_of_a_get(run, sender):
     with open("answers") as answers:
         answers.seek(0, os.SEEK_END)
         os.write(sender, b"get 0:1\n")
+
+        # A busy run looks for input about once a millisecond, which may be many short turns.
+        time.sleep(0.02)
         run.send_signal(signal.SIGCONT)
 
         later = []
