@@ -732,7 +732,19 @@ pub fn HeapFile.delete(edit self, id: RowId) -> RowId? {
   }
 
   if take saved_home is some(home) { @start_changing(id.page, home) }
+  prove every saved: List<u8> {
+    if @reads_as(saved) { @has_numbers_of(old self, saved) }
+  }
+
   @remove(id)
+  prove every saved: List<u8> {
+    if @reads_as(saved) { @has_numbers_of(old self, saved) }
+  }
+
+  prove every saved: List<u8> {
+    if @reads_as(saved) { @has_deleted(old self, saved, id) }
+  }
+
   place
 }
 

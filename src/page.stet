@@ -42,10 +42,14 @@ pub type RowNumber = Int where 1 <= it < 1 << 47
 pub type GuestNumber = Int where first_guest <= it < 1 << 48
 pub const first_guest = 1 << 47
 
-pub type Page { pub readonly next_number: RowNumber = 1, pub readonly records: List<u8> = [] }
-  where records.size <= capacity
+pub type Page {
+  pub readonly next_number: RowNumber = 1,
+  pub readonly records: List<u8> = [],
+  last_guest: Size = 0,  // the highest guest number that it has had since it was read
+} where records.size <= capacity
   claim are_whole(@records)
   claim are_numbered_below(rows_in(@records), @next_number)
+  claim every row in rows_in(@records) { row.number < first_guest or row.number <= @last_guest }
   claim every method except [replace] { keeps_ids((old self).contents(), @contents()) }
 
 // A row as the claims see it, or the part of a moved row that's in this page.
@@ -199,7 +203,7 @@ pub fn Page.insert(edit self, slot: Slot) -> Int {
   number
 }
 
-// Adds a guest, and returns its number. That's `lowest`, unless the page has a guest that's as
+// Adds a guest, and returns its number. That's `lowest`, unless the page has had a guest that's as
 // high, as it may if the log has lost a write. It also uses up a row number.
 pub fn Page.add_guest(edit self, lowest: GuestNumber, row: [u8]) -> GuestNumber {
   require footprint(row) <= @free()
@@ -210,28 +214,13 @@ pub fn Page.add_guest(edit self, lowest: GuestNumber, row: [u8]) -> GuestNumber 
     other == result or @contents().slot(other) == (old self).contents().slot(other)
   }
 
-  number = GuestNumber(max(lowest, @highest_number() + 1))
+  number = GuestNumber(max(lowest, @last_guest + 1))
   spec before = @records
   put_record(edit @records, number, :guest(row))
+  @last_guest = number
   @next_number += 1
   proof joined(before, @records[before.size..])
   number
-}
-
-fn Page.highest_number(self) -> Int {
-  claim every row in @rows() { row.number <= result }
-
-  var at = 0, highest = 0
-  while record_at(@records, at) is some(record) {
-    invariant at <= @records.size and are_whole(@records[..at])
-    invariant every row in rows_in(@records[..at]) { row.number <= highest }
-
-    proof next_record(@records, record)
-    (at, highest) = (record.end, max(highest, record.number))
-  }
-
-  proof split_at(@records, at)
-  highest
 }
 
 fn put_record(edit records: List<u8>, number: Int, slot: Slot) {
@@ -467,13 +456,17 @@ pub fn decode(position: Size, image: [u8]) -> Page? {
 
   next_number = try RowNumber.of(try image.le_i64(8))
   records = image[header_size..header_size + size]
-  if not is_well_formed(records, next_number) { return none }
-  Page { next_number, records }
+  Page { next_number, records, last_guest: try check_records(records, next_number) }
 }
 
-// Whether these are whole records, with rising numbers that have all been given out.
-fn is_well_formed(records: [u8], next_number: RowNumber) -> Bool {
-  claim result == (are_whole(records) and are_numbered_below(rows_in(records), next_number))
+// Returns the last guest number, or 0 if there's none, provided that these are whole records with
+// rising numbers that have all been given out.
+fn check_records(records: [u8], next_number: RowNumber) -> Size? {
+  claim (result is not none)
+    == (are_whole(records) and are_numbered_below(rows_in(records), next_number))
+  claim if result is some(last) {
+    every row in rows_in(records) { row.number < first_guest or row.number <= last }
+  }
 
   var at = 0, last_row = 0, last_guest = 0
   while record_at(records, at) is some(record) {
@@ -488,10 +481,10 @@ fn is_well_formed(records: [u8], next_number: RowNumber) -> Bool {
 
     proof next_record(records, record)
     if record.number < first_guest {
-      if record.number <= last_row { return false }
+      if record.number <= last_row { return none }
       last_row = record.number
     } else {
-      if record.number <= last_guest or slot_in(records, record) is not :guest(_) { return false }
+      if record.number <= last_guest or slot_in(records, record) is not :guest(_) { return none }
       last_guest = record.number
     }
 
@@ -499,5 +492,5 @@ fn is_well_formed(records: [u8], next_number: RowNumber) -> Bool {
   }
 
   proof split_at(records, at)
-  at == records.size and last_row < next_number
+  if at == records.size and last_row < next_number { last_guest } else { none }
 }

@@ -48,7 +48,7 @@ fn Page.expect_slots(self, model: [(Int, Sample)]) {
 }
 
 test "a page agrees with a plain list of slots" (steps: List<Step>) {
-  var page = Page.empty(), model = List<(Int, Sample)>(), inserts = 0
+  var page = Page.empty(), model = List<(Int, Sample)>(), inserts = 0, last_guest = 0
   for step in steps {
     match step {
       :insert(sample) => if sample.size() <= page.free() {
@@ -58,9 +58,9 @@ test "a page agrees with a plain list of slots" (steps: List<Step>) {
       }
       :add_guest(lowest, size) => if size + 8 <= page.free() {
         inserts += 1
-        number = max(first_guest + lowest, (model.map(entry => entry.0).max() else 0) + 1)
-        expect page.add_guest(first_guest + lowest, List.filled(size, u8(7))) == number
-        model.push((number, :guest(size, 7)))
+        last_guest = max(first_guest + lowest, last_guest + 1)
+        expect page.add_guest(first_guest + lowest, List.filled(size, u8(7))) == last_guest
+        model.push((last_guest, :guest(size, 7)))
       }
       :replace(drawn, sample) => if model.find_where(entry => entry.0 == drawn.value())
           is some(at) {
@@ -84,7 +84,10 @@ test "a page agrees with a plain list of slots" (steps: List<Step>) {
         expect page.delete_row(number) == is_row
         if is_row { model.retain(entry => entry.0 != number) }
       }
-      :reread => page = decode(3, page.encode(3)) else panic("a page didn't read back")
+      :reread => {
+        page = decode(3, page.encode(3)) else panic("a page didn't read back")
+        last_guest = model.map(entry => entry.0).max() else 0
+      }
     }
 
     page.expect_slots(model)
