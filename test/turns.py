@@ -11,6 +11,10 @@ PROGRAM = os.environ["PROGRAM"]
 
 # A turn is one read of a script, which is at most what a pipe holds.
 TURN_BYTES = 64 << 10
+
+# A request may wait for three turns, and for those that fit in the millisecond or so between a busy
+# run's looks for input.
+MAX_TURNS = 10
 INSERT = "insert a job from the nightly import\n"
 
 
@@ -33,16 +37,13 @@ def wait_until(is_done):
 
 def answers_ahead_of_a_get(run, sender):
     """Sends a get to a busy run, and counts the answers between that and its own. The run is
-    stopped meanwhile, so the count doesn't depend on the machine's speed."""
+    stopped meanwhile, so it doesn't matter how long this script takes to send it."""
     wait_until(lambda: os.path.getsize("answers") > 0)
     run.send_signal(signal.SIGSTOP)
     os.waitid(os.P_PID, run.pid, os.WSTOPPED | os.WEXITED | os.WNOWAIT)
     with open("answers") as answers:
         answers.seek(0, os.SEEK_END)
         os.write(sender, b"get 0:1\n")
-
-        # A busy run looks for input about once a millisecond, which may be many short turns.
-        time.sleep(0.02)
         run.send_signal(signal.SIGCONT)
 
         later = []
@@ -84,7 +85,7 @@ def a_request_waits_briefly(busy_scripts, line, idle_count, is_named_first):
         ahead = answers_ahead_of_a_get(run, pipes[0][1])
 
     case = (busy_scripts, line, idle_count, is_named_first)
-    assert ahead * len(line) < 4 * TURN_BYTES * len(busy_scripts), (case, ahead)
+    assert ahead * len(line) < MAX_TURNS * TURN_BYTES * len(busy_scripts), (case, ahead)
 
 
 def files_run_side_by_side():
@@ -97,9 +98,9 @@ def files_run_side_by_side():
 
 BUSY_SCRIPTS = [["batch"], ["/dev/stdin"], ["pipe"], ["batch", "batch", "pipe"]]
 
-# Some of these never sync, and some never reach the table.
-for line in [INSERT, "get 0:9999\n", "this is no request\n"]:
-    write("batch", line * 1_000_000)
+# Some of these never sync, and some never reach the table. They're short, so a turn has thousands.
+for line in ["insert x\n", "get 9:9\n", "what\n"]:
+    write("batch", line * (128 * TURN_BYTES // len(line)))
     for scripts, idle, is_first in itertools.product(BUSY_SCRIPTS, [0, 30], [False, True]):
         a_request_waits_briefly(scripts, line, idle, is_first)
 
