@@ -18,7 +18,7 @@ None.
 12. A trim never loses or changes a row.
 13. After a crash at any point in a trim, the table opens with all of its rows. If I was answered, the pages are gone.
 14. A hard link, or a swap of a file for an exact copy, never loses an answered change.
-15. Sweeps and trims aside, a busy script doesn't hold up the other writers' requests.
+15. Sweeps and trims aside, neither a busy script nor an unread listing holds up other requests.
 
 A log that's lost, cut short, or damaged so that it looks torn is outside rules 1, 6, 10, 11 and 13.
 
@@ -26,7 +26,7 @@ A log that's lost, cut short, or damaged so that it looks torn is outside rules 
 - A process waits up to 10 s for a table that's in use, and then exits with 2. That goes for `scan` and `get` too.
 - The concurrent writers are the inputs of one process, which owns the table. They take turns, and a turn is one read of a script, which is up to 64 KiB.
 - Only the map's bytes are saved. The tree is rebuilt from them when the table is opened.
-- `scan` and `map` list the table as it stood at one moment, and let go of it once they've read it, whether or not their output has been read.
+- `scan` and `map` list the table as it stood at one moment, and let go of it once they've read it, whether or not their output has been read. Their reports and warnings come after the listing, each on its own line, or as soon as the output fails. Only a torn end of the log is reported first, with the table left free meanwhile.
 - `run` reports a missing table at once, but only takes the table when the first byte of a request arrives, an input fails or all of its inputs have ended. So that's when it reports a table that's in use or damaged.
 - A command keeps to the folder that it opened, even if that's then moved and another table takes its name. The folder may be reached through a link, but a `heap` or `log` that's a link stops every command, and a `map` that's a link or a pipe can't be read or saved.
 - Hard links to `heap` and `log` are looked for when a command takes the table. A `run` that already has it goes on.
@@ -44,7 +44,7 @@ A log that's lost, cut short, or damaged so that it looks torn is outside rules 
 - An update that looks for a new page treats damaged and unreadable pages as an insert does.
 - If a row's home or the page that it has moved to is damaged, `get`, `update` and `delete` answer `refused: page 3 is damaged` and change nothing, even if the new bytes would fit at home. If both are damaged, they name the home.
 - If a home page points to a moved row that isn't there, as after a write that the disk lost, that row is refused and left out as if its home were damaged, whichever rows move later. The page's other rows can still be used. Two ids that an older release had already let share a row go on sharing it.
-- `scan` leaves out a row whose home or new page is bad. It reports each bad page once, when it first needs it, so the reports may not be in order.
+- `scan` leaves out a row whose home or new page is bad. It reports each bad page once, in the order that it first needed them, which may not be the pages' order.
 - `scan` and `map` say `page 3 can't be read` for each page that the disk fails to read, go on, and exit with 3, even if another page was damaged. A sweep, a trim, a get, an update or a delete stops the command there, so that a brief fault is never taken for damage.
 - Damage to the log stops every command, unless it looks like a write that a crash tore. That's damage to the last commit, a log that's cut short, or damage to a commit's first 16 bytes with no whole commit after it. The commits from there on are dropped, and their ids may be given out again.
 - A command that finds bytes after the log's last whole commit, or after its header if there's none, says `dropped N bytes from the end of the log` on standard error before it changes the log. Its answers and exit code stay the same, even if standard error can't be written. A log that's cut exactly between commits has no such bytes, so it gets no warning.

@@ -139,6 +139,7 @@ These are about the order of the steps, and the log's size. That a commit holds 
 - On a full disk, `get`, `scan` and `map` show every answered change and lose none. A power cut doesn't undo what they showed, unless a sync has failed.
 - `scan` and `map` either list or report each page, whichever others are damaged or can't be read. `scan` lists a moved row once, in order, and reports a bad page once.
 - A request only waits for a few turns of a busy script, whether that's a file or a pipe.
+- `scan` and `map` let go of the table whether or not their lines, reports and warnings have been read.
 - `scan` can feed `run`, and a scan into a file keeps none of its listing in memory.
 - A table whose heap file has gone gets no new one.
 - A table that's moved while it's open keeps its rows, and leaves alone the table that takes its name. The compiler checks that no table's file is opened by its path.

@@ -6,6 +6,7 @@ import io
 import ./file_names
 import ./free_map { FreeMap, Room }
 import ./heap { Backlog, DamagedPage, HeapFile, Location }
+import ./log
 import ./map_file { MapFile }
 import ./page { Free, Page }
 import ./row_id { RowId }
@@ -110,10 +111,34 @@ pub fn open_found(
 }
 
 // Opens a table even on a full disk. It has no writers, and may be unable to make a checkpoint.
-pub fn open_to_read(path: Path) -> Engine {
+pub fn open_to_read(path: Path) -> Engine { take_to_read(path).open() }
+
+// A table that a reader has taken, and has yet to recover.
+pub type Taken { folder: io.Folder, folder_lock: io.Lock, logged: log.Found }
+
+// A torn end has to be reported before it's dropped, and nobody may be reading. So the table is let
+// go of for that report, and then taken again.
+pub fn take_to_read(path: Path) -> Taken {
   folder = find(path)
-  folder_lock = take_table(folder)
-  heap_file = heap.open_to_read(folder)
+  var torn_size = 0
+  loop {
+    {
+      folder_lock = take_table(folder)
+      logged = log.load_unreported(folder)
+      if logged.torn_size == 0 or logged.torn_size == torn_size {
+        return Taken { folder, folder_lock, logged }
+      }
+
+      torn_size = logged.torn_size
+    }
+
+    log.report_torn_end(torn_size)
+  }
+}
+
+pub fn Taken.open(take self) -> Engine {
+  Taken { folder, folder_lock, logged } = take self
+  heap_file = heap.open_to_read(folder, logged)
   with_map(folder, folder_lock, heap_file, 0)
 }
 

@@ -286,8 +286,7 @@ pub fn open(folder: io.Folder, backlog: Backlog = max_backlog) -> HeapFile {
 
 // The same, but if the files can't be written, as on a full disk, it warns and keeps the log's
 // changes in memory. A commit or a checkpoint of those would fail.
-pub fn open_to_read(folder: io.Folder) -> HeapFile {
-  logged = log.load(folder)
+pub fn open_to_read(folder: io.Folder, logged: log.Found) -> HeapFile {
   recover(folder, logged, max_backlog) catch io.Error(e) {
     // However far that got, it only touched pages that the log has in full, or has trimmed.
     needs_file = logged.header.page_count > 0 or folder.exists("heap")

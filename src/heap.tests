@@ -156,7 +156,7 @@ test "a reader does without a heap file that it can't make, if the log has every
   io.remove("heap")
 
   Fs.fullness = :full
-  expect rows(open_to_read(here())) == ["one"]
+  expect rows(open_to_read(here(), log.load(here()))) == ["one"]
 }
 
 // The same two rows, but the first has become "moved", in page 1. Page 2 is empty.

@@ -27,8 +27,44 @@ fn Gaps.report_unreadable(edit self, position: Size) {
 
 fn Gaps.has(self, position: Size) -> Bool { @damaged.has(position) or @unreadable.has(position) }
 
+pub type Subject = rows | map
+
+// Standard error blocks while it's unread, and may share a pipe with the listing. So whatever is
+// logged with the table held is kept until that's been let go of, and the last line has gone out.
+pub fn print(path: Path, subject: Subject) -> Gaps {
+  taken = engine.take_to_read(path)
+  var kept = KeptLines {}
+  gaps = {
+    with Log = edit kept {
+      source = taken.open()
+      if subject is :rows { print_rows(source) } else { print_map(source) }
+    }
+  } catch e {
+    kept.report()
+
+    // After `| head`, an ordinary print ends the program quietly, as it does other tools.
+    if e is io.Error { reason: :closed, .. } { io.with_stdout(add => add("\n")) }
+    fail e
+  }
+
+  kept.report()
+  gaps
+}
+
+shared type KeptLines { lines: List<LogLine> = [] }
+
+KeptLines is Log {
+  fn line(edit self, line: LogLine) { @lines.push(line) }
+
+  forward record, is_enabled
+}
+
+fn KeptLines.report(self) {
+  for line in @lines { Log.line(line) }
+}
+
 // Lists a moved row when it comes to the row's home, so that the ids are in order.
-pub fn print_rows(take source: Engine) -> Gaps {
+fn print_rows(take source: Engine) -> Gaps {
   print_pages(source, (listed, position, found, edit gaps, add_line) => {
     found.each_slot((number, slot) => {
       id = RowId { page: position, number }
@@ -54,7 +90,7 @@ fn moved_row(source: Engine, id: RowId, to: RowId, edit gaps: Gaps) -> List<u8>?
   }
 }
 
-pub fn print_map(take source: Engine) -> Gaps {
+fn print_map(take source: Engine) -> Gaps {
   print_pages(source, (listed, position, found, edit _, add_line) => {
     add_line("page={position}", compare(listed.map.entries[position], found.free()))
   })
@@ -92,7 +128,7 @@ fn print_pages(
         queue.close(pieces)
         gaps
       },
-      () => while queue.pop(pieces) is :ok(piece) { print(piece) },
+      () => while queue.pop(pieces) is :ok(piece) { io.write_stdout(piece) },
     )
 
     gaps
@@ -130,11 +166,4 @@ fn list_pages(
 
   if not output.is_empty() { _ = send(output) }
   gaps
-}
-
-fn print(piece: [u8]) {
-  // After `| head`, an ordinary print ends the program quietly, as it does other tools.
-  io.write_stdout(piece) catch io.Error { reason: :closed, .. } {
-    io.with_stdout(add => add(piece))
-  }
 }

@@ -46,20 +46,28 @@ pub fn create(
 pub type Found {
   pub readonly header: Header,
   pub readonly commits: List<List<u8>>,
+  pub readonly torn_size: Int,  // the bytes after those commits
   file_size: Size,
 }
 
 // Changes nothing. So a torn end is reported before it's dropped, and even if it never is.
 pub fn load(folder: io.Folder) -> Found {
+  found = load_unreported(folder)
+  if found.torn_size > 0 { report_torn_end(found.torn_size) }
+  found
+}
+
+pub fn report_torn_end(size: Int) {
+  Log.line("rowroom: dropped {size} bytes from the end of the log")
+}
+
+// The caller has to report a torn end before it opens the log.
+pub fn load_unreported(folder: io.Folder) -> Found {
   contents = folder.read("log")
   header = parse_header(contents) else fail Damaged {}
   commits = parse_commits(contents, header)
-  dropped = contents.size - header.size() - commits.sum(body => commit_header_size + body.size)
-  if dropped > 0 {
-    Log.line("rowroom: dropped {dropped} bytes from the end of the log")
-  }
-
-  Found { header, commits, file_size: contents.size }
+  torn_size = contents.size - header.size() - commits.sum(body => commit_header_size + body.size)
+  Found { header, commits, torn_size, file_size: contents.size }
 }
 
 // Returns the log once the commits that were found in it are durable.

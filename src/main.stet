@@ -6,12 +6,16 @@ import system
 import ./engine
 import ./heap
 import ./listing
+import ./log
 import ./row_id { RowId }
 import ./session { Request }
 import ./writers
 
 // Answers have one way out, which commits first. A listing has nothing to commit.
-claim never uses io.write_stdout except [session.Session.send_answers, listing.print]
+claim never uses io.write_stdout except [session.Session.send_answers, listing.print_pages]
+
+// A torn end is reported by whichever of these finds it.
+claim never uses log.load_unreported except [log.load, engine.take_to_read]
 
 // Rows and pages only come, change and go by the four calls whose claims tie them to the map.
 claim never uses heap.HeapFile.insert except [engine.Engine.insert]
@@ -86,8 +90,8 @@ fn perform(command: Command) -> u8 {
     :update(folder, id, row) => answer_all(folder.path(), [:update(id, system.raw_name_bytes(row))])
     :get(folder, ids) => answers_code(session.get_all(folder.path(), ids))
     :delete(folder, ids) => answer_all(folder.path(), ids.map(id => Request.delete(id)))
-    :scan(folder) => listing_code(listing.print_rows(engine.open_to_read(folder.path())))
-    :map(folder) => listing_code(listing.print_map(engine.open_to_read(folder.path())))
+    :scan(folder) => listing_code(listing.print(folder.path(), :rows))
+    :map(folder) => listing_code(listing.print(folder.path(), :map))
     :sweep(folder) => answer_all(folder.path(), [:sweep])
     :trim(folder) => answer_all(folder.path(), [:trim])
     :run(folder, scripts) => answers_code(writers.run(folder.path(), open_scripts(scripts)))

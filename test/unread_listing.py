@@ -100,9 +100,8 @@ def a_listing_lets_go_whatever_it_has_to_report(command, trouble, max_file_size,
         finally:
             unread.kill()
 
-    assert [line for line in lines if line.startswith("rowroom: ")] == reports, case
-    others = [line for line in lines if not line.startswith("rowroom: ")]
-    assert others == (listed if is_merged else []), case
+    early = 1 if "torn" in trouble else 0
+    assert lines == reports[:early] + (listed if is_merged else []) + reports[early:], case
 
 
 def is_free(table):
