@@ -38,7 +38,7 @@ updated 0:2
 
 A script's lines are `insert ROW`, `update ID ROW`, `get ID`, `delete ID`, `sweep` and `trim`. An update's ROW is all that follows the one space after the id, and may be empty. Each request gets one line, which begins with `inserted`, `updated`, `found`, `deleted`, `swept`, `trimmed`, `missing` or `refused:`. With several scripts, the script's number comes first. What an answer says is durable by the time it's printed.
 
-The exit code is 1 if a row was missing, a request was refused, or a listing, a sweep or a trim came to a damaged page. It's 2 for a wrong command line, or a table that's missing, already there or in use. It's 3 if a file or the output failed, or the log is damaged. A request that then got no answer may or may not have been carried out. `scan` and `map` name each page that can't be read, and list all the others before they exit with 3.
+The exit code is 1 if a row was missing, a request was refused, or a listing, a sweep or a trim came to a damaged page. It's 2 for a wrong command line, or a table that's missing, already there or in use. It's 3 if a file or the output failed, the log is damaged, or `heap` or `log` has a hard link. A request that then got no answer may or may not have been carried out. `scan` and `map` list every page that can be read, and then name the others before they exit with 3.
 
 ### Updating a row
 A row's home is the page in its id. Its new bytes go to the first of these that can take them, counting the room that the row already takes there:
@@ -74,6 +74,13 @@ It can send updates in the same way. The listing is the table as it stood before
 While `heap` or `log` has a second name, as after `cp -al`, a command that takes the table changes nothing, says `hard link` and exits with 3. Remove the other name, and the table works again. A `map` that has a second name is replaced when it's next saved, and the other file keeps its bytes.
 
 If `heap` or `log` is swapped for an exact copy during a command, every answered change is kept. The command may stop with 3, naming the file.
+
+### Limits
+- A backup is a plain copy of the whole folder, made while no command runs.
+- A large `get` holds the table until its output is read.
+- Rows that begin with a dash go after `--`, as in `insert yard -- --help`.
+- A writer ends at its input's first end, so a named pipe has to be held open between senders.
+- A script that can't be read to its end is a refusal, with exit code 1.
 
 ## How it works
 - **`heap`** has pages of 8,192 bytes, each with a checksum and 8,176 bytes for rows. A row takes its size plus 8, and has up to 8,152 bytes, with no line break. A row that has moved is a *guest* in its new page, and its home has a *forward* that leads straight there. Guests are numbered by one count for the whole table, so a forward whose guest the disk has lost never leads to another.

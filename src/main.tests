@@ -36,6 +36,13 @@ test "rows are inserted, read and deleted" with scenarios {
   })
 }
 
+test "rows that begin with a dash go after two dashes" with scenarios {
+  with_table(() => {
+    expect run_command("insert yard -- --help -h") == printed(["inserted 0:1", "inserted 0:2"])
+    expect run_command("scan yard") == printed(["0:1 --help", "0:2 -h"])
+  })
+}
+
 test "a row that's too large is refused, and the others go in" with scenarios {
   with_table(() => {
     expect run_command("insert yard {"x".repeat(8153)} {"x".repeat(8152)}")
