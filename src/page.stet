@@ -491,6 +491,5 @@ fn check_records(records: [u8], next_number: RowNumber) -> Size? {
     at = record.end
   }
 
-  proof split_at(records, at)
   if at == records.size and last_row < next_number { last_guest } else { none }
 }
