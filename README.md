@@ -92,7 +92,7 @@ A writer claims the first page that shows enough room, which hides that page fro
 ## How we know
 The proofs of rows and of the map are about what one request does to the open table, before that's saved. They leave three gaps:
 - **Saving the rows can still fail,** as on a full disk. The command then exits with 3, and a request that got no answer may or may not have been carried out.
-- **Keeping the table is only tested.** No proof says that its rows, its forwards and the ids that it has given out are the same after a checkpoint, or when it's opened again, with or without a crash.
+- **Keeping the table is only tested.** No proof says that its rows, its forwards, its count of guests and the ids that it has given out are the same after a checkpoint, or when it's opened again, with or without a crash.
 - **A proof can't see the disk.** Sentences marked † hold if the heap file's bytes stay the same while the request reads them. Those marked ‡ also need those reads to succeed. An older copy of a page or of the heap file can pass for the current one, and then rows are lost and ids are reused with no warning.
 
 A page counts as damaged if it's cut short, or its checksum or its records are wrong. A page's true free space is 8,176 less what its rows, guests and forwards take.
@@ -101,7 +101,7 @@ A page counts as damaged if it's cut short, or its checksum or its records are w
 - Whatever the map holds, the insert of a row of up to 8,152 bytes doesn't fail. ‡ A failed read only stops it at the page that it has chosen, and never at one that it passes over.
 - An insert only uses a new page, or one that it has just seen to have the room. It never tries to overfill one. †
 - An insert adds its row under an id that named none, an update gives its id the new bytes, and a delete removes the row that it's asked to. † One that fails changes no row. †
-- None of the three changes any other row. † Nor does it give a row to another id whose forward has lost its guest. † For a row that moves or has moved, this relies on no two forwards leading to the same place, and none to a place that a new guest could get. Inserts, updates, deletes and trims that succeed all keep that true, and a new guest's number is above all that the table has counted. †
+- None of the three changes any other row, or gives a row to an id whose forward has lost its guest. † For a row that moves or has moved, this relies on no two forwards leading to the same place, and none to a place that a new guest could get. Inserts, updates, deletes and trims that succeed all keep that true. † A new guest's number is above all that the table has counted so far. †
 - An update leaves no old copy of its row, and a delete removes both parts of a moved one. †
 - An update goes home or stays where it lies whenever "Updating a row" says so, and then every writer keeps its page. Otherwise it goes to the page that its writer then holds. It never moves a row into another writer's page. † That this is the very page that an insert would take is only tested.
 - Whatever the map holds, an update of up to 8,152 bytes only fails if the row's own pages are damaged or it has no room to move, and then it changes nothing. ‡
@@ -128,6 +128,7 @@ A page counts as damaged if it's cut short, or its checksum or its records are w
 These are about the order of the steps, and the log's size. That a commit holds all of a request's changes is only tested.
 - Answers are printed, and a checkpoint writes its pages, only after a commit has succeeded. A commit that has changes writes to the end of the log, and then syncs.
 - A checkpoint writes each changed page in its own place, as bytes that decode to that page, and syncs the heap file, all before it empties the log.
+- A commit checks `log`'s name after it writes, and a checkpoint checks `heap`'s between writing its pages and emptying the log. That this check notices a swap is only tested.
 - A trim that removed pages is only answered after a checkpoint.
 - A checkpoint only cuts the heap file after a commit has succeeded, and cuts it at the end of the last page that's left. If the table has shrunk since the previous checkpoint, the log isn't emptied until that cut has been made and synced.
 - After each request that `insert`, `update`, `delete`, `sweep`, `trim` or `run` carries out, the log and the changes that are waiting for it come to less than 32 MiB. So do the changed pages in memory.
@@ -151,7 +152,7 @@ These are about the order of the steps, and the log's size. That a commit holds 
 - A table whose heap file has gone gets no new one.
 - A table that's moved while it's open keeps its rows, and leaves alone the table that takes its name. The compiler checks that no table's file is opened by its path.
 - A hard link loses no answered change, even if it's made during a `run`, and a file that's linked to `map` keeps its bytes.
-- Nor does swapping a file for an exact copy.
+- Swapping a file for an exact copy loses no answered change.
 - The log's size in the middle of a request.
 - A map file that's missing, short or unreadable doesn't stop a table from opening, and a checkpoint saves the map.
 - The checksum notices damage. The proofs take it as it is.
