@@ -35,9 +35,9 @@ def a_scan_into_a_pager_lets_go_of_a_damaged_table():
     streams = {"stdout": subprocess.PIPE, "stderr": subprocess.STDOUT}
     with subprocess.Popen([PROGRAM, "scan", "yard"], text=True, **streams) as scan:
         try:
-            wait_until_stuck(scan)
+            first = scan.stdout.readline()
             shell('"$PROGRAM" insert yard urgent')
-            lines = scan.stdout.read().splitlines()
+            lines = (first + scan.stdout.read()).splitlines()
             assert scan.wait() == 1
         finally:
             scan.kill()
