@@ -73,7 +73,7 @@ It can send updates in the same way. The listing is the table as it stood before
 ### Hard links and swapped files
 While `heap` or `log` has a second name, as after `cp -al`, a command that takes the table changes nothing, says `hard link` and exits with 3. Remove the other name, and the table works again. A `map` that has a second name is replaced when it's next saved, and the other file keeps its bytes.
 
-If `heap` or `log` is swapped for an exact copy during a command, every answered change is kept. The command may stop with 3, naming the file.
+If `heap` or `log` is swapped for an exact copy during a command, every answered change is kept. The command may stop with 3, naming the file. A copy isn't exact if the command has written or replaced that file by the time the copy takes its place.
 
 ### Limits
 - A backup is a plain copy of the whole folder, made while no command runs.
