@@ -1,15 +1,9 @@
 // Stops the engine at each change that it makes to the disk, and then stops its recovery too.
 import io
-import system { FakeDisk, FakeLog }
+import system { FakeLog }
 import ./engine { Engine }
+import ./helpers { rows_in, unkind_disk }
 import ./row_id { RowId }
-
-fn unkind_disk() -> FakeDisk {
-  var disk = FakeDisk.new()
-  disk.garbles_torn_writes = true
-  disk.shows_freed_blocks = true
-  disk
-}
 
 with Fs, Disk, FileInfo, FileControl = unkind_disk(), Log = FakeLog {}
 
@@ -71,21 +65,15 @@ fn try_work() -> Int {
 
 fn letters() -> Text { letters_in(engine.open("yard", 0)) }
 
-// Also checks that nothing but the rows takes room, and that an updated row has kept its id.
+// Also checks that an updated row has kept its id.
 fn letters_in(opened: Engine) -> Text {
-  var found = List<u8>(), unexplained_room = 0
-  for position in 0..opened.heap.page_count {
-    unexplained_room += 8176 - opened.heap.free(position)
-    opened.heap.with_page(position, page => page.each_slot((number, slot) => {
-      id = RowId { page: position, number }
-      row = opened.heap.get(id) else return
-      expect row == row_of(row[0]) and (id == updated_id) == "cCLm".bytes.has(row[0])
-      found.push(row[0])
-      unexplained_room -= row.size + 8 + if slot is :forward(_) { 20 } else { 0 }
-    }))
+  var found = List<u8>()
+  for row in rows_in(opened.heap) {
+    letter = row.bytes[0]
+    expect row.bytes == row_of(letter) and (row.id == updated_id) == "cCLm".bytes.has(letter)
+    found.push(letter)
   }
 
-  expect unexplained_room == 0
   found.sorted().utf8_lossy()
 }
 

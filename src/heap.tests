@@ -1,8 +1,7 @@
 import system { FakeDisk }
+import ./helpers { here, rows_in }
 
 with Fs, Disk, FileInfo, FileControl = FakeDisk.new()
-
-fn here() -> io.Folder { io.Folder.open_to_edit(".") }
 
 const one = RowId { page: 0, number: 1 }
 
@@ -15,16 +14,7 @@ fn write_two_rows() {
   heap.checkpoint(here())
 }
 
-fn rows(heap: HeapFile) -> List<Text> {
-  var found = List<Text>()
-  for position in 0..heap.page_count {
-    heap.with_page(position, each_page => each_page.each_slot((number, _) => {
-      if heap.get(RowId { page: position, number }) is some(row) { found.push(row.utf8_lossy()) }
-    }))
-  }
-
-  found
-}
+fn rows(heap: HeapFile) -> List<Text> { rows_in(heap).map(row => row.bytes.utf8_lossy()) }
 
 test "a power cut keeps what was committed, and nothing else" {
   write_two_rows()

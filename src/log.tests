@@ -1,8 +1,7 @@
 import system { FakeDisk, FakeLog }
+import ./helpers { here }
 
 with Fs, Disk, FileInfo, FileControl = FakeDisk.new(), Log = FakeLog {}
-
-fn here() -> io.Folder { io.Folder.open_to_edit(".") }
 
 // The size of the shortest header.
 const header_size = 28

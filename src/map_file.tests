@@ -1,9 +1,8 @@
 import file_details
 import system { FakeDisk }
+import ./helpers { here }
 
 with Fs, Disk, FileInfo, FileControl = FakeDisk.new()
-
-fn here() -> io.Folder { io.Folder.open_to_edit(".") }
 
 test "a file that's missing, short or long still gives one entry for each page" {
   expect load(here(), 2).entries(2) == [0, 0]

@@ -1,12 +1,6 @@
 // Runs a session that's long enough to make checkpoints by itself, since its backlog is small.
-import system { FakeDisk, FakeLog, FakeStdout }
-
-fn unkind_disk() -> FakeDisk {
-  var disk = FakeDisk.new()
-  disk.garbles_torn_writes = true
-  disk.shows_freed_blocks = true
-  disk
-}
+import system { FakeLog, FakeStdout }
+import ./helpers { rows_in, unkind_disk }
 
 with Fs, Disk, FileInfo, FileControl = unkind_disk(), Stdout = FakeStdout.new(), Log = FakeLog {}
 
@@ -28,24 +22,20 @@ fn work() {
       opened.handle(0, :delete(ids.remove(0)))
     } else {
       opened.handle(0, :insert(row_of(request)))
-      ids = rows_in(opened.engine).sorted_by(((_, letter)) => letter).map(((id, _)) => id)
+      ids = letters_by_id(opened.engine).sorted_by(((_, letter)) => letter).map(((id, _)) => id)
     }
 
     expect Fs.files["yard/log"].size < backlog
   }
 }
 
-fn rows_in(source: Engine) -> List<(RowId, u8)> {
-  var rows = List<(RowId, u8)>()
-  for position in 0..source.heap.page_count {
-    source.heap.with_page(position, found => found.each_slot((number, slot) => {
-      :row(row) = slot else panic("no row has moved")
-      expect row == row_of(row[0])
-      rows.push((RowId { page: position, number }, row[0]))
-    }))
+fn letters_by_id(source: Engine) -> List<(RowId, u8)> {
+  rows = rows_in(source.heap)
+  for row in rows {
+    expect row.bytes == row_of(row.bytes[0]) and not row.has_moved
   }
 
-  rows
+  rows.map(row => (row.id, row.bytes[0]))
 }
 
 // The letters that the table has after its first `count` requests.
@@ -58,7 +48,7 @@ fn letters_after(count: Size) -> List<u8> {
 // still there has the id that it was answered with.
 fn check_recovery() {
   answers = Stdout.out.utf8_lossy().lines().map(line => "{line}")
-  rows = rows_in(engine.open("yard", 0))
+  rows = letters_by_id(engine.open("yard", 0))
   letters = rows.map(((_, letter)) => letter).sorted()
   expect any count in answers.size..=requests.size { letters == letters_after(count) }
 

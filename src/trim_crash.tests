@@ -2,18 +2,21 @@
 import io
 import system { FakeDisk, FakeLog, FakeStdout }
 import ./engine { Engine }
+import ./helpers { rows_in, unkind_disk }
 import ./row_id { RowId }
 import ./session
 
-fn unkind_disk() -> FakeDisk {
-  var disk = FakeDisk.new()
-  disk.garbles_torn_writes = true
-  disk.shows_freed_blocks = true
+// If the sync of a trim's cut fails, the file looks short but is still long on the disk. Here,
+// cutting it to the same size again doesn't mend that, so recovery can't rely on a second cut.
+fn disk_that_skips_repeated_cuts() -> FakeDisk {
+  var disk = unkind_disk()
   disk.truncate_always_writes = false
   disk
 }
 
-with Fs, Disk, FileInfo, FileControl = unkind_disk(), Stdout = FakeStdout.new(), Log = FakeLog {}
+with Fs, Disk, FileInfo, FileControl = disk_that_skips_repeated_cuts(),
+  Stdout = FakeStdout.new(),
+  Log = FakeLog {}
 
 // More than `work` or a recovery makes, so that each also runs to its end.
 const max_changes = 30
@@ -52,18 +55,13 @@ fn work() {
 
 // Each page's letter, or "-" if it's empty.
 fn letters_in(opened: Engine) -> Text {
-  List
-    .filled_by(opened.heap.page_count, position => opened.heap.with_page(position, found => {
-      var letter: u8 = '-'
-      found.each_slot((_, slot) => {
-        :row(row) = slot else panic("no row has moved")
-        expect letter == '-' and row == row_of(row[0])
-        letter = row[0]
-      })
+  var letters = List.filled(opened.heap.page_count, u8('-'))
+  for row in rows_in(opened.heap) {
+    expect letters[row.id.page] == '-' and row.bytes == row_of(row.bytes[0]) and not row.has_moved
+    letters[row.id.page] = row.bytes[0]
+  }
 
-      letter
-    }))
-    .utf8_lossy()
+  letters.utf8_lossy()
 }
 
 // What the table has before `work`, and after each of its requests.
