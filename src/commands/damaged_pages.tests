@@ -4,6 +4,9 @@ import server/scenarios { write_file }
 import ../main { with_table }
 import ./helpers { answer_and_kill, commands, expect_answers, flip_byte, printed, stopped }
 
+// An empty log, whose header counts one page.
+const one_page_log = "rowroom1\u{1}\0\0\0\0\0\0\0salt0004]nTd"
+
 // Runs a command many times, and fails each of its calls to the disk in turn.
 fn results_with_one_failure(command: Str) -> List<CommandResult> {
   List.filled_by(40, calls => {
@@ -84,7 +87,7 @@ test "a listing that had to leave out an unreadable page exits with 3" with scen
 
 test "a trim reports a damaged page, and removes the empty ones after it" with scenarios {
   with_table(() => {
-    write_file("yard/log", "rowroom1\u{1}\0\0\0\0\0\0\0salt0004]nTd")
+    write_file("yard/log", one_page_log)
     write_file("yard/heap", "x".repeat(8192))
     expect_answers(0, [("insert lift MSKU1", "inserted 1:1"), ("delete 1:1", "deleted 1:1")])
 
@@ -101,7 +104,7 @@ test "a trim reports a damaged page, and removes the empty ones after it" with s
 
 test "a log that counts a page isn't given a new heap file" with scenarios {
   with_table(() => {
-    write_file("yard/log", "rowroom1\u{1}\0\0\0\0\0\0\0salt0004]nTd")
+    write_file("yard/log", one_page_log)
     gone = stopped(3, `"yard/heap": no such file or folder`)
     expect run_command("insert yard 'lift MSKU1'") == gone
     expect run_command("scan yard") == gone

@@ -1,9 +1,11 @@
 // What the tests in this folder share.
+import codec
 import server/scenarios { CommandResult, becomes_true, read_file_bytes, run_command, start_command }
 import server/scenarios { write_file }
 
 pub const bad_line = "refused: expected insert ROW, update ID ROW, get ID, delete ID, sweep or trim"
 
+// The log of a table that has no pages.
 pub const empty_log = "rowroom1\0\0\0\0\0\0\0\0salt0550s;u7"
 
 // Each command that opens a table.
@@ -44,15 +46,21 @@ pub fn answer_and_kill(requests: [Text]) -> List<Size> {
   for done, request in requests {
     process.type_text("{request}\n")
     expect becomes_true(1s, () => process.stdout().lines().size > done)
-    sizes.push((read_file_bytes("yard/log") else panic("the log should exist")).size)
+    sizes.push(saved_bytes("yard/log").size)
   }
 
   process.signal(:kill)
   sizes
 }
 
+pub fn from_hex(digits: Str) -> List<u8> { codec.from_hex(digits) else panic("it should be hex") }
+
+pub fn saved_bytes(path: Str) -> List<u8> {
+  read_file_bytes(path) else panic("the file should exist")
+}
+
 pub fn flip_byte(path: Str, at: Size) {
-  var contents = read_file_bytes(path) else panic("the file should exist")
+  var contents = saved_bytes(path)
   contents[at] ^= 1
   write_file(path, contents)
 }

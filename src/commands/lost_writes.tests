@@ -1,8 +1,7 @@
 // A moved row whose new page has lost the write that put it there.
-import codec
-import server/scenarios { CommandResult, read_file_bytes, run_command, write_file }
+import server/scenarios { CommandResult, run_command, write_file }
 import ../main { with_table }
-import ./helpers { expect_answers, printed }
+import ./helpers { expect_answers, from_hex, printed, saved_bytes }
 
 const home_is_damaged = "refused: page 0 is damaged"
 
@@ -25,7 +24,7 @@ const pages_after_lost_write: List<(Text, Size)> = [
 fn write_table_after_lost_write(page_count: Size, log: Str) {
   var contents = List<u8>()
   for (start, filler) in pages_after_lost_write[..page_count] {
-    contents.append(codec.from_hex(start) else panic("it should be hex"))
+    contents.append(from_hex(start))
     contents.grow_by(filler, 'x')
     contents.grow_to(contents.size.round_up(8192), 0)
   }
@@ -58,9 +57,9 @@ test "after a write that the disk lost, a refused id never reaches another row" 
   with_table(() => {
     (large, small) = ("x".repeat(8100), "y".repeat(100))
     _ = run_command("insert yard 'job A waiting' 'job B waiting' {large} {small}")
-    before = read_file_bytes("yard/heap") else panic("the heap file should exist")
+    before = saved_bytes("yard/heap")
     expect run_command("update yard 0:1 {"a".repeat(60)}") == printed(["updated 0:1"])
-    after = read_file_bytes("yard/heap") else panic("the heap file should exist")
+    after = saved_bytes("yard/heap")
     write_file("yard/heap", after[..8192] + before[8192..])
 
     if each(false, true) {

@@ -1,8 +1,7 @@
 // Tables that earlier releases wrote.
-import codec
 import server/scenarios { run_command, write_file }
 import ../main { with_table }
-import ./helpers { printed }
+import ./helpers { from_hex, printed }
 
 // The release before `update` wrote these. It was killed after `insert stack` and `delete 0:2`.
 const old_page =
@@ -12,13 +11,16 @@ const old_log =
   "726f77726f6f6d3101000000000000003d078d33fdbed4013906caa13f0000000000000010c760ab21bf445d"
     + "c2ab8600582a{old_page}c28b500045737461636bc288230002"
 
+fn write_old_table() {
+  var saved_page = from_hex(old_page)
+  saved_page.grow_to(8192, 0)
+  write_file("yard/heap", saved_page)
+  write_file("yard/log", from_hex(old_log))
+}
+
 test "a table from before rows could move still opens, and its rows can be updated" with scenarios {
   with_table(() => {
-    var saved_page = codec.from_hex(old_page) else panic("it should be hex")
-    saved_page.grow_to(8192, 0)
-    write_file("yard/heap", saved_page)
-    write_file("yard/log", codec.from_hex(old_log) else panic("it should be hex"))
-
+    write_old_table()
     large = "x".repeat(8152)
     expect run_command("update yard 0:1 {large}") == printed(["updated 0:1"])
     expect run_command("scan yard") == printed(["0:1 {large}", "0:3 stack"])
@@ -27,11 +29,7 @@ test "a table from before rows could move still opens, and its rows can be updat
 
 test "a killed table from before trim can be trimmed" with scenarios {
   with_table(() => {
-    var saved_page = codec.from_hex(old_page) else panic("it should be hex")
-    saved_page.grow_to(8192, 0)
-    write_file("yard/heap", saved_page)
-    write_file("yard/log", codec.from_hex(old_log) else panic("it should be hex"))
-
+    write_old_table()
     expect run_command("trim yard") == printed(["trimmed pages=1 removed=0"])
     expect run_command("delete yard 0:1 0:3") == printed(["deleted 0:1", "deleted 0:3"])
     expect run_command("trim yard") == printed(["trimmed pages=0 removed=1"])
