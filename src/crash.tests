@@ -111,7 +111,7 @@ test "a write or a sync that fails loses no commit" {
 
 type Changes = Int where 0 <= it <= max_changes
 
-test "nor does a power cut during the recovery from either" (
+test "a power cut during the recovery from a power cut or a failed write loses no commit" (
   first: Changes,
   second: Changes,
   is_power_cut: Bool,

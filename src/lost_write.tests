@@ -113,7 +113,7 @@ test "whichever writes are lost, an id only reaches its own row" (steps: List<St
 }
 
 // Few rows and many updates, so that rows keep moving into pages that have lost some.
-test "it does so as rows move on and on" {
+test "an id only reaches its own row as rows keep moving and writes keep being lost" {
   var rng = random.new(each(1..=20))
   check_steps(List.filled_by(150, done => match if done < 8 { 0 } else { rng.below(20) } {
     0 => Step.insert(rng.below(3000))

@@ -215,7 +215,7 @@ fn check_steps(steps: [Step]) {
 test "the engine agrees with a plain list of rows" (steps: List<Step>) { check_steps(steps) }
 
 // Generated lists are short, so this one fills many pages, with rows that come and go.
-test "it does so through a long day in the yard" {
+test "the engine agrees with a plain list of rows through a long day in the yard" {
   var rng = random.new(each(1..=3))
   check_steps(List.filled_by(250, _ => match rng.below(30) {
     0 => Step.power_cut(u8(rng.below(256)))
@@ -230,7 +230,7 @@ test "it does so through a long day in the yard" {
 }
 
 // Few rows and many updates, so that each row moves again and again.
-test "it does so as rows grow and shrink" {
+test "the engine agrees with a plain list of rows as they grow and shrink" {
   var rng = random.new(each(1..=5))
   check_steps(
     List.filled_by(
@@ -251,7 +251,7 @@ test "it does so as rows grow and shrink" {
 }
 
 // The table fills and drains by turns, so that the same pages go and come back again and again.
-test "it does so as the file grows and is trimmed" {
+test "the engine agrees with a plain list of rows as the file grows and is trimmed" {
   var rng = random.new(each(1..=5))
   check_steps(List.filled_by(400, done => match rng.below(30) {
     0 => Step.power_cut(u8(rng.below(256)))

@@ -160,7 +160,7 @@ test "whatever is done to its files, a table keeps its answered rows" (steps: Li
 }
 
 // Generated lists are short, and seldom get far between two links.
-test "it does so through a long day" {
+test "a table keeps its answered rows through a long day of links, swaps and kills" {
   var rng = random.new(each(1..=20))
   check_steps(List.filled_by(60, _ => match rng.below(21) {
     0..=1 => Step.kill

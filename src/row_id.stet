@@ -20,6 +20,6 @@ fn parse_size(digits: [u8]) -> Size? { Size.of(try digits.parse_digits(10)) }
 
 test "an id reads back as it's written" (id: RowId) { expect parse("{id}") == id }
 
-test "anything else isn't an id" {
+test "text that isn't exactly PAGE:NUMBER isn't an id" {
   expect parse(each("", "3", "3:", ":1", "-3:1", "3:1:1", "3:1 ", "99999999999999999999:1")) is none
 }

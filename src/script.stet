@@ -61,7 +61,7 @@ expect parse("update 3:17  two words\r")
 
 expect parse("update 3:17 ") == :update(row_id.RowId { page: 3, number: 17 }, "")
 
-test "other lines aren't requests" {
+test "a line with a wrong word, a wrong id or stray spaces isn't a request" {
   expect parse(each("", "insert", "get 3", "delete 3:17 3:18", "sweep now", "SWEEP")) is none
   expect parse(each("update", "update ", "update 3:17", "update 3 x", "update  3:17 x")) is none
   expect parse(each("trim ", "trim now", "trim\r", "TRIM")) is none

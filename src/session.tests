@@ -69,7 +69,7 @@ test "a power cut around a session's own checkpoints loses no answered request" 
   check_recovery()
 }
 
-test "nor does a kill, when a write or a sync has just failed" {
+test "a kill just after a failed write or sync loses no answered request" {
   engine.create("yard")
   Fs.failing_changes = [each(0..=max_changes)]
   work() catch io.Error(_) {}

@@ -100,7 +100,7 @@ test "a power cut in a trim loses no row, and undoes no answer" {
   check_recovery()
 }
 
-test "nor does a write or a sync that fails, or a second fault during the recovery" {
+test "a failed write or sync in a trim, and a fault in its recovery, lose no row or answer" {
   set_up()
   Fs.failing_changes = [each(0..=max_changes)]
   work() catch io.Error(_) {}

@@ -70,7 +70,8 @@ test "after a write that the disk lost, a refused id never reaches another row" 
   })
 }
 
-test "nor does it in an older table, whose ids and free space stay as they were" with scenarios {
+test "an older table's refused id reaches no other row, and its ids and free space are kept"
+    with scenarios {
   with_table(() => {
     write_table_after_lost_write(2, "rowroom1\u{2}\0\0\0\0\0\0\0salt0017-e^w")
     expect run_command("get yard 0:1") == printed([home_is_damaged], 1)
@@ -84,7 +85,8 @@ test "nor does it in an older table, whose ids and free space stay as they were"
   })
 }
 
-test "nor does it reach a row that moves there from another page" with scenarios {
+test "an id whose guest was lost doesn't reach a row that moves in from another page"
+    with scenarios {
   with_table(() => {
     write_table_after_lost_write(3, "rowroom1\u{3}\0\0\0\0\0\0\0salt0015$\u{18}id")
     row = "job C lifted {"c".repeat(387)}"
