@@ -29,6 +29,14 @@ test "a command that can't start exits with 2" with scenarios {
   })
 }
 
+test "a second create leaves the table's rows alone" with scenarios {
+  with_table(() => {
+    _ = run_command("insert yard lift")
+    expect run_command("create yard") == stopped(2, "that folder already has a table's files")
+    expect run_command("scan yard") == printed(["0:1 lift"])
+  })
+}
+
 test "whatever fails, a table is created whole or not at all" with scenarios {
   scenarios.run(main, autostart: false, () => {
     check_all_or_nothing("create yard", reads: ["scan yard"], ignored_files: ["yard/log"])

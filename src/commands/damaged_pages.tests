@@ -85,6 +85,18 @@ test "a listing that had to leave out an unreadable page exits with 3" with scen
   })
 }
 
+test "a sweep reports a page that's all noise, and lowers its entry" with scenarios {
+  with_table(() => {
+    write_file("yard/log", one_page_log)
+    write_file("yard/heap", "x".repeat(8192))
+    write_file("yard/map", [127])
+    expect run_command("sweep yard") == CommandResult {
+      ..printed(["swept pages=1 raised=0 lowered=1 damaged=1"], 1),
+      stderr: "rowroom: page 0 is damaged\n",
+    }
+  })
+}
+
 test "a trim reports a damaged page, and removes the empty ones after it" with scenarios {
   with_table(() => {
     write_file("yard/log", one_page_log)

@@ -13,6 +13,15 @@ test "rows are inserted, read and deleted" with scenarios {
   })
 }
 
+test "a get answers each id in the order given, and goes on past missing ones" with scenarios {
+  with_table(() => {
+    _ = run_command("insert yard 'lift MSKU1' 'stack TGHU7' 'open CAIU5'")
+    expect run_command("delete yard 0:3 0:3") == printed(["deleted 0:3", "missing 0:3"], 1)
+    expect run_command("get yard 0:3 0:2 9:1")
+      == printed(["missing 0:3", "found 0:2 stack TGHU7", "missing 9:1"], 1)
+  })
+}
+
 test "a row that's too large is refused, and the others go in" with scenarios {
   with_table(() => {
     expect run_command("insert yard {"x".repeat(8153)} {"x".repeat(8152)}")

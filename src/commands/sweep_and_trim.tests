@@ -14,6 +14,19 @@ test "a sweep recovers the room that a lost map knew of" with scenarios {
   })
 }
 
+test "the map shows an entry that's too low as it is, and a sweep raises it" with scenarios {
+  with_table(() => {
+    _ = run_command(
+      "run yard",
+      input: "insert lift MSKU1\r\ninsert stack TGHU7\ninsert open CAIU5\n",
+    )
+    _ = run_command("delete yard 0:3")
+    write_file("yard/map", [3])
+    expect run_command("map yard") == printed(["page=0 free=8138 shown=96 low"])
+    expect run_command("sweep yard") == printed(["swept pages=1 raised=1 lowered=0 damaged=0"])
+  })
+}
+
 test "a trim removes the empty end, once its writer has let go of it" with scenarios {
   with_table(() => {
     expect_answers(0, [

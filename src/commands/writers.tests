@@ -29,6 +29,23 @@ test "each line of a script gets one answer" with scenarios {
   })
 }
 
+test "a script's row keeps its carriage return, and its id may be padded with zeros"
+    with scenarios {
+  with_table(() => {
+    script = "insert lift MSKU1\r\ninsert stack TGHU7\ninsert open CAIU5\nget 000:02\ndelete 0:1"
+    answers: [Str] = [
+      "inserted 0:1",
+      "inserted 0:2",
+      "inserted 0:3",
+      "found 0:2 stack TGHU7",
+      "refused: the last line has no line break",
+    ]
+
+    expect run_command("run yard", input: script) == printed(answers, 1)
+    expect run_command("get yard 0:1") == printed(["found 0:1 lift MSKU1\r"])
+  })
+}
+
 test "a writer is answered while its input is open, and the answer outlasts a kill" with scenarios {
   with_table(() => {
     process = start_command("run yard")
