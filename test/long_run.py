@@ -6,7 +6,8 @@ import signal
 import subprocess
 import threading
 
-PROGRAM = os.environ["PROGRAM"]
+from helpers import PROGRAM, rowroom, scan
+
 MIB = 1 << 20
 PAGE_SIZE = 8192
 
@@ -29,15 +30,6 @@ def read_without_space(max_file_size, *arguments):
     )
     assert "the table's files couldn't be brought up to date" in done.stderr, done.stderr
     return done.stdout.splitlines()
-
-
-def rowroom(*arguments):
-    done = subprocess.run([PROGRAM, *arguments], capture_output=True, text=True, check=True)
-    return done.stdout.splitlines()
-
-
-def scan(table):
-    return dict(line.split(" ", 1) for line in rowroom("scan", table))
 
 
 def large_row(number):

@@ -3,17 +3,11 @@
 import os
 import subprocess
 
-PROGRAM = os.environ["PROGRAM"]
+from helpers import PROGRAM, shell
+
 SCAN = '"$PROGRAM" scan yard'
 PICK = """awk '$2 == "done" { print "delete " $1 }'"""
 RUN = '"$PROGRAM" run yard'
-
-
-def shell(line):
-    command = ["bash", "-o", "pipefail", "-c", line]
-    done = subprocess.run(command, capture_output=True, text=True, timeout=50)
-    assert (done.returncode, done.stderr) == (0, ""), (line, done.returncode, done.stderr)
-    return done.stdout.splitlines()
 
 
 def new_table(count):
@@ -78,8 +72,8 @@ def a_scan_into_a_file_keeps_none_of_it_in_memory():
 
 def a_listing_ends_if_its_output_does():
     new_table(20_000)
-    assert shell(f"{SCAN} | true; echo $?") == ["141"]
-    full = shell(f"{SCAN} 2>&1 > /dev/full; echo $?")
+    assert shell(f"{SCAN} | true || echo $?") == ["141"]
+    full = shell(f"{SCAN} 2>&1 > /dev/full || echo $?")
     assert full == ['rowroom: "standard output": the disk is full', "3"], full
 
 

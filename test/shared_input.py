@@ -5,7 +5,7 @@ import os
 import shutil
 import subprocess
 
-PROGRAM = os.environ["PROGRAM"]
+from helpers import PROGRAM, rowroom, write_script
 
 # The input that each name leads to.
 INPUTS = {
@@ -38,7 +38,7 @@ def send(source):
 def run(names, pipes):
     """Returns the exit code, and the rows that a new table then has."""
     shutil.rmtree("yard", ignore_errors=True)
-    subprocess.run([PROGRAM, "create", "yard"], check=True)
+    rowroom("create", "yard")
     senders = {source: send(source) for source in {"stdin", *pipes}}
     try:
         command = [PROGRAM, "run", "yard", *names]
@@ -48,13 +48,11 @@ def run(names, pipes):
             sender.kill()
             sender.communicate()
 
-    listing = subprocess.check_output([PROGRAM, "scan", "yard"], text=True)
-    return done.returncode, sorted(line.split(" ", 1)[1] for line in listing.splitlines())
+    return done.returncode, sorted(line.split(" ", 1)[1] for line in rowroom("scan", "yard"))
 
 
 for source, rows in ROWS.items():
-    with open(f"{source}.lines", "w") as script:
-        script.writelines(f"insert {row}\n" for row in rows)
+    write_script(f"{source}.lines", [f"insert {row}" for row in rows])
 
 os.rename("file.lines", "file")
 os.mkfifo("pipe")

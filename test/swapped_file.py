@@ -1,10 +1,9 @@
 #!/usr/bin/env python3
 """Swaps a table's file for an exact copy, during a `run` of the built program, $PROGRAM."""
 import itertools
-import os
 import subprocess
 
-PROGRAM = os.environ["PROGRAM"]
+from helpers import PROGRAM, rowroom, shell
 
 SWAPS = [
     "mv yard/{0} old; cp old yard/{0}",
@@ -12,14 +11,9 @@ SWAPS = [
     "ln yard/{0} old; cp old copy; mv copy yard/{0}",
 ]
 
-
-def rowroom(*arguments):
-    return subprocess.check_output([PROGRAM, *arguments], text=True).splitlines()
-
-
 for name, swap, is_killed in itertools.product(["heap", "log"], SWAPS, [False, True]):
     case = (name, swap, is_killed)
-    subprocess.run("rm -rf yard old", shell=True, check=True)
+    shell("rm -rf yard old")
     rowroom("create", "yard")
     rowroom("insert", "yard", "first")
 
@@ -28,7 +22,7 @@ for name, swap, is_killed in itertools.product(["heap", "log"], SWAPS, [False, T
         print("get 0:1", file=run.stdin, flush=True)
         assert run.stdout.readline() == "found 0:1 first\n", case
 
-        subprocess.run(swap.format(name), shell=True, check=True)
+        shell(swap.format(name))
         print("insert second", file=run.stdin, flush=True)
         answer = run.stdout.readline()
         if answer and is_killed:

@@ -7,7 +7,7 @@ import signal
 import subprocess
 import time
 
-PROGRAM = os.environ["PROGRAM"]
+from helpers import PROGRAM, rowroom, shell
 
 # A turn is one read of a script, which is at most what a pipe holds.
 TURN_BYTES = 64 << 10
@@ -19,8 +19,9 @@ INSERT = "insert a job from the nightly import\n"
 
 
 def new_table():
-    subprocess.run('rm -rf yard; "$PROGRAM" create yard', shell=True, check=True)
-    subprocess.run([PROGRAM, "insert", "yard", "first"], check=True, stdout=subprocess.DEVNULL)
+    shell("rm -rf yard")
+    rowroom("create", "yard")
+    rowroom("insert", "yard", "first")
 
 
 def write(name, text):
@@ -91,8 +92,8 @@ def a_request_waits_briefly(busy_scripts, line, idle_count, is_named_first):
 def files_run_side_by_side():
     new_table()
     write("batch", INSERT * 100_000)
-    answers = subprocess.check_output([PROGRAM, "run", "yard", "batch", "batch", "batch"], text=True)
-    turns = [len(list(turn)) for _, turn in itertools.groupby(line[0] for line in answers.splitlines())]
+    answers = rowroom("run", "yard", "batch", "batch", "batch")
+    turns = [len(list(turn)) for _, turn in itertools.groupby(line[0] for line in answers)]
     assert sum(turns) == 300_000 and max(turns) * len(INSERT) < 3 * TURN_BYTES, turns
 
 

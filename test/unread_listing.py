@@ -8,12 +8,9 @@ import signal
 import subprocess
 import time
 
-PROGRAM = os.environ["PROGRAM"]
+from helpers import PROGRAM, rowroom, shell, write_script
+
 ROW = "x" * 500
-
-
-def shell(line):
-    subprocess.run(["bash", "-ec", line], check=True, stdout=subprocess.DEVNULL)
 
 
 def damage(page):
@@ -36,7 +33,7 @@ def a_scan_into_a_pager_lets_go_of_a_damaged_table():
     with subprocess.Popen([PROGRAM, "scan", "yard"], text=True, **streams) as scan:
         try:
             first = scan.stdout.readline()
-            shell('"$PROGRAM" insert yard urgent')
+            rowroom("insert", "yard", "urgent")
             lines = (first + scan.stdout.read()).splitlines()
             assert scan.wait() == 1
         finally:
@@ -117,7 +114,10 @@ def a_listing_still_reports_if_its_output_is_closed():
         assert scan.wait() == -signal.SIGPIPE
 
 
-shell(f'"$PROGRAM" create healthy; yes "insert {ROW}" | head -n 20000 | "$PROGRAM" run healthy')
+rowroom("create", "healthy")
+write_script("arriving", [f"insert {ROW}"] * 20_000)
+rowroom("run", "healthy", "arriving")
+
 a_scan_into_a_pager_lets_go_of_a_damaged_table()
 a_listing_still_reports_if_its_output_is_closed()
 

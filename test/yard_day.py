@@ -4,27 +4,14 @@ import os
 import random
 import subprocess
 
-PROGRAM = os.environ["PROGRAM"]
+from helpers import PROGRAM, rowroom, scan, write_script
+
 rng = random.Random(1)
-
-
-def rowroom(*arguments):
-    done = subprocess.run([PROGRAM, *arguments], capture_output=True, text=True, check=True)
-    return done.stdout.splitlines()
 
 
 def new_rows(count):
     sizes = rng.choices([20, 60, 150, 400, 900, 8152], [30, 30, 20, 10, 9, 1], k=count)
     return [f"job {rng.getrandbits(40)} ".ljust(size, "x") for size in sizes]
-
-
-def write_script(name, lines):
-    with open(name, "w") as script:
-        script.writelines(line + "\n" for line in lines)
-
-
-def scan(table):
-    return dict(line.split(" ", 1) for line in rowroom("scan", table))
 
 
 def verdicts(table):
