@@ -43,7 +43,7 @@ pub type Engine {
   map_file: MapFile,
   pub readonly claims: List<Size?>,  // the page that each writer is filling
 }
-  claim @map.entries.size == @heap.page_count
+  claim @map.entries.size == @heap.page_count()
   // A page is hidden from searches exactly while a writer has it.
   claim every held in @claims {
     if held is some(position) { position < @map.entries.size }
@@ -158,11 +158,11 @@ fn with_map(
   take heap_file: HeapFile,
   writer_count: Size,
 ) -> Engine {
-  saved_map = map_file.load(folder, heap_file.page_count)
+  saved_map = map_file.load(folder, heap_file.page_count())
   Engine {
     folder,
     _lock: folder_lock,
-    map: FreeMap.of(saved_map.entries(heap_file.page_count)),
+    map: FreeMap.of(saved_map.entries(heap_file.page_count())),
     heap: heap_file,
     map_file: saved_map,
     claims: List<Size?>.filled(writer_count, none),
@@ -191,7 +191,7 @@ pub fn Engine.insert(edit self, writer: Size, row: [u8]) -> RowId {
 
   // Whatever the map says, the row only goes to a new page, or one just seen to have the room.
   claim before HeapFile.insert(_, chosen, _) {
-    chosen == old @heap.page_count
+    chosen == old @heap.page_count()
       or (last HeapFile.free(_, seen) returned free and seen == chosen and free >= row.size + 8)
   }
 
@@ -243,17 +243,17 @@ pub fn Engine.insert(edit self, writer: Size, row: [u8]) -> RowId {
   }
 
   // The file grows by one page at most, and only if every page that shows room is another writer's.
-  claim @heap.page_count <= old @heap.page_count + 1
-  claim if succeeds and @heap.page_count > old @heap.page_count {
-    every other in 0..old @heap.page_count {
+  claim @heap.page_count() <= old @heap.page_count() + 1
+  claim if succeeds and @heap.page_count() > old @heap.page_count() {
+    every other in 0..old @heap.page_count() {
       Int(@map.entries[other]) * 32 < row.size + 8 or @claims.has(other)
-    } and @claims[writer] == old @heap.page_count
+    } and @claims[writer] == old @heap.page_count()
   }
 
   // By the rows themselves: it never grows past an unclaimed page that shows the room and has it.
   claim every saved: List<u8> {
-    if succeeds and @heap.reads_well_as(saved) and @heap.page_count > old @heap.page_count {
-      every other in 0..old @heap.page_count {
+    if succeeds and @heap.reads_well_as(saved) and @heap.page_count() > old @heap.page_count() {
+      every other in 0..old @heap.page_count() {
         Int((old @map.entries)[other]) * 32 < row.size + 8
           or (old @heap).room_at(saved, other) < row.size + 8
           or @claims.has(other)
@@ -346,10 +346,10 @@ pub fn Engine.update(edit self, writer: Size, id: RowId, row: [u8]) -> Bool {
 
   // The file grows by one page at most, and never past an unclaimed page that shows the room and
   // has it.
-  claim @heap.page_count <= old @heap.page_count + 1
+  claim @heap.page_count() <= old @heap.page_count() + 1
   claim every saved: List<u8> {
-    if succeeds and @heap.reads_well_as(saved) and @heap.page_count > old @heap.page_count {
-      every other in 0..old @heap.page_count {
+    if succeeds and @heap.reads_well_as(saved) and @heap.page_count() > old @heap.page_count() {
+      every other in 0..old @heap.page_count() {
         Int((old @map.entries)[other]) * 32 < row.size + 8
           or (old @heap).room_at(saved, other) < row.size + 8
           or @claims.has(other)
@@ -360,7 +360,7 @@ pub fn Engine.update(edit self, writer: Size, id: RowId, row: [u8]) -> Bool {
   // It leaves right the entry of each page that it changes, and makes no entry wrong.
   claim every saved: List<u8> {
     if succeeds and result and @heap.reads_well_as(saved) {
-      every position in 0..@heap.page_count {
+      every position in 0..@heap.page_count() {
         @is_entry_right(saved, position)
           or ((old @map.entries).get(position) == @map.entries[position]
             and @heap.page_at(saved, position) == (old @heap).page_at(saved, position))
@@ -385,9 +385,9 @@ pub fn Engine.update(edit self, writer: Size, id: RowId, row: [u8]) -> Bool {
 
   prove every saved: List<u8> {
     if @heap.reads_well_as(saved) {
-      every other in 0..@heap.page_count {
+      every other in 0..@heap.page_count() {
         other == position
-          or (other < old @heap.page_count
+          or (other < old @heap.page_count()
             and @heap.page_at(saved, other) == (old @heap).page_at(saved, other)
             and (@is_entry_right(saved, other) or @map.entries[other] == (old @map.entries)[other]))
       }
@@ -395,8 +395,8 @@ pub fn Engine.update(edit self, writer: Size, id: RowId, row: [u8]) -> Bool {
   }
 
   prove every saved: List<u8> {
-    if @heap.reads_well_as(saved) and @heap.page_count > old @heap.page_count {
-      every other in 0..old @heap.page_count {
+    if @heap.reads_well_as(saved) and @heap.page_count() > old @heap.page_count() {
+      every other in 0..old @heap.page_count() {
         Int((old @map.entries)[other]) * 32 < row.size + 8
           or (old @heap).room_at(saved, other) < row.size + 8
           or @claims.has(other)
@@ -424,7 +424,7 @@ fn Engine.set_entries(edit self, id: RowId, left: RowId, position: Size) {
   claim identical(@heap, old @heap) and @claims == old @claims
   claim every saved: List<u8> {
     if succeeds and @heap.reads_as(saved) {
-      every other in 0..@heap.page_count {
+      every other in 0..@heap.page_count() {
         if other == position or other == left.page or (other == id.page and position != left.page) {
           @is_entry_right(saved, other)
         } else {
@@ -457,7 +457,7 @@ fn Engine.choose_page(edit self, writer: Size, id: RowId, found: Location, neede
 // Returns a page that the writer has claimed, and that really has the room.
 fn Engine.claim_room(edit self, writer: Size, needed: Room) -> Size {
   require writer < @claims.size
-  claim result < @heap.page_count <= old @heap.page_count + 1
+  claim result < @heap.page_count() <= old @heap.page_count() + 1
   claim @claims == (old @claims).with_item_at(writer, result)
   claim every saved: List<u8> {
     if @heap.reads_as(saved) { @heap.room_at(saved, result) >= needed }
@@ -472,9 +472,10 @@ fn Engine.claim_room(edit self, writer: Size, needed: Room) -> Size {
   }
 
   claim every saved: List<u8> {
-    @heap.has_rows_of(old @heap, saved, excepted: none) and every other in 0..old @heap.page_count {
-      @heap.page_at(saved, other) == (old @heap).page_at(saved, other)
-    }
+    @heap.has_rows_of(old @heap, saved, excepted: none)
+      and every other in 0..old @heap.page_count() {
+        @heap.page_at(saved, other) == (old @heap).page_at(saved, other)
+      }
   }
 
   claim every saved: List<u8> { @heap.has_slots_of(old @heap, saved, excepted: []) }
@@ -483,8 +484,8 @@ fn Engine.claim_room(edit self, writer: Size, needed: Room) -> Size {
   }
 
   // It only adds one if every page that shows the room is claimed, and then claims the new one.
-  claim if @heap.page_count > old @heap.page_count {
-    result == old @heap.page_count and every other in 0..old @heap.page_count {
+  claim if @heap.page_count() > old @heap.page_count() {
+    result == old @heap.page_count() and every other in 0..old @heap.page_count() {
       Int(@map.entries[other]) * 32 < needed or @claims.has(other)
     }
   }
@@ -492,11 +493,11 @@ fn Engine.claim_room(edit self, writer: Size, needed: Room) -> Size {
   // An entry that it changes is right. If the file grew, that page also lacked the room.
   claim every saved: List<u8> {
     if @heap.reads_well_as(saved) {
-      every other in 0..old @heap.page_count {
+      every other in 0..old @heap.page_count() {
         room = (old @heap).room_at(saved, other)
         @map.entries[other] == (old @map.entries)[other]
           or (@map.entries[other] == room / 32
-            and (@heap.page_count == old @heap.page_count or room < needed))
+            and (@heap.page_count() == old @heap.page_count() or room < needed))
       }
     }
   }
@@ -529,11 +530,11 @@ fn Engine.find_room(edit self, needed: Room) -> Size? {
   }
 
   // However wrong the map is, the search ends. It makes no more looks than there are pages.
-  claim Engine.has_room.calls.size <= old @heap.page_count
+  claim Engine.has_room.calls.size <= old @heap.page_count()
 
   loop {
     invariant Engine.has_room.calls.size + @map.entries.count(entry => Int(entry) * 32 >= needed)
-      <= @heap.page_count
+      <= @heap.page_count()
     invariant every saved: List<u8> {
       if @heap.reads_well_as(saved) { @only_corrects(old @map.entries, saved) }
     }
@@ -571,7 +572,7 @@ fn Engine.has_room(edit self, position: Size, needed: Room) -> Bool {
 }
 
 fn Engine.grow(edit self) -> Size {
-  position = @heap.page_count
+  position = @heap.page_count()
   @heap.add_page()
   @map.add_page()
   position
@@ -589,7 +590,7 @@ pub fn Engine.release(edit self, writer: Size) {
 // Returns false if there's no such row. A claim on its page doesn't stop this.
 pub fn Engine.delete(edit self, id: RowId) -> Bool {
   claim never uses files except [files.read]
-  claim @claims == old @claims and @heap.page_count == old @heap.page_count
+  claim @claims == old @claims and @heap.page_count() == old @heap.page_count()
 
   // The id then names no row, its slots are empty, and every other id names just what it did
   // before.
@@ -612,7 +613,7 @@ pub fn Engine.delete(edit self, id: RowId) -> Bool {
   // The entries of the row's pages show the room that's there now, and no other entry changes.
   claim every saved: List<u8> {
     if succeeds and result and @heap.reads_as(saved) {
-      every position in 0..@heap.page_count {
+      every position in 0..@heap.page_count() {
         if position == id.page or position == (old @heap).place_of(saved, id).page {
           @is_entry_right(saved, position)
         } else {
@@ -665,7 +666,7 @@ pub data Sweep { raised: Size = 0, lowered: Size = 0, damaged: List<Size> = [] }
 pub fn Engine.sweep(edit self) -> Sweep fails io.Error {
   claim identical(@heap, old @heap) and @claims == old @claims
   claim if succeeds {
-    every position in 0..@heap.page_count {
+    every position in 0..@heap.page_count() {
       if result.damaged.has(position) {
         @map.entries[position] == 0
       } else {
@@ -680,7 +681,7 @@ pub fn Engine.sweep(edit self) -> Sweep fails io.Error {
   claim never uses files except [files.read, MapFile.save_durably]
   claim every saved: List<u8> {
     if succeeds and @heap.reads_as(saved) {
-      every position in 0..@heap.page_count {
+      every position in 0..@heap.page_count() {
         @is_entry_right(saved, position)
           and result.damaged.has(position) == (@heap.page_at(saved, position) is none)
       }
@@ -688,7 +689,7 @@ pub fn Engine.sweep(edit self) -> Sweep fails io.Error {
   }
 
   claim if succeeds {
-    every position in result.damaged { position < @heap.page_count }
+    every position in result.damaged { position < @heap.page_count() }
   }
 
   // Those entries are the ones that it saves.
@@ -699,8 +700,16 @@ pub fn Engine.sweep(edit self) -> Sweep fails io.Error {
   }
 
   var report = Sweep {}
-  for position in 0..@heap.page_count {
+  for position in 0..@heap.page_count() {
     invariant every damaged in report.damaged { damaged < position and @map.entries[damaged] == 0 }
+    invariant every saved: List<u8> {
+      if @heap.reads_as(saved) {
+        every done in 0..position {
+          @is_entry_right(saved, done)
+            and report.damaged.has(done) == (@heap.page_at(saved, done) is none)
+        }
+      }
+    }
 
     free: Free = @heap.free(position) catch DamagedPage(_) {
       report.damaged.push(position)
@@ -725,7 +734,9 @@ pub data Trim { removed: Size, damage: DamagedPage? = none }
 pub fn Engine.trim(edit self) -> Trim fails io.Error {
   claim never uses files except [files.read]
   claim if fails { identical(self, old self) and io.File.read_exact failed _ }
-  claim if succeeds { result.removed == old @heap.page_count - @heap.page_count }
+  claim if succeeds {
+    result.removed == old @heap.page_count() - @heap.page_count()
+  }
 
   // No row is lost, changed or moved.
   claim every saved: List<u8> {
@@ -744,7 +755,7 @@ pub fn Engine.trim(edit self) -> Trim fails io.Error {
   // The pages that went were empty and unclaimed, and the last one that's left isn't both.
   claim every saved: List<u8> {
     if @heap.reads_as(saved) {
-      every position in @heap.page_count..old @heap.page_count {
+      every position in @heap.page_count()..old @heap.page_count() {
         (old @heap).room_at(saved, position) == 8176 and not @claims.has(position)
       }
     }
@@ -752,7 +763,7 @@ pub fn Engine.trim(edit self) -> Trim fails io.Error {
 
   claim every saved: List<u8> {
     if succeeds and @heap.reads_as(saved) {
-      if @heap.page_count == 0 or @claims.has(@heap.page_count - 1) {
+      if @heap.page_count() == 0 or @claims.has(@heap.page_count() - 1) {
         result.damage is none
       } else {
         @heap.stops_trim(saved, result.damage)
@@ -761,15 +772,15 @@ pub fn Engine.trim(edit self) -> Trim fails io.Error {
   }
 
   // The others keep their entries, and the writers keep their pages.
-  claim @map.entries == (old @map.entries)[..@heap.page_count] and @claims == old @claims
+  claim @map.entries == (old @map.entries)[..@heap.page_count()] and @claims == old @claims
 
   var min_pages: Size = 0
   for held in @claims {
     if held is some(position) { min_pages = max(min_pages, position + 1) }
   }
 
-  before = @heap.page_count
+  before = @heap.page_count()
   damage = @heap.trim(min_pages)
-  @map.truncate(@heap.page_count)
-  Trim { removed: before - @heap.page_count, damage }
+  @map.truncate(@heap.page_count())
+  Trim { removed: before - @heap.page_count(), damage }
 }

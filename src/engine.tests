@@ -109,7 +109,7 @@ test "a table is created once, and opened by one process at a time" {
 
   first = open("yard", 1)
   expect open("yard", 1) fails Refusal.in_use
-  expect first.heap.page_count == 0
+  expect first.heap.page_count() == 0
 }
 
 test "a crash leaves the map wrong both ways, and a sweep mends it" {
@@ -207,7 +207,7 @@ test "a row only leaves home if its size and the free space come to 12" {
     expect engine.page_after_update(0, 13) == 1 and engine.heap.free(0) == 0
   } else {
     expect engine.update(0, first_id, row_of(12)) fails NoRoomToMove { id: first_id }
-    expect engine.heap.get(first_id) == row_of(size) and engine.heap.page_count == 1
+    expect engine.heap.get(first_id) == row_of(size) and engine.heap.page_count() == 1
     expect engine.claims == [none, none] and engine.map.entries == [9]
   }
 }

@@ -14,8 +14,8 @@
 import bytes { Bytes }
 import io
 import ./file_names
-import ./log { WriteAheadLog }
-import ./page { Contents, Free, GuestNumber, Page, Row, RowNumber, Slot, page_size }
+import ./log { Counts, WriteAheadLog }
+import ./page { Contents, Free, Page, Row, RowNumber, Slot, page_size }
 import ./row_id { RowId }
 
 part proofs/heap
@@ -53,9 +53,7 @@ pub type HeapFile {
   file: io.File?,  // only a reader goes without, if there's no space to make one
   log: WriteAheadLog,
   backlog: Backlog,
-  pub readonly page_count: Size,
-  first_number: RowNumber,           // where a new page's row numbers begin
-  next_guest: GuestNumber,           // above every number that a guest has had
+  counts: Counts,                    // as the next checkpoint would record them
   changed: Map<Size, Page> = Map(),  // the pages that are newer than the file's
   uncommitted: List<u8> = [],        // encoded changes
 }
@@ -63,9 +61,9 @@ pub type HeapFile {
   // writes the file, an update changes a row and a trim removes empty pages, so they have claims of
   // their own. `replay` is only tested.
   claim every pub method except [checkpoint, update, trim] {
-    @page_count >= old @page_count and every saved: List<u8> {
+    @page_count() >= old @page_count() and every saved: List<u8> {
       if @reads_as(saved) {
-        every position in 0..old @page_count {
+        every position in 0..old @page_count() {
           if (old self).page_at(saved, position) is some(was) {
             @page_at(saved, position) is some(now) and page.keeps_ids(was, now)
           } else {
@@ -86,7 +84,9 @@ pub type HeapFile {
     }
   }
   // So does a guest's.
-  claim every pub method { @next_guest >= old @next_guest }
+  claim every pub method { @counts.next_guest >= old @counts.next_guest }
+
+pub fn HeapFile.page_count(self) -> Size { @counts.page_count }
 
 // The file that `reads_as` is about.
 pub spec fn HeapFile.name(self) -> Str { @file?.name else "" }
@@ -129,7 +129,7 @@ pub spec fn HeapFile.room_at(self, saved: [u8], position: Size) -> Int {
 
 // What a page keeps under an id, if it can be read.
 pub spec fn HeapFile.slot_at(self, saved: [u8], id: RowId) -> Slot? {
-  if id.page >= @page_count { return none }
+  if id.page >= @page_count() { return none }
   (try @page_at(saved, id.page)).slot(id.number)
 }
 
@@ -171,8 +171,8 @@ pub spec fn HeapFile.has_slots_of(self, was: HeapFile, saved: [u8], excepted: [R
 pub spec fn HeapFile.has_sound_forwards(self, saved: [u8]) -> Bool {
   (every id: RowId {
     if @slot_at(saved, id) is some(:forward(to)) {
-      to.number < @next_guest
-        or (to.page < @page_count
+      to.number < @counts.next_guest
+        or (to.page < @page_count()
           and (@page_at(saved, to.page) is none or @slot_at(saved, to) is some(:guest(_))))
     }
   })
@@ -199,9 +199,9 @@ pub spec fn HeapFile.keeps_other_rows(self, was: HeapFile, saved: [u8], id: RowI
 
 // The page that keeps an id's row from being read, if there is one.
 pub spec fn HeapFile.damage_for(self, saved: [u8], id: RowId) -> Size? {
-  if id.page < @page_count and @page_at(saved, id.page) is none { return id.page }
+  if id.page < @page_count() and @page_at(saved, id.page) is none { return id.page }
   some(:forward(to)) = @slot_at(saved, id) else return none
-  if to.page < @page_count and @page_at(saved, to.page) is none { return to.page }
+  if to.page < @page_count() and @page_at(saved, to.page) is none { return to.page }
   if @row_at(saved, id) is none { id.page } else { none }
 }
 
@@ -249,26 +249,26 @@ pub spec fn HeapFile.has_deleted(self, was: HeapFile, saved: [u8], id: RowId) ->
 
 // Whether that slot was empty, and its guest number has been given out since `was`, and not before.
 pub spec fn HeapFile.has_new_guest(self, was: HeapFile, saved: [u8], at: RowId) -> Bool {
-  was.slot_at(saved, at) is none and was.next_guest <= at.number < @next_guest
+  was.slot_at(saved, at) is none and was.counts.next_guest <= at.number < @counts.next_guest
 }
 
 // Whether the last page isn't empty, and `damage` names it just if it's damaged.
 pub spec fn HeapFile.stops_trim(self, saved: [u8], damage: DamagedPage?) -> Bool {
-  position = Size.of(@page_count - 1) else return false
+  position = Size.of(@page_count() - 1) else return false
   @room_at(saved, position) < 8176
     and damage?.position == if @page_at(saved, position) is none { position } else { none }
 }
 
 // Whether an id can no longer be given out. A damaged page gives out none.
 pub spec fn HeapFile.is_used_up(self, saved: [u8], id: RowId) -> Bool {
-  if id.page >= @page_count { return id.number < @first_number }
+  if id.page >= @page_count() { return id.number < @counts.first_number }
   if @page_at(saved, id.page) is some(found) { id.number < found.next_number } else { true }
 }
 
 // Whether the pages that were there are as readable as they were, and neither they nor the table
 // have gone back on a number that was given out.
 pub spec fn HeapFile.has_numbers_of(self, was: HeapFile, saved: [u8]) -> Bool {
-  @next_guest >= was.next_guest and every position in 0..was.page_count {
+  @counts.next_guest >= was.counts.next_guest and every position in 0..was.page_count() {
     if was.page_at(saved, position) is some(before) {
       @page_at(saved, position) is some(now) and now.next_number >= before.next_number
     } else {
@@ -277,7 +277,7 @@ pub spec fn HeapFile.has_numbers_of(self, was: HeapFile, saved: [u8]) -> Bool {
   }
 }
 
-pub fn create(folder: io.Folder) { _ = log.create(folder, page_count: 0, first_number: 1) }
+pub fn create(folder: io.Folder) { _ = log.create(folder, log.new_table) }
 
 // Opens the heap, and finishes what a crash left in its log.
 pub fn open(folder: io.Folder, backlog: Backlog = max_backlog) -> HeapFile {
@@ -289,7 +289,7 @@ pub fn open(folder: io.Folder, backlog: Backlog = max_backlog) -> HeapFile {
 pub fn open_to_read(folder: io.Folder, logged: log.Found) -> HeapFile {
   recover(folder, logged, max_backlog) catch io.Error(e) {
     // However far that got, it only touched pages that the log has in full, or has trimmed.
-    needs_file = logged.header.page_count > 0 or folder.exists("heap")
+    needs_file = logged.header.counts.page_count > 0 or folder.exists("heap")
     file = if needs_file { folder.open("heap") } else { none }
     opened_log = log.open_to_read(folder, logged)
     heap = replay_all(file, opened_log, logged.commits, max_backlog)
@@ -300,7 +300,7 @@ pub fn open_to_read(folder: io.Folder, logged: log.Found) -> HeapFile {
 
 fn recover(folder: io.Folder, logged: log.Found, backlog: Backlog) -> HeapFile {
   opened_log = log.open(folder, logged)
-  saved_pages = opened_log.header.page_count
+  saved_pages = opened_log.header.counts.page_count
   file = folder.open_to_write("heap", create: saved_pages == 0)
 
   var heap = replay_all(file, opened_log, logged.commits, backlog)
@@ -320,12 +320,12 @@ fn replay_all(
   commits: [List<u8>],
   backlog: Backlog,
 ) -> HeapFile {
-  log.Header { page_count, first_number, next_guest, .. } = opened_log.header
-  var heap = HeapFile { file, log: opened_log, backlog, page_count, first_number, next_guest }
+  saved = opened_log.header.counts
+  var heap = HeapFile { file, log: opened_log, backlog, counts: saved }
   for commit in commits { heap.replay(commit) }
 
   // The file may still have the pages that a trim in the log has removed.
-  max_size = max(page_count, heap.page_count) * page_size
+  max_size = max(saved.page_count, heap.page_count()) * page_size
   if heap.file is some(found) and found.size() > max_size { fail ForeignLog {} }
 
   heap
@@ -340,9 +340,9 @@ fn HeapFile.replay(edit self, commit: [u8]) {
   while at < commit.size {
     match bytes.try_decode_at<Change>(commit, edit at) else fail log.Damaged {} {
       :image(position, contents) => {
-        if position > @page_count { fail log.Damaged {} }
+        if position > @page_count() { fail log.Damaged {} }
         @changed[position] = page.decode(position, contents) else fail log.Damaged {}
-        if position == @page_count { @page_count += 1 }
+        if position == @page_count() { @counts.page_count += 1 }
       }
       :insert(position, row) => @replay_insert(position, :row(row))
       :insert_guest(position, row) => @replay_insert(position, :guest(row))
@@ -362,7 +362,10 @@ fn HeapFile.replay(edit self, commit: [u8]) {
         if not target.delete(number) { fail log.Damaged {} }
       }
       :trim(page_count, first_number) => {
-        if page_count >= @page_count or first_number < @first_number { fail log.Damaged {} }
+        if page_count >= @page_count() or first_number < @counts.first_number {
+          fail log.Damaged {}
+        }
+
         @drop_pages_from(page_count, first_number)
       }
     }
@@ -377,7 +380,7 @@ fn HeapFile.replay_insert(edit self, position: Size, slot: Slot) {
 
 // Shows `look` the page as it is now, with changes that aren't committed yet.
 pub fn HeapFile.with_page<T: Owned, E>(self, position: Size, look: fn(Page) -> T fails E) -> T {
-  require position < @page_count
+  require position < @page_count()
 
   if @changed.get(position) is some(changed) { look(changed) } else { look(@read_saved(position)) }
 }
@@ -430,7 +433,7 @@ pub fn HeapFile.get(self, id: RowId) -> List<u8>? {
     }
   }
 
-  if id.page >= @page_count { return none }
+  if id.page >= @page_count() { return none }
   @with_page(id.page, home => match try home.get(id.number) {
     :row(row) => copy row
     :forward(to) => @follow(id, to).row
@@ -444,14 +447,14 @@ pub data Guest { row: List<u8>, free: Free }
 // Reads the page that an id's forward leads to. A forward that leads nowhere counts as damage to
 // the page that it's in.
 pub fn HeapFile.follow(self, id: RowId, to: RowId) -> Guest {
-  claim if succeeds { to.page < @page_count and to.page != id.page }
+  claim if succeeds { to.page < @page_count() and to.page != id.page }
   claim if fails io.Error(_) { io.File.read_exact failed _ }
   claim never uses files except [files.read]
   claim every saved: List<u8> {
     if @reads_as(saved) and not fails io.Error(_) {
       if to.page != id.page and @slot_at(saved, to) is some(:guest(row)) {
         succeeds and result.row == row and result.free == @room_at(saved, to.page)
-      } else if to.page < @page_count and @page_at(saved, to.page) is none {
+      } else if to.page < @page_count() and @page_at(saved, to.page) is none {
         fails DamagedPage(damage) and damage.position == to.page
       } else {
         fails DamagedPage(damage) and damage.position == id.page
@@ -460,7 +463,7 @@ pub fn HeapFile.follow(self, id: RowId, to: RowId) -> Guest {
   }
 
   broken = DamagedPage { position: id.page }
-  if to.page >= @page_count or to.page == id.page { fail broken }
+  if to.page >= @page_count() or to.page == id.page { fail broken }
 
   @with_page(to.page, host => {
     some(:guest(row)) = host.get(to.number) else fail broken
@@ -474,7 +477,7 @@ pub data Location { place: RowId, room_in_place: Int, room_at_home: Int }
 // Returns none if there's no such row.
 pub fn HeapFile.locate(self, id: RowId) -> Location? {
   claim if succeeds and result is some(found) {
-    id.page < @page_count and found.place.page < @page_count
+    id.page < @page_count() and found.place.page < @page_count()
   }
 
   claim if fails io.Error(_) { io.File.read_exact failed _ }
@@ -489,7 +492,7 @@ pub fn HeapFile.locate(self, id: RowId) -> Location? {
     }
   }
 
-  if id.page >= @page_count { return none }
+  if id.page >= @page_count() { return none }
   @with_page(id.page, home => @locate_from(home, id))
 }
 
@@ -508,11 +511,11 @@ fn HeapFile.locate_from(self, home: Page, id: RowId) -> Location? {
 
 // Grows the file by an empty page.
 pub fn HeapFile.add_page(edit self) {
-  claim @page_count == old @page_count + 1 and @first_number == old @first_number
+  claim @page_count() == old @page_count() + 1 and @counts.first_number == old @counts.first_number
   claim @name() == old @name()
   claim every saved: List<u8> {
-    @page_at(saved, old @page_count) == Contents { rows: [], next_number: @first_number }
-      and every other in 0..old @page_count {
+    @page_at(saved, old @page_count()) == Contents { rows: [], next_number: @counts.first_number }
+      and every other in 0..old @page_count() {
         @page_at(saved, other) == (old self).page_at(saved, other)
       }
   }
@@ -520,14 +523,14 @@ pub fn HeapFile.add_page(edit self) {
   claim every saved: List<u8> { @has_slots_of(old self, saved, excepted: []) }
   claim every saved: List<u8> { @has_rows_of(old self, saved, excepted: none) }
 
-  @start_changing(@page_count, Page.empty(@first_number))
-  @page_count += 1
+  @start_changing(@page_count(), Page.empty(@counts.first_number))
+  @counts.page_count += 1
 }
 
 // The page must have room for the row.
 pub fn HeapFile.insert(edit self, position: Size, row: [u8]) -> RowId {
-  require position < @page_count
-  claim @page_count == old @page_count
+  require position < @page_count()
+  claim @page_count() == old @page_count()
   claim if succeeds { result.page == position and @is_in_memory(position) }
 
   // The row goes after the page's other rows, with the next number, and nothing else changes.
@@ -536,7 +539,7 @@ pub fn HeapFile.insert(edit self, position: Size, row: [u8]) -> RowId {
   claim if fails { identical(self, old self) }
   claim if fails io.Error(_) { io.File.read_exact failed _ }
   claim every saved: List<u8> {
-    every other in 0..@page_count {
+    every other in 0..@page_count() {
       other == position or @page_at(saved, other) == (old self).page_at(saved, other)
     }
   }
@@ -579,8 +582,8 @@ pub fn HeapFile.insert(edit self, position: Size, row: [u8]) -> RowId {
 // Gives a row new bytes in the page at `position`, which must have room for them. `place` is where
 // `locate` found the old ones. If the row leaves home, that must have room for a forward.
 pub fn HeapFile.update(edit self, id: RowId, place: RowId, position: Size, row: [u8]) {
-  require id.page < @page_count, place.page < @page_count, position < @page_count
-  claim @page_count == old @page_count and @name() == old @name()
+  require id.page < @page_count(), place.page < @page_count(), position < @page_count()
+  claim @page_count() == old @page_count() and @name() == old @name()
   claim never uses files except [files.read]
   claim if fails io.Error(_) { io.File.read_exact failed _ }
   claim if succeeds {
@@ -659,15 +662,18 @@ pub fn HeapFile.update(edit self, id: RowId, place: RowId, position: Size, row: 
 
 // Returns where the row's bytes lay, or none if there's no such row.
 pub fn HeapFile.delete(edit self, id: RowId) -> RowId? {
-  claim @page_count == old @page_count
+  claim @page_count() == old @page_count()
 
   // The row goes, its number stays used, and nothing else changes.
   claim never uses files except [files.read]
   claim @name() == old @name()
   claim if fails or result is none { identical(self, old self) }
-  claim if succeeds and result is some(place) { id.page < @page_count and place.page < @page_count }
+  claim if succeeds and result is some(place) {
+    id.page < @page_count() and place.page < @page_count()
+  }
+
   claim every saved: List<u8> {
-    every other in 0..@page_count {
+    every other in 0..@page_count() {
       other == id.page
         or (succeeds and other == result?.page)
         or @page_at(saved, other) == (old self).page_at(saved, other)
@@ -712,7 +718,7 @@ pub fn HeapFile.delete(edit self, id: RowId) -> RowId? {
     }
   }
 
-  if id.page >= @page_count { return none }
+  if id.page >= @page_count() { return none }
   if edit @changed.get(id.page) is some(home) and home.delete_row(id.number) {
     @note(:delete(id.page, id.number))
     return id
@@ -750,20 +756,22 @@ pub fn HeapFile.delete(edit self, id: RowId) -> RowId? {
 // Removes the empty pages at the end, but for the first `min_pages`. Returns the damage that
 // stopped it, if any did.
 pub fn HeapFile.trim(edit self, min_pages: Size) -> DamagedPage? fails io.Error {
-  claim min(min_pages, old @page_count) <= @page_count <= old @page_count
+  claim min(min_pages, old @page_count()) <= @page_count() <= old @page_count()
   claim never uses files except [files.read]
   claim @name() == old @name()
   claim if fails { identical(self, old self) and io.File.read_exact failed _ }
-  claim if succeeds and @page_count == old @page_count { identical(self, old self) }
+  claim if succeeds and @page_count() == old @page_count() { identical(self, old self) }
   claim every saved: List<u8> {
-    every position in 0..@page_count {
+    every position in 0..@page_count() {
       @page_at(saved, position) == (old self).page_at(saved, position)
     }
   }
 
   claim every saved: List<u8> {
     if @reads_as(saved) {
-      every position in @page_count..old @page_count { (old self).room_at(saved, position) == 8176 }
+      every position in @page_count()..old @page_count() {
+        (old self).room_at(saved, position) == 8176
+      }
     }
   }
 
@@ -773,21 +781,27 @@ pub fn HeapFile.trim(edit self, min_pages: Size) -> DamagedPage? fails io.Error 
 
   claim every saved: List<u8> {
     if succeeds and @reads_as(saved) {
-      if @page_count <= min_pages { result is none } else { @stops_trim(saved, result) }
+      if @page_count() <= min_pages { result is none } else { @stops_trim(saved, result) }
     }
   }
 
-  var page_count = @page_count, first_number = @first_number, damage: DamagedPage? = none
+  var page_count = @page_count(), first_number = @counts.first_number, damage: DamagedPage? = none
 
   // Every read comes before the change, so that a failure removes nothing.
   while page_count > min_pages {
     // A new page would begin above every number that's been given out in the pages that go.
-    invariant first_number >= @first_number
+    invariant first_number >= @counts.first_number
     invariant every saved: List<u8> {
       if @reads_as(saved) {
-        every position in page_count..@page_count {
+        every position in page_count..@page_count() {
           @page_at(saved, position) is some(gone) and gone.next_number <= first_number
         }
+      }
+    }
+
+    invariant every saved: List<u8> {
+      if @reads_as(saved) {
+        every position in page_count..@page_count() { @room_at(saved, position) == 8176 }
       }
     }
 
@@ -800,7 +814,7 @@ pub fn HeapFile.trim(edit self, min_pages: Size) -> DamagedPage? fails io.Error 
     page_count -= 1
   }
 
-  if page_count < @page_count {
+  if page_count < @page_count() {
     @note(:trim(page_count, first_number))
     @drop_pages_from(page_count, first_number)
   }
@@ -818,13 +832,13 @@ fn HeapFile.next_number_if_empty(self, position: Size) -> RowNumber? {
 
 fn HeapFile.drop_pages_from(edit self, page_count: Size, first_number: RowNumber) {
   @changed.retain((position, _) => position < page_count)
-  @page_count = page_count
-  @first_number = first_number
+  @counts.page_count = page_count
+  @counts.first_number = first_number
 }
 
 // Brings a page into memory, where a change to it can't fail.
 fn HeapFile.hold(edit self, position: Size) {
-  claim @page_count == old @page_count and @name() == old @name()
+  claim @page_count() == old @page_count() and @name() == old @name()
   claim if fails { identical(self, old self) }
   claim if fails io.Error(_) { io.File.read_exact failed _ }
   claim every other: Size {
@@ -857,7 +871,7 @@ fn HeapFile.hold(edit self, position: Size) {
 
 // This and the next two change a page that's held.
 fn HeapFile.add_guest(edit self, position: Size, row: [u8]) -> RowId {
-  require position < @page_count
+  require position < @page_count()
   claim result.page == position and @only_sets(old self, result, :guest(row))
   claim every saved: List<u8> { @has_new_guest(old self, saved, result) }
 
@@ -866,7 +880,7 @@ fn HeapFile.add_guest(edit self, position: Size, row: [u8]) -> RowId {
 }
 
 fn HeapFile.replace(edit self, at: RowId, slot: Slot) {
-  require at.page < @page_count
+  require at.page < @page_count()
   claim @only_sets(old self, at, slot)
 
   @changed[at.page].replace(at.number, slot)
@@ -886,8 +900,8 @@ fn HeapFile.remove(edit self, at: RowId) {
 }
 
 fn HeapFile.place_guest(edit self, position: Size, row: [u8]) -> RowId {
-  number = @changed[position].add_guest(@next_guest, row)
-  @next_guest = number + 1
+  number = @changed[position].add_guest(@counts.next_guest, row)
+  @counts.next_guest = number + 1
   RowId { page: position, number }
 }
 
@@ -900,7 +914,7 @@ fn HeapFile.note(edit self, change: Change) { bytes.encode_to(change, edit @unco
 
 // Makes every change so far durable. A crash keeps all of a commit or none of it.
 pub fn HeapFile.commit(edit self, folder: io.Folder) {
-  claim @page_count == old @page_count
+  claim @page_count() == old @page_count()
   claim if succeeds and not (old @uncommitted).is_empty() { WriteAheadLog.append returned _ }
 
   if @uncommitted.is_empty() { return }
@@ -920,17 +934,15 @@ pub spec fn HeapFile.has_small_backlog(self) -> Bool {
 
 // Commits, cuts any trimmed pages off the file, moves the changed ones into it and empties the log.
 pub fn HeapFile.checkpoint(edit self, folder: io.Folder) {
-  claim @page_count == old @page_count and @first_number == old @first_number
+  claim @counts == old @counts
   claim before HeapFile.write_page(_, _) { HeapFile.commit returned _ }
   claim if succeeds {
     @log.is_empty() and @uncommitted.is_empty() and @changed.is_empty()
   }
 
   // Neither the log nor memory lets go of a page until it has been written and synced.
-  claim before WriteAheadLog.reset(_, _, pages, first_number, next_guest) {
-    pages == old @page_count
-      and first_number == old @first_number
-      and next_guest == old @next_guest
+  claim before WriteAheadLog.reset(_, _, counts) {
+    counts == old @counts
       and (every position, _ in old @changed { HeapFile.write_page(_, position) returned _ })
       and after HeapFile.write_page(_, _) returned _ {
         any io.File.sync(synced) returned _ { synced.name == old @name() }
@@ -940,18 +952,18 @@ pub fn HeapFile.checkpoint(edit self, folder: io.Folder) {
   // The file is only cut once the trim is committed, and just after the last page that's left. The
   // log keeps the trim until that cut has been synced.
   claim before io.File.resize(file, size) {
-    HeapFile.commit returned _ and file.name == old @name() and size == old @page_count * 8192
+    HeapFile.commit returned _ and file.name == old @name() and size == old @page_count() * 8192
   }
 
-  claim before WriteAheadLog.reset(_, _, _, _, _) {
-    (old @page_count >= old @log.header.page_count or io.File.resize returned _)
+  claim before WriteAheadLog.reset(_, _, _) {
+    (old @page_count() >= old @log.header.counts.page_count or io.File.resize returned _)
       and after io.File.resize(_, _) returned _ {
         any io.File.sync(synced) returned _ { synced.name == old @name() }
       }
   }
 
   // The log is only emptied if the file that took the pages was still the table's afterwards.
-  claim before WriteAheadLog.reset(_, _, _, _, _) {
+  claim before WriteAheadLog.reset(_, _, _) {
     after HeapFile.write_page(_, _) returned _ {
       any file_names.check_leads_to(_, name, file) returned _ {
         name == "heap" and file.name == old @name()
@@ -965,7 +977,9 @@ pub fn HeapFile.checkpoint(edit self, folder: io.Folder) {
   @commit(folder)
   if @changed.is_empty() and @log.is_empty() { return }
 
-  if @page_count < @log.header.page_count { @open_file().resize(@page_count * page_size) }
+  if @page_count() < @log.header.counts.page_count {
+    @open_file().resize(@page_count() * page_size)
+  }
 
   positions = @changed.keys().sorted()
   for done, position in positions {
@@ -976,7 +990,7 @@ pub fn HeapFile.checkpoint(edit self, folder: io.Folder) {
 
   @open_file().sync()
   file_names.check_leads_to(folder, "heap", @open_file())
-  @log.reset(folder, @page_count, @first_number, @next_guest)
+  @log.reset(folder, @counts)
   @changed.clear()
 }
 

@@ -161,7 +161,9 @@ fn with_moved_row() -> HeapFile {
 
 const guest = RowId { page: 1, number: page.first_guest }
 
-fn free_space(heap: HeapFile) -> List<Int> { List.filled_by(heap.page_count, at => heap.free(at)) }
+fn free_space(heap: HeapFile) -> List<Int> {
+  List.filled_by(heap.page_count(), at => heap.free(at))
+}
 
 test "a moved row takes room in two pages, and only its own id names it" {
   var heap = with_moved_row()
@@ -250,7 +252,7 @@ test "an older release's guest is replayed under its row number, and can change 
 
 test "a log that has lost a write doesn't give a page two guests with one number" {
   _ = with_moved_row()
-  _ = log.create(here(), page_count: 3, first_number: 1)
+  _ = log.create(here(), Counts { ..log.new_table, page_count: 3 })
   var heap = open(here())
   two = RowId { page: 0, number: 2 }
   heap.update(two, two, 1, "moved too")
@@ -260,7 +262,7 @@ test "a log that has lost a write doesn't give a page two guests with one number
 }
 
 test "a new page's numbers begin where the log says, after a checkpoint or a recovery too" {
-  _ = log.create(here(), page_count: 0, first_number: 7)
+  _ = log.create(here(), Counts { ..log.new_table, first_number: 7 })
   var heap = open(here())
   heap.add_page()
   expect heap.insert(0, "one") == RowId { page: 0, number: 7 }
@@ -278,7 +280,7 @@ fn with_empty_end() -> HeapFile {
   var heap = open(here())
   for count in [1, 3, 2] {
     heap.add_page()
-    for _ in 0..count { _ = heap.delete(heap.insert(heap.page_count - 1, "gone")) }
+    for _ in 0..count { _ = heap.delete(heap.insert(heap.page_count() - 1, "gone")) }
   }
 
   heap.checkpoint(here())
@@ -289,7 +291,7 @@ test "a trim stops at a row or at the pages that it has to keep, and a checkpoin
   var heap = with_empty_end()
   (min_pages, left) = each((0, 1), (1, 1), (3, 3), (4, 4))
   expect heap.trim(min_pages) is none
-  expect heap.page_count == left and heap.uncommitted.is_empty() == (left == 4)
+  expect heap.page_count() == left and heap.uncommitted.is_empty() == (left == 4)
 
   heap.checkpoint(here())
   Disk.restart(0)
@@ -308,7 +310,7 @@ test "a page isn't empty if it has an empty row, a guest or a forward" {
     }
   }
 
-  expect heap.trim(0) is none and heap.page_count == 3
+  expect heap.trim(0) is none and heap.page_count() == 3
 }
 
 test "a trim stops at a damaged page, and removes nothing if a read fails" {
@@ -316,10 +318,10 @@ test "a trim stops at a damaged page, and removes nothing if a read fails" {
   heap.open_file().write_at(page_size + 9, "?")
   Fs.failing_calls = [each(0..3)]
   expect heap.trim(0) fails io.Error { .. }
-  expect heap.page_count == 4 and heap.uncommitted.is_empty()
+  expect heap.page_count() == 4 and heap.uncommitted.is_empty()
 
   expect heap.trim(0) == DamagedPage { position: 1 }
-  expect heap.page_count == 2
+  expect heap.page_count() == 2
 }
 
 test "a trimmed page's ids aren't given out again, whatever comes between" {

@@ -20,7 +20,7 @@ pub data StoredRow { id: RowId, bytes: List<u8>, has_moved: Bool }
 // moved row would.
 pub fn rows_in(source: HeapFile) -> List<StoredRow> {
   var rows = List<StoredRow>(), used_room = 0
-  for position in 0..source.page_count {
+  for position in 0..source.page_count() {
     source.with_page(position, found => {
       used_room += 8176 - found.free()
       found.each_slot((number, slot) => {

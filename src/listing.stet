@@ -143,7 +143,7 @@ fn list_pages(
   send: fn(take List<u8>) -> Bool,
 ) -> Gaps {
   var gaps = Gaps {}, output = List<u8>(), is_open = true
-  for position in 0..source.heap.page_count {
+  for position in 0..source.heap.page_count() {
     source.heap.with_page(position, found => {
       describe(source, position, found, edit gaps, (first_word, rest) => {
         output.extend(first_word)

@@ -5,7 +5,7 @@
 //         or: "rowroom3" | the same three | the next guest number (8) | checksum (4)
 //     commit: size (8) | checksum of the body (4) | seal (4) | body
 //
-// A shorter header is used for as long as the numbers that it lacks have their first values.
+// A shorter header is used for as long as the counts that it lacks are still a new table's.
 //
 // A seal covers the 12 bytes before it, the commit's offset and the file's random salt. So neither
 // a row's contents nor what's left of an older log can pass for a commit. A body is never empty,
@@ -23,24 +23,21 @@ pub Damaged is Shown {
   fn text(self) -> LogLine { "the log is damaged" }
 }
 
-pub type Header {
-  pub readonly page_count: Size,
-  pub readonly first_number: RowNumber,
-  pub readonly next_guest: GuestNumber,
-  salt: u64,
+// What a checkpoint records of the table, beside its pages.
+pub data Counts {
+  page_count: Size,
+  first_number: RowNumber,  // where a new page's row numbers begin
+  next_guest: GuestNumber,  // above every number that a guest has had
 }
+
+pub const new_table = Counts { page_count: 0, first_number: 1, next_guest: first_guest }
+
+pub type Header { pub readonly counts: Counts, salt: u64 }
 
 pub type WriteAheadLog { file: io.File, pub readonly header: Header, pub readonly size: Size }
 
-// Replaces the folder's log with an empty one, all at once.
-pub fn create(
-  folder: io.Folder,
-  page_count: Size,
-  first_number: RowNumber,
-  next_guest: GuestNumber = first_guest,
-) -> WriteAheadLog {
-  write_anew(folder, page_count, first_number, next_guest, [])
-}
+// Makes a table's first log. A table that's open has to use `reset`.
+pub fn create(folder: io.Folder, counts: Counts) -> WriteAheadLog { write_anew(folder, counts, []) }
 
 // What a log was found to hold. It may not be durable yet.
 pub type Found {
@@ -77,7 +74,7 @@ pub fn open(folder: io.Folder, found: Found) -> WriteAheadLog {
 
   // After a sync has failed, bytes can still be read that no later sync will save. Only a copy is
   // sure to be on the disk. Making one also drops a torn end.
-  write_anew(folder, header.page_count, header.first_number, header.next_guest, found.commits)
+  write_anew(folder, header.counts, found.commits)
 }
 
 // Needs no space, and returns a log that refuses every append. The commits that were found are
@@ -124,34 +121,19 @@ pub fn WriteAheadLog.append(edit self, folder: io.Folder, body: [u8]) {
 
 pub fn WriteAheadLog.is_empty(self) -> Bool { @size == @header.size() }
 
-// Empties the log, once the heap file has all of its changes.
-pub fn WriteAheadLog.reset(
-  edit self,
-  folder: io.Folder,
-  page_count: Size,
-  first_number: RowNumber,
-  next_guest: GuestNumber,
-) {
-  claim if succeeds {
-    @is_empty()
-      and @header.page_count == page_count
-      and @header.first_number == first_number
-      and @header.next_guest == next_guest
-  }
+// Empties the log, once the heap file has all of its changes. Unlike `create`, it only replaces the
+// file that it has open.
+pub fn WriteAheadLog.reset(edit self, folder: io.Folder, counts: Counts) {
+  claim if succeeds { @is_empty() and @header.counts == counts }
 
   // If the log has been moved away, a copy of it may be about to land on the new one.
   file_names.check_leads_to(folder, "log", @file)
-  self = create(folder, page_count, first_number, next_guest)
+  self = write_anew(folder, counts, [])
 }
 
-fn write_anew(
-  folder: io.Folder,
-  page_count: Size,
-  first_number: RowNumber,
-  next_guest: GuestNumber,
-  commits: [List<u8>],
-) -> WriteAheadLog {
-  header = Header { page_count, first_number, next_guest, salt: Random.bytes(8).load_le64(0) }
+// Saves a whole log under a new salt, all at once, over whatever file has its name.
+fn write_anew(folder: io.Folder, counts: Counts, commits: [List<u8>]) -> WriteAheadLog {
+  header = Header { counts, salt: Random.bytes(8).load_le64(0) }
   var contents = header.encode()
   for body in commits { contents.append(frame(header, contents.size, body)) }
   folder.save("log", contents)
@@ -164,7 +146,7 @@ fn open_at_end(folder: io.Folder, header: Header, size: Size) -> WriteAheadLog {
 }
 
 fn Header.version(self) -> Size {
-  if @next_guest > first_guest { 3 } else if @first_number > 1 { 2 } else { 1 }
+  if @counts.next_guest > first_guest { 3 } else if @counts.first_number > 1 { 2 } else { 1 }
 }
 
 fn Header.size(self) -> Size { 20 + 8 * @version() }
@@ -172,10 +154,10 @@ fn Header.size(self) -> Size { 20 + 8 * @version() }
 fn Header.encode(self) -> List<u8> {
   var encoded = List<u8>()
   encoded.extend("rowroom{@version()}")
-  encoded.put_le64(u64(@page_count))
+  encoded.put_le64(u64(@counts.page_count))
   encoded.put_le64(@salt)
-  if @version() >= 2 { encoded.put_le64(u64(@first_number)) }
-  if @version() >= 3 { encoded.put_le64(u64(@next_guest)) }
+  if @version() >= 2 { encoded.put_le64(u64(@counts.first_number)) }
+  if @version() >= 3 { encoded.put_le64(u64(@counts.next_guest)) }
   encoded.put_le32(crc.crc32c(0, encoded))
   encoded
 }
@@ -184,13 +166,13 @@ fn parse_header(contents: [u8]) -> Header? {
   version = try contents.get("rowroom".size)?.to_digit(10)
   first_number = if version >= 2 { try contents.le_i64(24) } else { 1 }
   next_guest = if version >= 3 { try contents.le_i64(32) } else { first_guest }
-  header = Header {
+  counts = Counts {
     page_count: try Size.of(try contents.le_i64(8)),
     first_number: try RowNumber.of(first_number),
     next_guest: try GuestNumber.of(next_guest),
-    salt: try contents.le64(16),
   }
 
+  header = Header { counts, salt: try contents.le64(16) }
   if contents.starts_with(header.encode()) { header } else { none }
 }
 

@@ -6,8 +6,10 @@ with Fs, Disk, FileInfo, FileControl = FakeDisk.new(), Log = FakeLog {}
 // The size of the shortest header.
 const header_size = 28
 
+const five_pages = Counts { ..new_table, page_count: 5 }
+
 fn write_log(bodies: [Str]) {
-  var log = create(here(), 5, 1)
+  var log = create(here(), five_pages)
   for body in bodies { log.append(here(), body) }
 }
 
@@ -25,10 +27,10 @@ test "commits come back in order, until the log is reset" {
   expect read_log() == ["one", "2", "three"]
 
   var log = reopen()
-  expect log.header.page_count == 5
-  log.reset(here(), 7, 1, first_guest)
+  expect log.header.counts == five_pages
+  log.reset(here(), Counts { ..new_table, page_count: 7 })
   expect read_log() == []
-  expect reopen().header.page_count == 7
+  expect reopen().header.counts.page_count == 7
 }
 
 test "a torn last commit is dropped, and the log goes on from there" {
@@ -60,7 +62,7 @@ test "a commit from an older log isn't replayed" {
 }
 
 test "a commit whose sync failed is durable once it has been read back" {
-  var log = create(here(), 0, 1)
+  var log = create(here(), new_table)
   Disk.failing_syncs = 1
   expect log.append(here(), "x".repeat(10_000)) fails io.Error { .. }
   expect read_log().size == 1
@@ -72,13 +74,7 @@ test "a commit whose sync failed is durable once it has been read back" {
 // Makes a log with the salt under which twelve zeros at this offset have a seal of zero. Every salt
 // has such an offset in its first 4 GiB.
 fn create_unlucky_at(offset: Size) -> WriteAheadLog {
-  header = Header {
-    page_count: 5,
-    first_number: 1,
-    next_guest: first_guest,
-    salt: 0xf39818b6 ^ u64(offset),
-  }
-
+  header = Header { counts: five_pages, salt: 0xf39818b6 ^ u64(offset) }
   expect seal(header, offset, List.filled(12, u8(0))) == 0
   io.save("log", header.encode())
   reopen()
@@ -146,7 +142,7 @@ test "damage to a body before the last is reported, whatever has become of the l
   flipped: Flip,
   tear: Tear,
 ) {
-  var log = create(here(), 5, 1)
+  var log = create(here(), five_pages)
   for _ in 0..earlier_count % 3 { log.append(here(), "earlier") }
   log.append(here(), List.filled(256, u8('x')))
   end = log.size
@@ -166,7 +162,7 @@ test "bytes only leave the log once they've been reported, wherever its opening 
   tear: Tear?,
   power_lasts_for: u8?,
 ) {
-  var log = create(here(), 5, 1)
+  var log = create(here(), five_pages)
   for _ in 0..earlier_count % 3 { log.append(here(), "earlier") }
   start = log.size
   log.append(here(), "x".repeat(300))
@@ -193,25 +189,25 @@ test "bytes only leave the log once they've been reported, wherever its opening 
   }
 }
 
-test "the header's numbers outlast a reset, a commit and the copy that drops a torn end" (
+test "the header's counts outlast a reset, a commit and the copy that drops a torn end" (
   first_number: RowNumber,
   next_guest: GuestNumber,
 ) {
-  var log = create(here(), 5, 1)
-  log.reset(here(), 7, first_number, next_guest)
+  var log = create(here(), five_pages)
+  counts = Counts { page_count: 7, first_number, next_guest }
+  log.reset(here(), counts)
   expect log.is_empty() and reopen().is_empty()
 
   log.append(here(), "one")
   io.save("log", io.read("log") + "torn".bytes)
   expect read_log() == ["one"]
-  expect reopen().header.page_count == 7 and reopen().header.first_number == first_number
-  expect reopen().header.next_guest == next_guest
+  expect reopen().header.counts == counts
   expect Log.lines == ["rowroom: dropped 4 bytes from the end of the log"]
 }
 
 test "a long header that's damaged or cut short is reported" {
   (next_guest, size) = each((first_guest, 36), (first_guest + 1, 44))
-  _ = create(here(), 5, 9, next_guest)
+  _ = create(here(), Counts { page_count: 5, first_number: 9, next_guest })
   var contents = io.read("log")
   expect contents.size == size
 

@@ -52,9 +52,9 @@ fn Yard.restart(edit self, seed: u8) {
 
 fn Yard.lose_writes(edit self, page: u8, age: u8) {
   @checkpoint()
-  if @real.heap.page_count == 0 { return }
+  if @real.heap.page_count() == 0 { return }
 
-  start = Int(page) % @real.heap.page_count * 8192
+  start = Int(page) % @real.heap.page_count() * 8192
   older = @heap_files[max(@heap_files.size - 1 - Int(age), 0)]
   if older.slice(start, start + 8192) is some(image) {
     io.open_to_write("yard/heap").write_at(start, image)

@@ -63,7 +63,7 @@ fn check_insert(edit real: Engine, edit model: Model, writer: Writer, size: RowS
   expect not model.is_anothers(id.page, writer)
   expect not model.used_ids.has(id) and not model.new_ids.has(id)
 
-  if real.heap.page_count > before.size {
+  if real.heap.page_count() > before.size {
     for page, entry in before {
       has_room = Int(entry) * 32 >= size + 8 and model.free(page) >= size + 8
       expect not has_room or model.is_anothers(page, writer)
@@ -116,7 +116,7 @@ fn check_update(edit real: Engine, edit model: Model, writer: Writer, index: Siz
 
   expect real.update(writer, was.id, contents)
   model.rows[index] = Row { id: was.id, contents, moved_to }
-  expect real.heap.page_count == max(before.size, (moved_to else 0) + 1)
+  expect real.heap.page_count() == max(before.size, (moved_to else 0) + 1)
   if is_placed_anew {
     used_up = (real.heap.locate(was.id) else panic("the row should be there")).place
     expect not model.used_ids.has(used_up) and model.new_ids.add(used_up)
@@ -145,7 +145,7 @@ fn check_trim(edit real: Engine, model: Model) {
   }
 
   expect real.trim() == Trim { removed: before.size - left }
-  expect real.heap.page_count == left and real.map.entries == before[..left]
+  expect real.heap.page_count() == left and real.map.entries == before[..left]
 }
 
 fn restart(edit real: Engine, edit model: Model) {
@@ -180,7 +180,7 @@ fn take_step(edit real: Engine, edit model: Model, step: Step) {
     :checkpoint => {
       real.checkpoint()
       model.commit()
-      expect Fs.files["yard/heap"].size == real.heap.page_count * 8192
+      expect Fs.files["yard/heap"].size == real.heap.page_count() * 8192
     }
     :sweep => {
       _ = real.sweep()
@@ -207,7 +207,7 @@ fn check_steps(steps: [Step]) {
     for row in model.rows { expect real.heap.get(row.id) == row.contents }
 
     // So there are no other rows either.
-    for page in 0..real.heap.page_count { expect real.heap.free(page) == model.free(page) }
+    for page in 0..real.heap.page_count() { expect real.heap.free(page) == model.free(page) }
     for writer, held in real.claims { expect held == model.pages.get(writer) }
   }
 }

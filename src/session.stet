@@ -87,13 +87,13 @@ fn Session.sweep(edit self, writer: Size) {
   for position in report.damaged { @report_damage(DamagedPage { position }) }
 
   changes = "raised={report.raised} lowered={report.lowered} damaged={report.damaged.size}"
-  @answer(writer, "swept pages={@engine.heap.page_count} {changes}")
+  @answer(writer, "swept pages={@engine.heap.page_count()} {changes}")
 }
 
 fn Session.trim(edit self, writer: Size) {
   // If pages went, there's no answer until a checkpoint has taken them off the file.
   claim before Session.answer(session, _, _) {
-    session.engine.heap.page_count == old @engine.heap.page_count
+    session.engine.heap.page_count() == old @engine.heap.page_count()
       or after Engine.trim(_) returned _ { HeapFile.checkpoint returned _ }
   }
 
@@ -106,7 +106,7 @@ fn Session.trim(edit self, writer: Size) {
     @engine.checkpoint()
   }
 
-  @answer(writer, "trimmed pages={@engine.heap.page_count} removed={report.removed}")
+  @answer(writer, "trimmed pages={@engine.heap.page_count()} removed={report.removed}")
 }
 
 fn Session.report_damage(edit self, damage: DamagedPage) {

@@ -55,7 +55,7 @@ fn work() {
 
 // Each page's letter, or "-" if it's empty.
 fn letters_in(opened: Engine) -> Text {
-  var letters = List.filled(opened.heap.page_count, u8('-'))
+  var letters = List.filled(opened.heap.page_count(), u8('-'))
   for row in rows_in(opened.heap) {
     expect letters[row.id.page] == '-' and row.bytes == row_of(row.bytes[0]) and not row.has_moved
     letters[row.id.page] = row.bytes[0]
@@ -83,7 +83,7 @@ fn check_recovery() {
   Disk.restart(0)
   opened = engine.open("yard", 1)
   expect letters_in(opened) == recovered
-  while opened.heap.page_count <= 5 {
+  while opened.heap.page_count() <= 5 {
     id = opened.insert(0, row_of('z'))
     expect id.page == 5 or id.number > 1
   }

@@ -41,5 +41,5 @@ test "an empty input doesn't take the table, and a request goes to the table tha
   })
 
   expect Stdout.out == "2 inserted 0:1\n".bytes
-  expect ["moved", "yard"].map(name => engine.open("./{name}", 0).heap.page_count) == [1, 0]
+  expect ["moved", "yard"].map(name => engine.open("./{name}", 0).heap.page_count()) == [1, 0]
 }

@@ -3,7 +3,7 @@ part of heap
 
 // Whether one slot of a page that's held is all that has changed.
 spec fn HeapFile.only_sets(self, was: HeapFile, at: RowId, slot: Slot?) -> Bool {
-  @page_count == was.page_count
+  @page_count() == was.page_count()
     and @name() == was.name()
     and (every other: Size { @is_in_memory(other) == was.is_in_memory(other) })
     and every saved: List<u8> {
@@ -18,12 +18,12 @@ spec fn HeapFile.only_sets(self, was: HeapFile, at: RowId, slot: Slot?) -> Bool 
 
 proof fn deleted_alone(was: HeapFile, now: HeapFile, saved: [u8], id: RowId) {
   require was.row_at(saved, id) is not none, now.has_deleted(was, saved, id)
-  require now.page_count == was.page_count, now.has_numbers_of(was, saved)
+  require now.page_count() == was.page_count(), now.has_numbers_of(was, saved)
   claim now.keeps_other_rows(was, saved, id)
 }
 
 proof fn updated_alone(was: HeapFile, now: HeapFile, saved: [u8], id: RowId, row: [u8]) {
   require was.row_at(saved, id) is not none, now.has_updated(was, saved, id, row)
-  require now.page_count == was.page_count, now.has_numbers_of(was, saved)
+  require now.page_count() == was.page_count(), now.has_numbers_of(was, saved)
   claim now.keeps_other_rows(was, saved, id)
 }
