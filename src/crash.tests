@@ -2,8 +2,9 @@
 import io
 import system { FakeLog }
 import ./engine { Engine }
-import ./helpers { rows_in, unkind_disk }
+import ./helpers { open_table, read_table, rows_in, unkind_disk }
 import ./row_id { RowId }
+import ./table_folder
 
 with Fs, Disk, FileInfo, FileControl = unkind_disk(), Log = FakeLog {}
 
@@ -21,14 +22,14 @@ fn row_of(letter: u8) -> List<u8> {
 const updated_id = RowId { page: 1, number: 1 }
 
 fn set_up() {
-  engine.create("yard")
-  var opened = engine.open("yard", 1)
+  table_folder.create("yard")
+  var opened = open_table("yard", 1)
   for letter in "abc".bytes { _ = opened.insert(0, row_of(letter)) }
   opened.checkpoint()
 }
 
 fn work(edit commits: Int) {
-  var opened = engine.open("yard", 2)
+  var opened = open_table("yard", 2)
   _ = opened.insert(0, row_of('d'))
   _ = opened.insert(1, row_of('e'))
   expect opened.delete(RowId { page: 0, number: 1 })
@@ -63,7 +64,7 @@ fn try_work() -> Int {
   commits
 }
 
-fn letters() -> Text { letters_in(engine.open("yard", 0)) }
+fn letters() -> Text { letters_in(open_table("yard", 0)) }
 
 // Also checks that an updated row has kept its id.
 fn letters_in(opened: Engine) -> Text {
@@ -83,7 +84,7 @@ fn check_recovery(commits: Int) {
   recovered = letters()
   expect recovered == states[commits] or recovered == states.get(commits + 1)
 
-  var opened = engine.open("yard", 1)
+  var opened = open_table("yard", 1)
   _ = opened.insert(0, row_of('z'))
   opened.commit()
   Disk.restart(0)
@@ -140,7 +141,7 @@ test "a power cut can't undo what a full disk showed, after a writer and its rec
 
     with Fs, Disk, FileInfo, FileControl = Disk.at_snapshot() {
       Fs.fullness = :full
-      shown = letters_in(engine.open_to_read("yard"))
+      shown = letters_in(read_table("yard"))
       expect states.has(shown)
 
       Disk.restart(each(0..2))
@@ -160,7 +161,7 @@ test "a reader loses no commit, and shows them all, wherever its recovery fails"
   commits = try_work()
 
   Fs.failing_changes = [second]
-  shown = letters_in(engine.open_to_read("yard"))
+  shown = letters_in(read_table("yard"))
   expect shown == states[commits] or shown == states.get(commits + 1)
 
   Fs.failing_changes = []

@@ -3,31 +3,15 @@
 //
 // Changes are durable after `commit`. After an `io.Error`, drop the engine and open it again.
 import io
-import ./file_names
 import ./free_map { FreeMap, Room }
 import ./heap { Backlog, DamagedPage, HeapFile, Location }
-import ./log
 import ./map_file { MapFile }
 import ./page { Free, Page }
 import ./row_id { RowId }
+import ./table_folder { LockedTable }
 
 // The largest entry has to cover the largest row, or no page would ever be reused for one.
 pub const max_row_size = 255 * free_map.step - page.row_overhead
-
-// How long to wait for another process to finish with the table.
-const lock_wait = 10s
-
-pub table Refusal | message: LogLine {
-  no_table        | "there's no table in that folder"
-  already_exists  | "that folder already has a table's files"
-  in_use          | "another process is using the table"
-}
-
-pub data HardLink { file: Text }
-
-pub HardLink is Shown {
-  fn text(self) -> LogLine { "{@file} has a hard link, so remove its other name first" }
-}
 
 pub data RowTooLarge {}
 
@@ -83,105 +67,35 @@ spec fn Engine.own_page_for(self, saved: [u8], writer: Size, id: RowId, size: In
   if @heap.room_around(saved, place) >= size + 8 { place.page } else { none }
 }
 
-pub fn create(path: Path) {
-  folder = io.Folder.open_or_create(path)
-  _lock = lock(folder)
-  if ["log", "heap", "map"].any(name => folder.exists(name)) { fail Refusal.already_exists }
-
-  heap.create(folder)
-}
-
-pub fn open(path: Path, writer_count: Size, backlog: Backlog = heap.max_backlog) -> Engine {
-  claim if succeeds { result.claims.size == writer_count }
-
-  open_found(find(path), writer_count, backlog)
-}
-
-// Takes the table in a folder that `find` returned.
-pub fn open_found(
-  take folder: io.Folder,
+// Finishes what a crash left in the log, and loads the map.
+pub fn open_to_write(
+  take locked: LockedTable,
   writer_count: Size,
   backlog: Backlog = heap.max_backlog,
 ) -> Engine {
   claim if succeeds { result.claims.size == writer_count }
 
-  folder_lock = take_table(folder)
-  heap_file = heap.open(folder, backlog)
-  with_map(folder, folder_lock, heap_file, writer_count)
+  recovered = heap.recover(locked.folder, locked.logged, backlog)
+  Engine.new(locked, recovered, writer_count)
 }
 
-// Opens a table even on a full disk. It has no writers, and may be unable to make a checkpoint.
-pub fn open_to_read(path: Path) -> Engine { take_to_read(path).open() }
-
-// A table that a reader has taken, and has yet to recover.
-pub type Taken { folder: io.Folder, folder_lock: io.Lock, logged: log.Found }
-
-// A torn end has to be reported before it's dropped, and nobody may be reading. So the table is let
-// go of for that report, and then taken again.
-pub fn take_to_read(path: Path) -> Taken {
-  folder = find(path)
-  var torn_size = 0
-  loop {
-    {
-      folder_lock = take_table(folder)
-      logged = log.load_unreported(folder)
-      if logged.torn_size == 0 or logged.torn_size == torn_size {
-        return Taken { folder, folder_lock, logged }
-      }
-
-      torn_size = logged.torn_size
-    }
-
-    log.report_torn_end(torn_size)
-  }
+// The same, even on a full disk. It has no writers, and may be unable to make a checkpoint.
+pub fn open_to_read(take locked: LockedTable) -> Engine {
+  recovered = heap.recover_even_if_unwritable(locked.folder, locked.logged)
+  Engine.new(locked, recovered, writer_count: 0)
 }
 
-pub fn Taken.open(take self) -> Engine {
-  Taken { folder, folder_lock, logged } = take self
-  heap_file = heap.open_to_read(folder, logged)
-  with_map(folder, folder_lock, heap_file, 0)
-}
-
-// Opens a table's folder, but doesn't take the table.
-pub fn find(path: Path) -> io.Folder {
-  folder = io.Folder.open_to_edit(path) catch io.Error { reason: :missing | :not_folder, .. } {
-    fail Refusal.no_table
-  }
-
-  if not folder.exists("log") { fail Refusal.no_table }
-  folder
-}
-
-fn with_map(
-  take folder: io.Folder,
-  take folder_lock: io.Lock,
-  take heap_file: HeapFile,
-  writer_count: Size,
-) -> Engine {
-  saved_map = map_file.load(folder, heap_file.page_count())
+fn Engine.new(take locked: LockedTable, take recovered: HeapFile, writer_count: Size) -> Engine {
+  LockedTable { folder, lock, .. } = take locked
+  saved_map = map_file.load(folder, recovered.page_count())
   Engine {
     folder,
-    _lock: folder_lock,
-    map: FreeMap.of(saved_map.entries(heap_file.page_count())),
-    heap: heap_file,
+    _lock: lock,
+    map: FreeMap.of(saved_map.entries(recovered.page_count())),
+    heap: recovered,
     map_file: saved_map,
     claims: List<Size?>.filled(writer_count, none),
   }
-}
-
-// The lock only covers this folder. Through a second name, another folder's log could be replayed
-// into this heap file, or this log into another.
-fn take_table(folder: io.Folder) -> io.Lock {
-  folder_lock = lock(folder)
-  for name in ["heap", "log"] {
-    if file_names.has_other_names(folder, name) { fail HardLink { file: folder.name_of(name) } }
-  }
-
-  folder_lock
-}
-
-fn lock(folder: io.Folder) -> io.Lock {
-  folder.lock(wait: lock_wait) catch io.Error { reason: :busy, .. } { fail Refusal.in_use }
 }
 
 // Puts a row in the writer's page, or else in one that it claims.

@@ -1,5 +1,7 @@
 import file_details
 import system { FakeDisk, FakeLog }
+import ./helpers { open_table }
+import ./table_folder
 
 with Fs, Disk, FileInfo, FileControl = FakeDisk.new(), Log = FakeLog {}
 
@@ -13,19 +15,19 @@ fn Engine.page_for(edit self, writer: Size, size: Size) -> Size {
 fn table_of(sizes: [Size], entries: [u8]) -> Engine {
   write_table(sizes)
   io.save("yard/map", entries)
-  open("yard", 2)
+  open_table("yard", 2)
 }
 
 fn write_table(sizes: [Size]) {
-  create("yard")
-  var engine = open("yard", 1)
+  table_folder.create("yard")
+  var engine = open_table("yard", 1)
   for size in sizes { _ = engine.insert(0, row_of(size)) }
   engine.checkpoint()
 }
 
 test "room that a delete leaves is used again, and the id isn't" {
   write_table([8000, 8000, 8000])
-  var engine = open("yard", 1)
+  var engine = open_table("yard", 1)
   expect engine.delete(RowId { page: 1, number: 1 })
   expect engine.insert(0, row_of(8000)) == RowId { page: 1, number: 2 }
   expect not engine.delete(RowId { page: 1, number: 1 })
@@ -34,7 +36,7 @@ test "room that a delete leaves is used again, and the id isn't" {
 
 test "the largest row reuses an empty page, and a larger one is refused" {
   write_table([8152])
-  var engine = open("yard", 1)
+  var engine = open_table("yard", 1)
   expect engine.delete(RowId { page: 0, number: 1 })
   expect engine.insert(0, row_of(8153)) fails RowTooLarge {}
   expect engine.page_for(0, 8152) == 0
@@ -95,7 +97,7 @@ test "a sweep fails if a page can't be read, and doesn't call it damaged" {
 test "a map that can't be read or written doesn't fail an insert" {
   write_table([10])
   Fs.denied = ["yard/map"]
-  var engine = open("yard", 1)
+  var engine = open_table("yard", 1)
   id = engine.insert(0, "lift")
   engine.checkpoint()
   expect engine.heap.get(id) == "lift".bytes
@@ -103,24 +105,24 @@ test "a map that can't be read or written doesn't fail an insert" {
 }
 
 test "a table is created once, and opened by one process at a time" {
-  expect open("yard", 1) fails Refusal.no_table
-  create("yard")
-  expect create("yard") fails Refusal.already_exists
+  expect open_table("yard", 1) fails table_folder.Refusal.no_table
+  table_folder.create("yard")
+  expect table_folder.create("yard") fails table_folder.Refusal.already_exists
 
-  first = open("yard", 1)
-  expect open("yard", 1) fails Refusal.in_use
+  first = open_table("yard", 1)
+  expect open_table("yard", 1) fails table_folder.Refusal.in_use
   expect first.heap.page_count() == 0
 }
 
 test "a crash leaves the map wrong both ways, and a sweep mends it" {
   write_table([8000, 8000, 200])
-  var engine = open("yard", 1)
+  var engine = open_table("yard", 1)
   _ = engine.insert(0, row_of(4000))
   expect engine.delete(RowId { page: 0, number: 1 })
   engine.commit()
   Disk.kill_process()
 
-  var reopened = open("yard", 1)
+  var reopened = open_table("yard", 1)
   expect reopened.map.entries == [5, 5, 249]
   expect reopened.sweep() == Sweep { raised: 1, lowered: 1 }
   expect reopened.sweep() == Sweep {}
@@ -138,8 +140,8 @@ test "a sweep reports a damaged page, and goes on" {
 }
 
 test "a table that's moved while it's open keeps its rows, and leaves the next one alone" {
-  create("yard")
-  var engine = open("yard", 1)
+  table_folder.create("yard")
+  var engine = open_table("yard", 1)
   first = engine.insert(0, "lift")
   engine.commit()
 
@@ -154,7 +156,7 @@ test "a table that's moved while it's open keeps its rows, and leaves the next o
   expect ["heap", "log", "map"].map(name => io.read("yard/{name}")) == files_of_next
 
   Disk.restart(0)
-  moved = open("yesterday", 1)
+  moved = open_table("yesterday", 1)
   expect moved.heap.get(first) == "lift".bytes and moved.heap.get(second) == "stack".bytes
 }
 
@@ -162,7 +164,7 @@ test "a map that's a link to the heap file doesn't damage a row" {
   write_table([10])
   io.remove("yard/map")
   file_details.make_symlink("heap", "yard/map")
-  var engine = open("yard", 1)
+  var engine = open_table("yard", 1)
   id = engine.insert(0, "lift")
   engine.checkpoint()
   expect engine.heap.get(id) == "lift".bytes
@@ -240,13 +242,13 @@ test "a trim stops at any writer's page, and goes on once that writer lets go" {
 
 test "a trim goes by the pages, and leaves the other entries as they were, right or wrong" {
   write_table([8000, 8000, 8000, 8000])
-  var emptied = open("yard", 1)
+  var emptied = open_table("yard", 1)
   emptied.empty_pages([0, 2, 3])
   emptied.checkpoint()
   Disk.kill_process()
 
   io.save("yard/map", [7, 255, 0, 9])
-  var engine = open("yard", 1)
+  var engine = open_table("yard", 1)
   expect engine.trim() == Trim { removed: 2 }
   engine.checkpoint()
   expect engine.map.entries == [7, 255] and io.read("yard/map") == [7, 255]

@@ -279,26 +279,8 @@ pub spec fn HeapFile.has_numbers_of(self, was: HeapFile, saved: [u8]) -> Bool {
 
 pub fn create(folder: io.Folder) { _ = log.create(folder, log.new_table) }
 
-// Opens the heap, and finishes what a crash left in its log.
-pub fn open(folder: io.Folder, backlog: Backlog = max_backlog) -> HeapFile {
-  recover(folder, log.load(folder), backlog)
-}
-
-// The same, but if the files can't be written, as on a full disk, it warns and keeps the log's
-// changes in memory. A commit or a checkpoint of those would fail.
-pub fn open_to_read(folder: io.Folder, logged: log.Found) -> HeapFile {
-  recover(folder, logged, max_backlog) catch io.Error(e) {
-    // However far that got, it only touched pages that the log has in full, or has trimmed.
-    needs_file = logged.header.counts.page_count > 0 or folder.exists("heap")
-    file = if needs_file { folder.open("heap") } else { none }
-    opened_log = log.open_to_read(folder, logged)
-    heap = replay_all(file, opened_log, logged.commits, max_backlog)
-    Log.line("rowroom: the table's files couldn't be brought up to date: {e}")
-    heap
-  }
-}
-
-fn recover(folder: io.Folder, logged: log.Found, backlog: Backlog) -> HeapFile {
+// Opens the heap, and finishes what a crash left in its log. That drops any torn end.
+pub fn recover(folder: io.Folder, logged: log.Loaded, backlog: Backlog = max_backlog) -> HeapFile {
   opened_log = log.open(folder, logged)
   saved_pages = opened_log.header.counts.page_count
   file = folder.open_to_write("heap", create: saved_pages == 0)
@@ -311,6 +293,20 @@ fn recover(folder: io.Folder, logged: log.Found, backlog: Backlog) -> HeapFile {
   }
 
   heap
+}
+
+// The same, but if the files can't be written, as on a full disk, it warns and keeps the log's
+// changes in memory. A commit or a checkpoint of those would fail.
+pub fn recover_even_if_unwritable(folder: io.Folder, logged: log.Loaded) -> HeapFile {
+  recover(folder, logged) catch io.Error(e) {
+    // However far that got, it only touched pages that the log has in full, or has trimmed.
+    needs_file = logged.header.counts.page_count > 0 or folder.exists("heap")
+    file = if needs_file { folder.open("heap") } else { none }
+    opened_log = log.open_to_read(folder, logged)
+    heap = replay_all(file, opened_log, logged.commits, max_backlog)
+    Log.line("rowroom: the table's files couldn't be brought up to date: {e}")
+    heap
+  }
 }
 
 // Only changes pages in memory.

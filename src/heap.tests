@@ -5,10 +5,12 @@ with Fs, Disk, FileInfo, FileControl = FakeDisk.new()
 
 const one = RowId { page: 0, number: 1 }
 
+fn reopen() -> HeapFile { recover(here(), log.load(here())) }
+
 // Page 0 gets the rows "one" and "two".
 fn write_two_rows() {
   create(here())
-  var heap = open(here())
+  var heap = reopen()
   heap.add_page()
   for row in ["one", "two"] { _ = heap.insert(0, row) }
   heap.checkpoint(here())
@@ -18,7 +20,7 @@ fn rows(heap: HeapFile) -> List<Text> { rows_in(heap).map(row => row.bytes.utf8_
 
 test "a power cut keeps what was committed, and nothing else" {
   write_two_rows()
-  var heap = open(here())
+  var heap = reopen()
   expect heap.delete(one) == one
   heap.add_page()
   expect heap.insert(1, "three") == RowId { page: 1, number: 1 }
@@ -26,37 +28,37 @@ test "a power cut keeps what was committed, and nothing else" {
   _ = heap.insert(0, "four")
 
   Disk.restart(each(0..5))
-  expect rows(open(here())) == ["two", "three"]
+  expect rows(reopen()) == ["two", "three"]
   expect io.read("heap").size == 2 * page_size
 }
 
 test "a page that a checkpoint tore is restored from the log" {
   write_two_rows()
-  var heap = open(here())
+  var heap = reopen()
   _ = heap.insert(0, "three")
   heap.commit(here())
 
   heap.open_file().write_at(0, "torn")
-  expect rows(open(here())) == ["one", "two", "three"]
+  expect rows(reopen()) == ["one", "two", "three"]
 }
 
 test "a checkpoint whose sync failed is done again" {
   create(here())
-  var heap = open(here())
+  var heap = reopen()
   heap.add_page()
   _ = heap.insert(0, "one")
   heap.commit(here())
   Disk.failing_syncs = 1
   expect heap.checkpoint(here()) fails io.Error { .. }
 
-  _ = open(here())
+  _ = reopen()
   Disk.restart(0)
-  expect rows(open(here())) == ["one"]
+  expect rows(reopen()) == ["one"]
 }
 
 test "an id that names no row changes nothing" {
   write_two_rows()
-  var heap = open(here())
+  var heap = reopen()
   id = each(
     RowId { page: 0, number: 0 },
     RowId { page: 0, number: 3 },
@@ -70,7 +72,7 @@ test "an id that names no row changes nothing" {
 
 test "a damaged page is reported" {
   write_two_rows()
-  var heap = open(here())
+  var heap = reopen()
   heap.open_file().write_at(25, "?")
   expect heap.get(RowId { page: 0, number: 2 }) fails DamagedPage { position: 0 }
   expect heap.insert(0, "three") fails DamagedPage { position: 0 }
@@ -79,25 +81,25 @@ test "a damaged page is reported" {
 test "a log that's older than the heap is refused" {
   write_two_rows()
   create(here())
-  expect open(here()) fails ForeignLog {}
+  expect reopen() fails ForeignLog {}
   expect io.read("heap").size == page_size
 }
 
 test "a page that the file has lost the end of is damaged" {
   write_two_rows()
-  heap = open(here())
+  heap = reopen()
   heap.open_file().resize(page_size - 1)
   expect heap.free(0) fails DamagedPage { position: 0 }
 }
 
 test "an id isn't given out again after a crash, even if its row came and went in one commit" {
   write_two_rows()
-  var heap = open(here())
+  var heap = reopen()
   expect heap.delete(heap.insert(0, "three")) is not none
   if each(false, true) { heap.checkpoint(here()) } else { heap.commit(here()) }
 
   Disk.restart(each(0..3))
-  var reopened = open(here())
+  var reopened = reopen()
   expect reopened.insert(0, "four") == RowId { page: 0, number: 4 }
   expect reopened.get(RowId { page: 0, number: 3 }) is none
 }
@@ -105,7 +107,7 @@ test "an id isn't given out again after a crash, even if its row came and went i
 test "a commit that doesn't fit its pages is refused, and the heap file is left alone" {
   write_two_rows()
   before = io.read("heap")
-  var heap = open(here())
+  var heap = reopen()
   _ = heap.insert(0, "three")
   empty = Page.empty()
   too_large = List.filled(8152, u8(0))
@@ -133,26 +135,26 @@ test "a commit that doesn't fit its pages is refused, and the heap file is left 
   }
 
   heap.commit(here())
-  expect open(here()) fails log.Damaged {}
+  expect reopen() fails log.Damaged {}
   expect io.read("heap") == before
 }
 
 test "a reader does without a heap file that it can't make, if the log has every page" {
   create(here())
-  var heap = open(here())
+  var heap = reopen()
   heap.add_page()
   _ = heap.insert(0, "one")
   heap.commit(here())
   io.remove("heap")
 
   Fs.fullness = :full
-  expect rows(open_to_read(here(), log.load(here()))) == ["one"]
+  expect rows(recover_even_if_unwritable(here(), log.load(here()))) == ["one"]
 }
 
 // The same two rows, but the first has become "moved", in page 1. Page 2 is empty.
 fn with_moved_row() -> HeapFile {
   write_two_rows()
-  var heap = open(here())
+  var heap = reopen()
   for _ in 0..2 { heap.add_page() }
   heap.update(one, one, 1, "moved")
   heap.checkpoint(here())
@@ -184,7 +186,7 @@ test "a moved row goes home, stays or moves on, and a power cut keeps that" {
   heap.commit(here())
 
   Disk.restart(each(0..3))
-  reopened = open(here())
+  reopened = reopen()
   expect rows(reopened) == ["lift", "two"]
   expect free_space(reopened) == expected
 }
@@ -234,7 +236,7 @@ test "a forward that leads to no guest is damage, and reaches no other row" {
 
 test "an older release's guest is replayed under its row number, and can change and move on" {
   write_two_rows()
-  var heap = open(here())
+  var heap = reopen()
   heap.add_page()
   heap.hold(0)
   old_guest = RowId { page: 1, number: 1 }
@@ -242,34 +244,34 @@ test "an older release's guest is replayed under its row number, and can change 
   heap.note(:replace(0, 1, :forward(old_guest)))
   heap.commit(here())
 
-  var reopened = open(here())
+  var reopened = reopen()
   expect rows(reopened) == ["moved", "two"]
   reopened.add_page()
   reopened.update(one, old_guest, each(0..3), "lift")
   reopened.commit(here())
-  expect rows(open(here())) == ["lift", "two"]
+  expect rows(reopen()) == ["lift", "two"]
 }
 
 test "a log that has lost a write doesn't give a page two guests with one number" {
   _ = with_moved_row()
   _ = log.create(here(), Counts { ..log.new_table, page_count: 3 })
-  var heap = open(here())
+  var heap = reopen()
   two = RowId { page: 0, number: 2 }
   heap.update(two, two, 1, "moved too")
   if each(false, true) { heap.checkpoint(here()) } else { heap.commit(here()) }
 
-  expect rows(open(here())) == ["moved", "moved too"]
+  expect rows(reopen()) == ["moved", "moved too"]
 }
 
 test "a new page's numbers begin where the log says, after a checkpoint or a recovery too" {
   _ = log.create(here(), Counts { ..log.new_table, first_number: 7 })
-  var heap = open(here())
+  var heap = reopen()
   heap.add_page()
   expect heap.insert(0, "one") == RowId { page: 0, number: 7 }
   if each(false, true) { heap.checkpoint(here()) } else { heap.commit(here()) }
 
   Disk.restart(0)
-  var reopened = open(here())
+  var reopened = reopen()
   reopened.add_page()
   expect reopened.insert(1, "two") == RowId { page: 1, number: 7 }
 }
@@ -277,7 +279,7 @@ test "a new page's numbers begin where the log says, after a checkpoint or a rec
 // The same two rows, and then three empty pages, which have given out 1, 3 and 2 numbers.
 fn with_empty_end() -> HeapFile {
   write_two_rows()
-  var heap = open(here())
+  var heap = reopen()
   for count in [1, 3, 2] {
     heap.add_page()
     for _ in 0..count { _ = heap.delete(heap.insert(heap.page_count() - 1, "gone")) }
@@ -296,7 +298,7 @@ test "a trim stops at a row or at the pages that it has to keep, and a checkpoin
   heap.checkpoint(here())
   Disk.restart(0)
   expect io.read("heap").size == left * page_size
-  expect rows(open(here())) == ["one", "two"]
+  expect rows(reopen()) == ["one", "two"]
 }
 
 test "a page isn't empty if it has an empty row, a guest or a forward" {
@@ -337,7 +339,7 @@ test "a trimmed page's ids aren't given out again, whatever comes between" {
 
   if heap.uncommitted.is_empty() {
     Disk.restart(each(0..3))
-    heap = open(here())
+    heap = reopen()
   }
 
   for _ in 0..2 { heap.add_page() }
@@ -345,7 +347,7 @@ test "a trimmed page's ids aren't given out again, whatever comes between" {
   heap.commit(here())
 
   Disk.restart(0)
-  expect rows(open(here())) == ["one", "two", "three"]
+  expect rows(reopen()) == ["one", "two", "three"]
   expect io.read("heap").size == 3 * page_size
 }
 
@@ -354,6 +356,6 @@ test "a log with a trim is still refused if it's older than the heap" {
   _ = heap.trim(0)
   heap.commit(here())
   heap.open_file().write_at(4 * page_size, "newer")
-  expect open(here()) fails ForeignLog {}
+  expect reopen() fails ForeignLog {}
   expect io.read("heap").ends_with("newer")
 }

@@ -1,10 +1,20 @@
 // What the tests on a fake disk share.
 import io
 import system { FakeDisk }
-import ./heap { HeapFile }
+import ./engine { Engine }
+import ./heap { Backlog, HeapFile }
 import ./row_id { RowId }
+import ./table_folder
 
 pub fn here() -> io.Folder { io.Folder.open_to_edit(".") }
+
+pub fn open_table(path: Path, writer_count: Size, backlog: Backlog = heap.max_backlog) -> Engine {
+  engine.open_to_write(table_folder.find(path).lock_to_write(), writer_count, backlog)
+}
+
+pub fn read_table(path: Path) -> Engine {
+  engine.open_to_read(table_folder.find(path).lock_to_read())
+}
 
 // A disk on which a torn write leaves noise, and a new block whose sync fails shows old bytes.
 pub fn unkind_disk() -> FakeDisk {

@@ -7,6 +7,7 @@ import ./free_map
 import ./heap { DamagedPage }
 import ./page { Free, Page }
 import ./row_id { RowId }
+import ./table_folder
 
 // Output is passed on once there are this many bytes of it.
 const piece_size = 32 << 10
@@ -32,11 +33,11 @@ pub type Subject = rows | map
 // Standard error blocks while it's unread, and may share a pipe with the listing. So whatever is
 // logged with the table held is kept until that's been let go of, and the last line has gone out.
 pub fn print(path: Path, subject: Subject) -> Gaps {
-  taken = engine.take_to_read(path)
+  locked = table_folder.find(path).lock_to_read()
   var kept = KeptLines {}
   gaps = {
     with Log = edit kept {
-      source = taken.open()
+      source = engine.open_to_read(locked)
       if subject is :rows { print_rows(source) } else { print_map(source) }
     }
   } catch e {

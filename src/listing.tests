@@ -1,6 +1,7 @@
 import io
 import system { FakeDisk, FakeLog, FakeStdout }
-import ./engine
+import ./helpers { open_table }
+import ./log
 
 with Fs, Disk, FileInfo, FileControl = FakeDisk.new(), Stdout = FakeStdout.new(), Log = FakeLog {}
 
@@ -8,8 +9,8 @@ with Fs, Disk, FileInfo, FileControl = FakeDisk.new(), Stdout = FakeStdout.new()
 fn row_in(position: Size) -> Text { "{Char(u8('a' + position))}".repeat(8000) }
 
 fn table_of(page_count: Size) -> Engine {
-  engine.create("yard")
-  var opened = engine.open("yard", 1)
+  table_folder.create("yard")
+  var opened = open_table("yard", 1)
   for position in 0..page_count { _ = opened.insert(0, row_in(position)) }
   opened.checkpoint()
   opened
@@ -67,9 +68,9 @@ test "each page is either listed or reported, whatever has become of the others"
 // Every page is home to "a" and "b". Those of page 0 have become "0a" and "0b" in page 1, and "a"
 // of page 2 has become "2a" there too.
 fn table_with_moved_rows() -> Engine {
-  engine.create("yard")
-  folder = engine.find("yard")
-  var moving = heap.open(folder)
+  table_folder.create("yard")
+  folder = io.Folder.open_to_edit("yard")
+  var moving = heap.recover(folder, log.load(folder))
   for position in 0..3 {
     moving.add_page()
     for row in ["a", "b"] { _ = moving.insert(position, row) }
@@ -81,7 +82,7 @@ fn table_with_moved_rows() -> Engine {
   }
 
   moving.checkpoint(folder)
-  engine.open("yard", 0)
+  open_table("yard", 0)
 }
 
 test "a moved row is listed once, under its id, in order" {
@@ -110,8 +111,8 @@ test "a page that rows have moved to is named once if it can't be read, and hide
 }
 
 test "one page's moved rows are printed in small pieces, and not gathered first" {
-  engine.create("yard")
-  var opened = engine.open("yard", 1)
+  table_folder.create("yard")
+  var opened = open_table("yard", 1)
   ids = List.filled_by(30, _ => opened.insert(0, "lift"))
   for id in ids { expect opened.update(0, id, row_in(0)) }
 

@@ -39,8 +39,8 @@ pub type WriteAheadLog { file: io.File, pub readonly header: Header, pub readonl
 // Makes a table's first log. A table that's open has to use `reset`.
 pub fn create(folder: io.Folder, counts: Counts) -> WriteAheadLog { write_anew(folder, counts, []) }
 
-// What a log was found to hold. It may not be durable yet.
-pub type Found {
+// What a log held when it was read. It may not be durable yet.
+pub type Loaded {
   pub readonly header: Header,
   pub readonly commits: List<List<u8>>,
   pub readonly torn_size: Int,  // the bytes after those commits
@@ -48,10 +48,10 @@ pub type Found {
 }
 
 // Changes nothing. So a torn end is reported before it's dropped, and even if it never is.
-pub fn load(folder: io.Folder) -> Found {
-  found = load_unreported(folder)
-  if found.torn_size > 0 { report_torn_end(found.torn_size) }
-  found
+pub fn load(folder: io.Folder) -> Loaded {
+  loaded = load_unreported(folder)
+  if loaded.torn_size > 0 { report_torn_end(loaded.torn_size) }
+  loaded
 }
 
 pub fn report_torn_end(size: Int) {
@@ -59,27 +59,27 @@ pub fn report_torn_end(size: Int) {
 }
 
 // The caller has to report a torn end before it opens the log.
-pub fn load_unreported(folder: io.Folder) -> Found {
+pub fn load_unreported(folder: io.Folder) -> Loaded {
   contents = folder.read("log")
   header = parse_header(contents) else fail Damaged {}
   commits = parse_commits(contents, header)
   torn_size = contents.size - header.size() - commits.sum(body => commit_header_size + body.size)
-  Found { header, commits, torn_size, file_size: contents.size }
+  Loaded { header, commits, torn_size, file_size: contents.size }
 }
 
-// Returns the log once the commits that were found in it are durable.
-pub fn open(folder: io.Folder, found: Found) -> WriteAheadLog {
-  header = found.header
-  if found.file_size == header.size() { return open_at_end(folder, header, header.size()) }
+// Returns the log once the commits that were loaded from it are durable.
+pub fn open(folder: io.Folder, loaded: Loaded) -> WriteAheadLog {
+  header = loaded.header
+  if loaded.file_size == header.size() { return open_at_end(folder, header, header.size()) }
 
   // After a sync has failed, bytes can still be read that no later sync will save. Only a copy is
   // sure to be on the disk. Making one also drops a torn end.
-  write_anew(folder, header.counts, found.commits)
+  write_anew(folder, header.counts, loaded.commits)
 }
 
-// Needs no space, and returns a log that refuses every append. The commits that were found are
+// Needs no space, and returns a log that refuses every append. The commits that were loaded are
 // durable by then, unless a sync has failed, here or earlier.
-pub fn open_to_read(folder: io.Folder, found: Found) -> WriteAheadLog {
+pub fn open_to_read(folder: io.Folder, loaded: Loaded) -> WriteAheadLog {
   file = folder.open("log")
 
   // A writer that was killed may not have synced its last commit, or the file's name.
@@ -90,7 +90,7 @@ pub fn open_to_read(folder: io.Folder, found: Found) -> WriteAheadLog {
     Log.line("rowroom: the log couldn't be synced: {e}")
   }
 
-  WriteAheadLog { file, header: found.header, size: found.file_size }
+  WriteAheadLog { file, header: loaded.header, size: loaded.file_size }
 }
 
 // Returns once the commit is durable. After a failure it may or may not be, and the log has to be

@@ -5,7 +5,9 @@ import random
 import system { FakeDisk }
 import ./engine { Engine, NoRoomToMove }
 import ./heap { DamagedPage }
+import ./helpers { open_table }
 import ./row_id { RowId }
+import ./table_folder
 
 with Fs, Disk, FileInfo, FileControl = FakeDisk.new()
 
@@ -47,7 +49,7 @@ fn Yard.checkpoint(edit self) {
 fn Yard.restart(edit self, seed: u8) {
   @real.commit()
   Disk.restart(seed)
-  @real = engine.open("yard", 1)
+  @real = open_table("yard", 1)
 }
 
 fn Yard.lose_writes(edit self, page: u8, age: u8) {
@@ -91,8 +93,8 @@ fn Yard.take_step(edit self, step: Step) -> RowId? {
 }
 
 fn check_steps(steps: [Step]) {
-  engine.create("yard")
-  var yard = Yard { real: engine.open("yard", 1) }
+  table_folder.create("yard")
+  var yard = Yard { real: open_table("yard", 1) }
   for step in steps {
     before = yard.outcomes()
     changed = yard.take_step(step) catch e {

@@ -8,14 +8,15 @@ import ./heap
 import ./listing
 import ./log
 import ./row_id { RowId }
-import ./session { Request }
+import ./session { Request, Session }
+import ./table_folder
 import ./writers
 
 // Answers have one way out, which commits first. A listing has nothing to commit.
 claim never uses io.write_stdout except [session.Session.send_answers, listing.print_pages]
 
 // A torn end is reported by whichever of these finds it.
-claim never uses log.load_unreported except [log.load, engine.take_to_read]
+claim never uses log.load_unreported except [log.load, table_folder.TableFolder.lock_to_read]
 
 // Rows and pages only come, change and go by the four calls whose claims tie them to the map.
 claim never uses heap.HeapFile.insert except [engine.Engine.insert]
@@ -50,8 +51,8 @@ claim never uses files except [
   io.File.sync,
 ]
 
-claim never uses io.Folder.open_or_create except [engine.create]
-claim never uses io.Folder.open_to_edit except [engine.create, engine.find]
+claim never uses io.Folder.open_or_create except [table_folder.create]
+claim never uses io.Folder.open_to_edit except [table_folder.create, table_folder.find]
 
 // The map is the only file that's ever removed.
 claim before io.Folder.remove(_, name, _) { name == "map" }
@@ -80,7 +81,7 @@ type Ids = List<RowId> where it.size > 0
 fn perform(command: Command) -> u8 {
   match command {
     :create(folder) => {
-      engine.create(folder.path())
+      table_folder.create(folder.path())
       0
     }
     :insert(folder, rows) => {
@@ -88,7 +89,7 @@ fn perform(command: Command) -> u8 {
       answer_all(folder.path(), raw_rows.map(row => Request.insert(row)))
     }
     :update(folder, id, row) => answer_all(folder.path(), [:update(id, system.raw_name_bytes(row))])
-    :get(folder, ids) => answers_code(session.get_all(folder.path(), ids))
+    :get(folder, ids) => get_all(folder.path(), ids)
     :delete(folder, ids) => answer_all(folder.path(), ids.map(id => Request.delete(id)))
     :scan(folder) => listing_code(listing.print(folder.path(), :rows))
     :map(folder) => listing_code(listing.print(folder.path(), :map))
@@ -106,8 +107,12 @@ fn answers_code(is_complete: Bool) -> u8 {
   if is_complete { 0 } else { 1 }
 }
 
+fn get_all(folder: Path, ids: [RowId]) -> u8 {
+  answers_code(session.get_all(engine.open_to_read(table_folder.find(folder).lock_to_read()), ids))
+}
+
 fn answer_all(folder: Path, requests: [Request]) -> u8 {
-  var opened = session.open(folder, 1)
+  var opened = Session.new(engine.open_to_write(table_folder.find(folder).lock_to_write(), 1))
   for request in requests { opened.handle(0, request) }
   opened.finish()
   answers_code(not opened.has_setbacks)
@@ -133,7 +138,7 @@ fn main() -> u8 {
   command = cli.read<Command>("rowroom") catch e { return cli.report(e) }
   perform(command) catch e {
     match e {
-      engine.Refusal(refusal) => io.report(2, "rowroom: {refusal.message}")
+      table_folder.Refusal(refusal) => io.report(2, "rowroom: {refusal.message}")
       SharedPipe(_) => io.report(2, "rowroom: two of the scripts are the same pipe")
       else => io.report(3, "rowroom: {e}")
     }

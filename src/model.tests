@@ -4,7 +4,9 @@ import io
 import random
 import system { FakeDisk }
 import ./engine { Engine, NoRoomToMove, Trim }
+import ./helpers { open_table }
 import ./row_id { RowId }
+import ./table_folder
 
 with Fs, Disk, FileInfo, FileControl = FakeDisk.new()
 
@@ -149,7 +151,7 @@ fn check_trim(edit real: Engine, model: Model) {
 }
 
 fn restart(edit real: Engine, edit model: Model) {
-  real = engine.open("yard", writer_count)
+  real = open_table("yard", writer_count)
   model.rows = model.committed
   model.new_ids.clear()
   model.pages.clear()
@@ -200,8 +202,8 @@ fn take_step(edit real: Engine, edit model: Model, step: Step) {
 }
 
 fn check_steps(steps: [Step]) {
-  engine.create("yard")
-  var real = engine.open("yard", writer_count), model = Model {}
+  table_folder.create("yard")
+  var real = open_table("yard", writer_count), model = Model {}
   for step in steps {
     take_step(edit real, edit model, step)
     for row in model.rows { expect real.heap.get(row.id) == row.contents }

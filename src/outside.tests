@@ -5,7 +5,9 @@ import io
 import random
 import system { FakeDisk, FakeLog }
 import ./engine { Engine }
+import ./helpers { open_table, read_table }
 import ./row_id { RowId }
+import ./table_folder
 
 with Fs, Disk, FileInfo, FileControl = FakeDisk.new(), Log = FakeLog {}
 
@@ -51,12 +53,12 @@ fn contents() -> List<List<u8>?> {
 
 // Returns none if the table was refused, as it has to be just while it has a second name.
 fn start() -> Engine? {
-  if name_count("yard/heap") <= 1 and name_count("yard/log") <= 1 { return engine.open("yard", 1) }
+  if name_count("yard/heap") <= 1 and name_count("yard/log") <= 1 { return open_table("yard", 1) }
 
   before = contents()
   for is_reader in [false, true] {
     refusal = {
-      _ = if is_reader { engine.open_to_read("yard") } else { engine.open("yard", 1) }
+      _ = if is_reader { read_table("yard") } else { open_table("yard", 1) }
       "the table was taken"
     } catch e {
       "{e}"
@@ -134,7 +136,7 @@ fn Yard.take_step(edit self, step: Step) {
     }
     :use_snapshot => {
       // It needn't be a table that works.
-      var snapshot = engine.open("snapshot", 1) catch _ { return }
+      var snapshot = open_table("snapshot", 1) catch _ { return }
       _ = snapshot.insert(0, "only in the snapshot")
       snapshot.checkpoint()
     }
@@ -143,7 +145,7 @@ fn Yard.take_step(edit self, step: Step) {
 }
 
 fn check_steps(steps: [Step]) {
-  engine.create("yard")
+  table_folder.create("yard")
   io.make_folders("snapshot")
   io.save("notes", notes)
 
@@ -151,7 +153,7 @@ fn check_steps(steps: [Step]) {
   for step in steps + [Step.kill, :unlink_all] { yard.take_step(step) }
 
   expect io.read_text("notes") == notes
-  reopened = engine.open("yard", 0)
+  reopened = open_table("yard", 0)
   for (id, row) in yard.answered { expect reopened.heap.get(id) == row.bytes }
 }
 

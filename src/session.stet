@@ -2,7 +2,7 @@
 // that it could have seen is committed, so many requests share one sync.
 import io
 import ./engine { Engine, NoRoomToMove, RowTooLarge }
-import ./heap { Backlog, DamagedPage, HeapFile }
+import ./heap { DamagedPage, HeapFile }
 import ./row_id { RowId }
 
 // Answers are sent once this many bytes of them are waiting.
@@ -22,17 +22,11 @@ pub type Session {
   pub readonly has_setbacks: Bool = false,  // whether any request wasn't carried out in full
 }
 
-pub fn open(folder: Path, writer_count: Size, backlog: Backlog = heap.max_backlog) -> Session {
-  Session { engine: engine.open(folder, writer_count, backlog) }
-}
-
-pub fn open_found(take folder: io.Folder, writer_count: Size) -> Session {
-  Session { engine: engine.open_found(folder, writer_count) }
-}
+pub fn Session.new(take opened: Engine) -> Session { Session { engine: opened } }
 
 // Answers gets, even on a full disk. Returns whether every row was found.
-pub fn get_all(folder: Path, ids: [RowId]) -> Bool {
-  var opened = Session { engine: engine.open_to_read(folder) }
+pub fn get_all(take source: Engine, ids: [RowId]) -> Bool {
+  var opened = Session.new(source)
   for id in ids {
     opened.get(0, id) catch DamagedPage(damage) { opened.refuse(0, "{damage}") }
     if opened.answers.size >= max_waiting_bytes { opened.send_answers() }

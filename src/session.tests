@@ -1,6 +1,7 @@
 // Runs a session that's long enough to make checkpoints by itself, since its backlog is small.
 import system { FakeLog, FakeStdout }
-import ./helpers { rows_in, unkind_disk }
+import ./helpers { open_table, rows_in, unkind_disk }
+import ./table_folder
 
 with Fs, Disk, FileInfo, FileControl = unkind_disk(), Stdout = FakeStdout.new(), Log = FakeLog {}
 
@@ -16,7 +17,7 @@ fn row_of(letter: u8) -> List<u8> { List.filled(4000, letter) }
 
 // Never flushes or finishes, so each commit and checkpoint is the session's own idea.
 fn work() {
-  var opened = open("yard", 1, backlog), ids = List<RowId>()
+  var opened = Session.new(open_table("yard", 1, backlog)), ids = List<RowId>()
   for request in requests.bytes {
     if request == '-' {
       opened.handle(0, :delete(ids.remove(0)))
@@ -48,7 +49,7 @@ fn letters_after(count: Size) -> List<u8> {
 // still there has the id that it was answered with.
 fn check_recovery() {
   answers = Stdout.out.utf8_lossy().lines().map(line => "{line}")
-  rows = letters_by_id(engine.open("yard", 0))
+  rows = letters_by_id(open_table("yard", 0))
   letters = rows.map(((_, letter)) => letter).sorted()
   expect any count in answers.size..=requests.size { letters == letters_after(count) }
 
@@ -60,7 +61,7 @@ fn check_recovery() {
 }
 
 test "a power cut around a session's own checkpoints loses no answered request" {
-  engine.create("yard")
+  table_folder.create("yard")
   changes = each(0..=max_changes)
   Disk.power_loss_after = changes
   work() catch io.Error(_) { expect changes < max_changes }
@@ -70,7 +71,7 @@ test "a power cut around a session's own checkpoints loses no answered request" 
 }
 
 test "a kill just after a failed write or sync loses no answered request" {
-  engine.create("yard")
+  table_folder.create("yard")
   Fs.failing_changes = [each(0..=max_changes)]
   work() catch io.Error(_) {}
 
@@ -80,7 +81,7 @@ test "a kill just after a failed write or sync loses no answered request" {
 }
 
 test "a session makes a checkpoint each time that its backlog is full" {
-  engine.create("yard")
+  table_folder.create("yard")
   work()
 
   // The last request is still waiting for a commit.
@@ -91,8 +92,8 @@ test "a session makes a checkpoint each time that its backlog is full" {
 }
 
 test "answers don't pile up while a writer only reads" {
-  engine.create("yard")
-  var opened = open("yard", 1)
+  table_folder.create("yard")
+  var opened = Session.new(open_table("yard", 1))
   opened.handle(0, :insert(row_of('a')))
   for _ in 0..300 {
     opened.handle(0, :get(RowId { page: 0, number: 1 }))
@@ -104,8 +105,8 @@ test "answers don't pile up while a writer only reads" {
 }
 
 test "a page that can't be read stops any request but an insert, and isn't called damaged" {
-  engine.create("yard")
-  var opened = open("yard", 1)
+  table_folder.create("yard")
+  var opened = Session.new(open_table("yard", 1))
   opened.handle(0, :insert("lift"))
   opened.release(0)
   opened.finish()

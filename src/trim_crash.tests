@@ -2,9 +2,10 @@
 import io
 import system { FakeDisk, FakeLog, FakeStdout }
 import ./engine { Engine }
-import ./helpers { rows_in, unkind_disk }
+import ./helpers { open_table, read_table, rows_in, unkind_disk }
 import ./row_id { RowId }
-import ./session
+import ./session { Session }
+import ./table_folder
 
 // If the sync of a trim's cut fails, the file looks short but is still long on the disk. Here,
 // cutting it to the same size again doesn't mend that, so recovery can't rely on a second cut.
@@ -28,8 +29,8 @@ fn row_of(letter: u8) -> List<u8> { List.filled(8000, letter) }
 
 // The pages have a, nothing, c, d and nothing.
 fn set_up() {
-  engine.create("yard")
-  var opened = engine.open("yard", 1)
+  table_folder.create("yard")
+  var opened = open_table("yard", 1)
   for letter in "abcde".bytes { _ = opened.insert(0, row_of(letter)) }
   for page in [1, 4] { _ = opened.delete(first_in(page)) }
   opened.checkpoint()
@@ -44,7 +45,7 @@ const all_answers: List<Str> = [
 
 // The trim shares its commit with a change to a page that stays, and to one that goes.
 fn work() {
-  var opened = session.open("yard", 1)
+  var opened = Session.new(open_table("yard", 1))
   opened.handle(0, :update(first_in(0), row_of('A')))
   opened.handle(0, :delete(first_in(3)))
   opened.handle(0, :trim)
@@ -75,13 +76,13 @@ fn expect_answered(letters: Text) {
 
 // The file has to be no larger than its pages, and to grow again under ids that are new.
 fn check_recovery() {
-  var opened = engine.open("yard", 1)
+  var opened = open_table("yard", 1)
   recovered = letters_in(opened)
   expect_answered(recovered)
   expect Fs.files["yard/heap"].size == recovered.size * 8192
 
   Disk.restart(0)
-  opened = engine.open("yard", 1)
+  opened = open_table("yard", 1)
   expect letters_in(opened) == recovered
   while opened.heap.page_count() <= 5 {
     id = opened.insert(0, row_of('z'))
@@ -109,7 +110,7 @@ test "a failed write or sync in a trim, and a fault in its recovery, lose no row
 
   (is_power_cut, changes) = (each(false, true), each(0..=max_changes))
   if is_power_cut { Disk.power_loss_after = changes } else { Fs.failing_changes = [changes] }
-  _ = letters_in(engine.open("yard", 0)) catch io.Error(_) {
+  _ = letters_in(open_table("yard", 0)) catch io.Error(_) {
     expect changes < max_changes
     ""
   }
@@ -126,18 +127,18 @@ test "a full disk shows every row, wherever a trim was stopped" {
   Disk.restart(each(0..4))
 
   Fs.fullness = :full
-  shown = letters_in(engine.open_to_read("yard"))
+  shown = letters_in(read_table("yard"))
   expect_answered(shown)
 
   Disk.restart(0)
   Fs.fullness = :not_full
-  expect letters_in(engine.open("yard", 0)) == shown
+  expect letters_in(open_table("yard", 0)) == shown
   check_recovery()
 }
 
 test "a trim's answer is printed before a later trim's checkpoint grows the file" {
-  engine.create("yard")
-  var opened = session.open("yard", 1)
+  table_folder.create("yard")
+  var opened = Session.new(open_table("yard", 1))
   opened.handle(0, :trim)
   for letter in "ab".bytes { opened.handle(0, :insert(row_of(letter))) }
   opened.handle(0, :delete(first_in(1)))

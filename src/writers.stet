@@ -9,6 +9,7 @@ import tasks
 import ./engine
 import ./script { LineCutter }
 import ./session { Session }
+import ./table_folder
 
 data Arrival { writer: Size, input: Input }
 type Input = piece(List<u8>) | ended | broken(reason: Text)
@@ -55,14 +56,14 @@ fn next_input(edit reader: io.Reader) -> Input {
 }
 
 fn serve(path: Path, writer_count: Size, wait: fn() -> tasks.Next<List<Arrival>>) -> Bool {
-  folder = engine.find(path)
+  folder = table_folder.find(path)
 
   // The requests may come from a scan of this table, so it's left free until there's one. An input
   // that ends before then was empty, and needs nothing done.
   var next = wait()
   while next is :ok(arrivals) and arrivals.all(arrival => arrival.input is :ended) { next = wait() }
 
-  var opened = session.open_found(folder, writer_count)
+  var opened = Session.new(engine.open_to_write(folder.lock_to_write(), writer_count))
   var cutters = List.filled(writer_count, LineCutter.new())
   while next is :ok(arrivals) {
     for arrival in arrivals { receive(edit opened, edit cutters[arrival.writer], arrival) }

@@ -1,12 +1,12 @@
 import io
 import system { FakeDisk, FakeStdout }
-import ./engine
+import ./helpers { open_table }
 
 with Fs, Disk, FileInfo, FileControl = FakeDisk.new(), Stdout = FakeStdout.new()
 
 // Serves three writers, whose input arrives in this order, and returns the answers to inserts.
 fn inserted(arrivals: [Arrival]) -> List<Text> {
-  engine.create("yard")
+  table_folder.create("yard")
   var waiting = arrivals.reversed()
   _ = serve("yard", 3, () => :ok([waiting.pop() else return :done]))
   Stdout.out.utf8_lossy().lines().filter(line => line.contains("inserted")).map(line => "{line}")
@@ -24,13 +24,13 @@ test "a writer keeps its page while it's idle, and gives it up however its input
 
 // Fails if the table is in use.
 fn replace_table() {
-  _ = engine.open("yard", 0)
+  _ = open_table("yard", 0)
   io.rename("yard", "moved")
-  engine.create("yard")
+  table_folder.create("yard")
 }
 
 test "an empty input doesn't take the table, and a request goes to the table that was found" {
-  engine.create("yard")
+  table_folder.create("yard")
   var waiting: List<Arrival> = [insert_by(1), Arrival { writer: 0, input: :ended }]
   expect serve("yard", 2, () => {
     if waiting.size == 1 {
@@ -41,5 +41,5 @@ test "an empty input doesn't take the table, and a request goes to the table tha
   })
 
   expect Stdout.out == "2 inserted 0:1\n".bytes
-  expect ["moved", "yard"].map(name => engine.open("./{name}", 0).heap.page_count()) == [1, 0]
+  expect ["moved", "yard"].map(name => open_table("./{name}", 0).heap.page_count()) == [1, 0]
 }
