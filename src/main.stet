@@ -108,7 +108,9 @@ fn answers_code(is_complete: Bool) -> u8 {
 }
 
 fn get_all(folder: Path, ids: [RowId]) -> u8 {
-  answers_code(session.get_all(engine.open_to_read(table_folder.find(folder).lock_to_read()), ids))
+  var opened = Session.new(engine.open_to_read(table_folder.find(folder).lock_to_read()))
+  opened.get_all(ids)
+  answers_code(not opened.has_setbacks)
 }
 
 fn answer_all(folder: Path, requests: [Request]) -> u8 {

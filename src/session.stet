@@ -24,22 +24,22 @@ pub type Session {
 
 pub fn Session.new(take opened: Engine) -> Session { Session { engine: opened } }
 
-// Answers gets, even on a full disk. Returns whether every row was found.
-pub fn get_all(take source: Engine, ids: [RowId]) -> Bool {
-  var opened = Session.new(source)
-  for id in ids {
-    opened.get(0, id) catch DamagedPage(damage) { opened.refuse(0, "{damage}") }
-    if opened.answers.size >= max_waiting_bytes { opened.send_answers() }
-  }
-
-  opened.send_answers()
-  not opened.has_setbacks
-}
-
 pub fn Session.handle(edit self, writer: Size, request: Request) {
   // However long a session lasts, it makes the checkpoints that keep its log and its memory small.
   claim if succeeds { @engine.heap.has_small_backlog() }
 
+  @respond(writer, request)
+  if @engine.heap.is_checkpoint_due() { @flush() }
+}
+
+// Answers gets, and makes no checkpoint, so it works on a full disk.
+pub fn Session.get_all(edit self, ids: [RowId]) {
+  for id in ids { @respond(0, :get(id)) }
+  @send_answers()
+}
+
+// Carries out a request or refuses it, and sends the answers if many are waiting.
+fn Session.respond(edit self, writer: Size, request: Request) {
   @carry_out(writer, request) catch e {
     match e {
       RowTooLarge(_) => @refuse(writer, "a row can't have more than {engine.max_row_size} bytes")
@@ -49,7 +49,7 @@ pub fn Session.handle(edit self, writer: Size, request: Request) {
     }
   }
 
-  if @answers.size >= max_waiting_bytes or @engine.heap.is_checkpoint_due() { @flush() }
+  if @answers.size >= max_waiting_bytes { @send_answers() }
 }
 
 fn Session.carry_out(edit self, writer: Size, request: Request) {
