@@ -4,7 +4,7 @@ import queue { Queue }
 import tasks
 import ./engine { Engine }
 import ./free_map
-import ./heap { DamagedPage }
+import ./heap { DamagedPage, HeapFile }
 import ./page { Free, Page }
 import ./row_id { RowId }
 import ./table_folder
@@ -12,89 +12,157 @@ import ./table_folder
 // Output is passed on once there are this many bytes of it.
 const piece_size = 32 << 10
 
-// The pages that a listing needed and had to do without.
-pub data Gaps { damaged: Set<Size> = Set(), unreadable: Set<Size> = Set() }
-
-// Reports a page once, however many rows have moved there.
-fn Gaps.report_damaged(edit self, damage: DamagedPage) {
-  if not @has(damage.position) { Log.line("rowroom: {damage}") }
-  @damaged.add(damage.position)
-}
-
-fn Gaps.report_unreadable(edit self, position: Size) {
-  if not @has(position) { Log.line("rowroom: page {position} can't be read") }
-  @unreadable.add(position)
-}
-
-fn Gaps.has(self, position: Size) -> Bool { @damaged.has(position) or @unreadable.has(position) }
-
 pub type Subject = rows | map
 
-// Standard error blocks while it's unread, and may share a pipe with the listing. So whatever is
-// logged with the table held is kept until that's been let go of, and the last line has gone out.
-pub fn print(path: Path, subject: Subject) -> Gaps {
-  locked = table_folder.find(path).lock_to_read()
-  var kept = KeptLines {}
-  gaps = {
-    with Log = edit kept {
-      source = engine.open_to_read(locked)
-      if subject is :rows { print_rows(source) } else { print_map(source) }
-    }
-  } catch e {
-    kept.report()
+// A page that a listing needed, and had to do without.
+data Gap { position: Size, cause: Cause }
+type Cause = damaged | unreadable
 
-    // After `| head`, an ordinary print ends the program quietly, as it does other tools.
-    if e is io.Error { reason: :closed, .. } { io.with_stdout(add => add("\n")) }
-    fail e
-  }
-
-  kept.report()
-  gaps
+pub type Gaps {
+  causes: Map<Size, Cause> = Map(),  // each page's first, however many rows have moved there
+  pub readonly has_failed_read: Bool = false,
 }
 
-shared type KeptLines { lines: List<LogLine> = [] }
+pub fn Gaps.is_empty(self) -> Bool { @causes.is_empty() }
 
-KeptLines is Log {
+fn Gaps.add(edit self, gap: Gap) {
+  if not @causes.has(gap.position) { @causes[gap.position] = gap.cause }
+  if gap.cause is :unreadable { @has_failed_read = true }
+}
+
+fn Gaps.report(self) {
+  for position, cause in @causes {
+    match cause {
+      :damaged => Log.line("rowroom: {DamagedPage { position }}")
+      :unreadable => Log.line("rowroom: page {position} can't be read")
+    }
+  }
+}
+
+// The warnings that opening the table logs, which have to wait until it's free again.
+shared type KeptWarnings { lines: List<LogLine> = [] }
+
+KeptWarnings is Log {
   fn line(edit self, line: LogLine) { @lines.push(line) }
 
   forward record, is_enabled
 }
 
-fn KeptLines.report(self) {
+fn KeptWarnings.report(self) {
   for line in @lines { Log.line(line) }
 }
 
-// Lists a moved row when it comes to the row's home, so that the ids are in order.
-fn print_rows(take source: Engine) -> Gaps {
-  print_pages(source, (listed, position, found, edit gaps, add_line) => {
-    found.each_slot((number, slot) => {
-      id = RowId { page: position, number }
-      match slot {
-        :row(row) => add_line("{id}", row)
-        :forward(to) => if moved_row(listed, id, to, edit gaps) is some(row) {
-          add_line("{id}", row)
-        }
-        :guest(_) => {}
-      }
-    })
-  })
+// Standard error blocks while it's unread, and may share a pipe with the listing. So warnings and
+// gaps are only reported once the table is free, and the last line has gone out or failed to.
+pub fn print(path: Path, subject: Subject) -> Gaps {
+  locked = table_folder.find(path).lock_to_read()
+  var warnings = KeptWarnings {}, gaps = Gaps {}
+  {
+    source = with Log = edit warnings { engine.open_to_read(locked) }
+    print_table(source, subject, edit gaps)
+  } catch e {
+    warnings.report()
+    gaps.report()
+    if e is io.Error { reason: :closed, .. } { exit_quietly_at_closed_pipe() }
+    fail e
+  }
+
+  warnings.report()
+  gaps.report()
+  gaps
 }
 
-fn moved_row(source: Engine, id: RowId, to: RowId, edit gaps: Gaps) -> List<u8>? {
-  source.heap.follow(id, to).row catch e {
-    match e {
-      DamagedPage(damage) => gaps.report_damaged(damage)
-      io.Error(_) => gaps.report_unreadable(to.page)
-    }
+// After `| head`, other tools end with 141 and no message. `write_stdout` only fails, but an
+// ordinary print to the closed pipe ends the program in that way.
+fn exit_quietly_at_closed_pipe() { io.with_stdout(add => add("\n")) }
 
-    none
+// The pieces of the listing that have yet to be printed.
+shared port Pieces = Queue<List<u8>> { handle }
+
+fn pieces(take request: queue.Request<List<u8>>) -> queue.Response<List<u8>> {
+  Pieces.handle(request)
+}
+
+// Whoever reads the output may be waiting for the table. So one task goes through the pages and
+// lets go of the table, without ever waiting for the other, which prints. A file takes each piece
+// at once.
+fn print_table(take source: Engine, subject: Subject, edit gaps: Gaps) {
+  var held: Engine? = source
+  with Pieces = Queue<List<u8>>.new(Size.largest()) {
+    _ = tasks.all(
+      () => {
+        list_pages(hand_over(edit held), subject, edit gaps)
+        queue.close(pieces)
+      },
+      () => while queue.pop(pieces) is :ok(piece) { io.write_stdout(piece) },
+    )
   }
 }
 
-fn print_map(take source: Engine) -> Gaps {
-  print_pages(source, (listed, position, found, edit _, add_line) => {
-    add_line("page={position}", compare(listed.map.entries[position], found.free()))
+// Moves the table into the task that lists it, so that its lock goes as soon as that task is done.
+// A closure could otherwise only borrow it, and it would stay locked until all had been printed.
+fn hand_over(edit held: Engine?) -> Engine { held.take() else panic("a table is listed once") }
+
+// Goes on past a page that's damaged or can't be read, so that the rest can be rescued.
+fn list_pages(take source: Engine, subject: Subject, edit gaps: Gaps) {
+  var output = Output {}
+  for position in 0..source.heap.page_count() {
+    gap = catch_gap(position, () => source.heap.with_page(position, found => match subject {
+      :rows => list_rows(source.heap, position, found, edit output, edit gaps)
+      :map =>
+        output.add_line("page={position}", compare(source.map.entries[position], found.free()))
+    }))
+
+    if gap is some(met) { gaps.add(met) }
+    if not output.is_open { return }
+  }
+
+  if not output.piece.is_empty() { output.send() }
+}
+
+// Lists a moved row when it comes to the row's home, so that the ids are in order.
+fn list_rows(source: HeapFile, position: Size, home: Page, edit output: Output, edit gaps: Gaps) {
+  home.each_slot((number, slot) => {
+    id = RowId { page: position, number }
+    match slot {
+      :row(row) => output.add_line("{id}", row)
+      :forward(to) => {
+        gap = catch_gap(to.page, () => output.add_line("{id}", source.follow(id, to).row))
+        if gap is some(met) { gaps.add(met) }
+      }
+      :guest(_) => {}
+    }
   })
+}
+
+// Runs something that reads the page at `position`, and returns the gap if it fails.
+fn catch_gap(position: Size, read_page: fn() fails DamagedPage | io.Error) -> Gap? {
+  read_page() catch e {
+    return match e {
+      DamagedPage(damage) => Gap { position: damage.position, cause: :damaged }
+      io.Error(_) => Gap { position, cause: :unreadable }
+    }
+  }
+
+  none
+}
+
+// Gathers lines into pieces for the task that prints. It's closed once that task has failed.
+type Output { piece: List<u8> = [], is_open: Bool = true }
+
+fn Output.add_line(edit self, first_word: Str, rest: [u8]) {
+  @piece.extend(first_word)
+  @piece.push(' ')
+  @piece.extend(rest)
+  @piece.push('\n')
+
+  // This can't wait for the end of the page, whose moved rows may come to megabytes.
+  if @piece.size >= piece_size { @send() }
+}
+
+fn Output.send(edit self) {
+  @is_open = queue.put(pieces, replace(edit @piece, []))
+  _ = tasks.sleep(0s)  // The task that prints gets a turn.
 }
 
 fn compare(entry: u8, free: Free) -> Text {
@@ -107,64 +175,4 @@ test compare {
   1, 63 => "free=63 shown=32 right"
   1, 64 => "free=64 shown=32 low"
   2, 63 => "free=63 shown=64 high"
-}
-
-// Whoever reads the output may be waiting for the table. So one task goes through the pages and
-// lets go of the table, without ever waiting for the other, which prints. A file takes each piece
-// at once. `describe` is given a function that adds a line, from its first word and the rest.
-fn print_pages(
-  take source: Engine,
-  describe: fn(Engine, Size, Page, edit Gaps, fn(Str, [u8])),
-) -> Gaps {
-  var held: Engine? = source
-  Queue<List<u8>>.new(Size.largest()).with_handle(pieces => {
-    (gaps, _) = tasks.all(
-      () => {
-        gaps = list_pages(held.take() else panic("a table is listed once"), describe, piece => {
-          is_sent = queue.put(pieces, piece)
-          _ = tasks.sleep(0s)  // The other task gets a turn.
-          is_sent
-        })
-
-        queue.close(pieces)
-        gaps
-      },
-      () => while queue.pop(pieces) is :ok(piece) { io.write_stdout(piece) },
-    )
-
-    gaps
-  })
-}
-
-// Goes on past a page that's damaged or can't be read, so that the rest can be rescued. `send`
-// returns false once the output has failed.
-fn list_pages(
-  take source: Engine,
-  describe: fn(Engine, Size, Page, edit Gaps, fn(Str, [u8])),
-  send: fn(take List<u8>) -> Bool,
-) -> Gaps {
-  var gaps = Gaps {}, output = List<u8>(), is_open = true
-  for position in 0..source.heap.page_count() {
-    source.heap.with_page(position, found => {
-      describe(source, position, found, edit gaps, (first_word, rest) => {
-        output.extend(first_word)
-        output.push(' ')
-        output.extend(rest)
-        output.push('\n')
-
-        // This can't wait for the end of the page, whose moved rows may come to megabytes.
-        if output.size >= piece_size { is_open = send(replace(edit output, [])) }
-      })
-    }) catch e {
-      match e {
-        DamagedPage(damage) => gaps.report_damaged(damage)
-        io.Error(_) => gaps.report_unreadable(position)
-      }
-    }
-
-    if not is_open { return gaps }
-  }
-
-  if not output.is_empty() { _ = send(output) }
-  gaps
 }

@@ -16,10 +16,17 @@ fn table_of(page_count: Size) -> Engine {
   opened
 }
 
+fn print_and_report(take source: Engine, subject: Subject) -> Gaps {
+  var gaps = Gaps {}
+  print_table(source, subject, edit gaps)
+  gaps.report()
+  gaps
+}
+
 test "a page that can't be read is named, and doesn't hide the later rows" {
   source = table_of(3)
   Disk.read_at.answer_next(:failed(:other))
-  _ = print_rows(source)
+  _ = print_and_report(source, :rows)
   expect Stdout.out.utf8_lossy() == "1:1 {row_in(1)}\n2:1 {row_in(2)}\n"
   expect Log.lines == ["rowroom: page 0 can't be read"]
 }
@@ -49,7 +56,7 @@ test "each page is either listed or reported, whatever has become of the others"
   is_map: Bool,
 ) {
   source = table_with(fates)
-  _ = if is_map { print_map(source) } else { print_rows(source) }
+  _ = print_and_report(source, if is_map { :map } else { :rows })
 
   var lines = List<Text>(), reports = List<Text>()
   for position, fate in fates {
@@ -86,7 +93,7 @@ fn table_with_moved_rows() -> Engine {
 }
 
 test "a moved row is listed once, under its id, in order" {
-  expect print_rows(table_with_moved_rows()) == Gaps {}
+  expect print_and_report(table_with_moved_rows(), :rows) == Gaps {}
   expect Stdout.out.utf8_lossy() == "0:1 0a\n0:2 0b\n1:1 a\n1:2 b\n2:1 2a\n2:2 b\n"
 }
 
@@ -95,7 +102,8 @@ test "a moved row is left out if either of its pages is damaged, and that's repo
   (position, listed) = each((0, "1:1 a\n1:2 b\n2:1 2a\n2:2 b\n"), (1, "2:2 b\n"))
   io.open_to_write("yard/heap").write_at(position * 8192 + 25, "?")
 
-  expect print_rows(source) == Gaps { damaged: Set.of([position]) }
+  expect print_and_report(source, :rows)
+    == Gaps { causes: Map.of_pairs([(position, Cause.damaged)]) }
   expect Stdout.out.utf8_lossy() == listed
   expect Log.lines == ["rowroom: page {position} is damaged"]
 }
@@ -105,9 +113,20 @@ test "a page that rows have moved to is named once if it can't be read, and hide
 
   // Page 1 is wanted twice after page 0, once for itself, and once after page 2.
   Fs.failing_calls = [1, 0, 0, 1]
-  expect print_rows(source) == Gaps { unreadable: Set.of([1]) }
+  expect print_and_report(source, :rows)
+    == Gaps { causes: Map.of_pairs([(Size(1), Cause.unreadable)]), has_failed_read: true }
   expect Stdout.out.utf8_lossy() == "2:2 b\n"
   expect Log.lines == ["rowroom: page 1 can't be read"]
+}
+
+test "a damaged page that later can't be read is named once, and counts as a failed read" {
+  source = table_with_moved_rows()
+  io.open_to_write("yard/heap").write_at(8192 + 25, "?")
+
+  // The first two reads are of page 0, and then of page 1 for its first row.
+  Fs.failing_calls = [2]
+  expect print_and_report(source, :rows).has_failed_read
+  expect Log.lines == ["rowroom: page 1 is damaged"]
 }
 
 test "one page's moved rows are printed in small pieces, and not gathered first" {
@@ -116,7 +135,7 @@ test "one page's moved rows are printed in small pieces, and not gathered first"
   ids = List.filled_by(30, _ => opened.insert(0, "lift"))
   for id in ids { expect opened.update(0, id, row_in(0)) }
 
-  _ = print_rows(opened)
+  _ = print_and_report(opened, :rows)
   expect Stdout.out.utf8_lossy() == ids.map(id => "{id} {row_in(0)}\n").join("")
   writes = Stdout.write_unbuffered.calls.map(call => call.args.data.size)
   expect writes.sum() == Stdout.out.size and writes.all(size => size < piece_size + 8192)

@@ -13,7 +13,7 @@ import ./table_folder
 import ./writers
 
 // Answers have one way out, which commits first. A listing has nothing to commit.
-claim never uses io.write_stdout except [session.Session.send_answers, listing.print_pages]
+claim never uses io.write_stdout except [session.Session.send_answers, listing.print_table]
 
 // A torn end is reported by whichever of these finds it.
 claim never uses log.load_unreported except [log.load, table_folder.TableFolder.lock_to_read]
@@ -100,7 +100,7 @@ fn perform(command: Command) -> u8 {
 }
 
 fn listing_code(gaps: listing.Gaps) -> u8 {
-  if gaps.unreadable.size > 0 { 3 } else if gaps.damaged.size > 0 { 1 } else { 0 }
+  if gaps.has_failed_read { 3 } else if gaps.is_empty() { 0 } else { 1 }
 }
 
 fn answers_code(is_complete: Bool) -> u8 {
