@@ -32,12 +32,15 @@ type Change =
   | image(position: Size, contents: [u8])
   | insert(position: Size, row: [u8])
   | delete(position: Size, number: Size)
-  | insert_guest(position: Size, row: [u8])  // an older release's, under a row number
+  | legacy_guest(position: Size, row: [u8])  // only in older logs, whose guests have row numbers
   | replace(position: Size, number: Size, slot: Slot)
   | trim(page_count: Size, first_number: RowNumber)
   | add_guest(position: Size, row: [u8])
 
-Change is Bytes { is_saved = true }
+Change is Bytes {
+  is_saved = true
+  legacy_guest as "insert_guest"
+}
 
 pub data DamagedPage { position: Size }
 

@@ -118,8 +118,8 @@ test "a commit that doesn't fit its pages is refused, and the heap file is left 
     3 => heap.note(:insert(0, too_large))
     4 => heap.note(:delete(1, 1))
     5 => heap.note(:delete(0, 4))
-    6 => heap.note(:insert_guest(1, "four"))
-    7 => heap.note(:insert_guest(0, too_large))
+    6 => heap.note(:legacy_guest(1, "four"))
+    7 => heap.note(:legacy_guest(0, too_large))
     8 => heap.note(:replace(1, 1, :row("four")))
     9 => heap.note(:replace(0, 4, :row("four")))
     10 => heap.note(:replace(0, 1, :row(too_large)))
@@ -130,7 +130,7 @@ test "a commit that doesn't fit its pages is refused, and the heap file is left 
     }
     13 => heap.note(:add_guest(1, "four"))
     14 => heap.note(:add_guest(0, too_large))
-    15 => heap.note(:replace(0, heap.add_guest(0, "four").number, :row("five")))
+    15 => heap.note(:replace(0, heap.store_moved_row(0, "four").number, :row("five")))
     else => heap.uncommitted.push(0xff)
   }
 
@@ -240,7 +240,11 @@ test "an older release's guest is replayed under its row number, and can change 
   heap.add_page()
   heap.hold(0)
   old_guest = RowId { page: 1, number: 1 }
-  heap.note(:insert_guest(1, "moved"))
+
+  // :legacy_guest(1, "moved"), as written
+
+  // That release wrote these bytes for `:legacy_guest(1, "moved")`.
+  heap.uncommitted.extend(concat([[0xc2, 0x2f, 0x51, 0x01, 0x45], "moved"]))
   heap.note(:replace(0, 1, :forward(old_guest)))
   heap.commit(here())
 

@@ -59,11 +59,11 @@ fn HeapFile.replay(edit self, commit: [u8]) {
         if position == @page_count() { @counts.page_count += 1 }
       }
       :insert(position, row) => @replay_insert(position, :row(row))
-      :insert_guest(position, row) => @replay_insert(position, :guest(row))
+      :legacy_guest(position, row) => @replay_insert(position, :guest(row))
       :add_guest(position, row) => {
         target = @changed.get(position) else fail log.Damaged {}
         if page.footprint(row) > target.free() { fail log.Damaged {} }
-        _ = @place_guest(position, row)
+        _ = @store_under_next_number(position, row)
       }
       :replace(position, number, slot) => {
         edit target = @changed.get(position) else fail log.Damaged {}

@@ -124,7 +124,12 @@ pub fn HeapFile.update(edit self, id: RowId, place: RowId, position: Size, row: 
     if @reads_as(saved) { @has_slots_of(old self, saved, excepted: []) }
   }
 
-  slot: Slot = if position == id.page { :row(row) } else { :forward(@add_guest(position, row)) }
+  slot: Slot = if position == id.page {
+    :row(row)
+  } else {
+    :forward(@store_moved_row(position, row))
+  }
+
   @replace(id, slot)
   if place != id { @remove(place) }
   prove every saved: List<u8> {
@@ -260,14 +265,14 @@ fn HeapFile.hold(edit self, position: Size) {
   if not @changed.has(position) { @start_changing(position, @read_saved(position)) }
 }
 
-// This and the next two change a page that's held.
-fn HeapFile.add_guest(edit self, position: Size, row: [u8]) -> RowId {
+// This and the next two change a page that's held, and note the change for the log.
+fn HeapFile.store_moved_row(edit self, position: Size, row: [u8]) -> RowId {
   require position < @page_count()
   claim result.page == position and @only_sets(old self, result, :guest(row))
   claim every saved: List<u8> { @has_new_guest(old self, saved, result) }
 
   @note(:add_guest(position, row))
-  @place_guest(position, row)
+  @store_under_next_number(position, row)
 }
 
 fn HeapFile.replace(edit self, at: RowId, slot: Slot) {
@@ -290,7 +295,8 @@ fn HeapFile.remove(edit self, at: RowId) {
   @note(:delete(at.page, at.number))
 }
 
-fn HeapFile.place_guest(edit self, position: Size, row: [u8]) -> RowId {
+// Gives a guest the table's next guest number. It notes nothing, so that replay can use it too.
+fn HeapFile.store_under_next_number(edit self, position: Size, row: [u8]) -> RowId {
   number = @changed[position].add_guest(@counts.next_guest, row)
   @counts.next_guest = number + 1
   RowId { page: position, number }

@@ -79,16 +79,22 @@ pub spec fn HeapFile.has_slots_of(self, was: HeapFile, saved: [u8], excepted: [R
   }
 }
 
+// Whether a new guest could never be given that slot. The table's count usually says so. But a log
+// that has lost a write has an older count, and then it's the page that keeps the number from being
+// used again: either it still has that guest, or it's damaged and takes no more.
+spec fn HeapFile.is_closed_to_new_guests(self, saved: [u8], at: RowId) -> Bool {
+  is_counted = at.number < @counts.next_guest
+  is_kept_by_page = at.page < @page_count()
+    and (@page_at(saved, at.page) is none or @slot_at(saved, at) is some(:guest(_)))
+  is_counted or is_kept_by_page
+}
+
 // Whether no forward leads to a slot that a new guest could get, and no two lead to the same one.
 // That's true of a table in which no row has moved, and each insert, update and delete keeps it so.
 // A forward may have lost its guest.
 pub spec fn HeapFile.has_sound_forwards(self, saved: [u8]) -> Bool {
   (every id: RowId {
-    if @slot_at(saved, id) is some(:forward(to)) {
-      to.number < @counts.next_guest
-        or (to.page < @page_count()
-          and (@page_at(saved, to.page) is none or @slot_at(saved, to) is some(:guest(_))))
-    }
+    if @slot_at(saved, id) is some(:forward(to)) { @is_closed_to_new_guests(saved, to) }
   })
     and every a: RowId {
       every b: RowId {
