@@ -198,37 +198,58 @@ pub fn HeapFile.delete(edit self, id: RowId) -> RowId? {
   }
 
   if id.page >= @page_count() { return none }
+
+  // The usual case is a row at home in a page that's held. This walks the page once, and not twice.
   if edit @changed.get(id.page) is some(home) and home.delete_row(id.number) {
     @note(:delete(id.page, id.number))
     return id
   }
 
-  saved_home = if @changed.has(id.page) { none } else { @read_saved(id.page) }
-  found = if saved_home is some(home) { @locate_from(home, id) } else { @locate(id) }
-  place = (try found).place
-  prove every saved: List<u8> {
-    if @reads_as(saved) { @lies_at(saved, id, place) }
-  }
-
-  if place != id {
-    @hold(place.page)
-    @remove(place)
-  }
-
-  if take saved_home is some(home) { @start_changing(id.page, home) }
-  prove every saved: List<u8> {
-    if @reads_as(saved) { @has_numbers_of(old self, saved) }
-  }
-
+  place = try @hold_row(id)
+  if place != id { @remove(place) }
   @remove(id)
-  prove every saved: List<u8> {
-    if @reads_as(saved) { @has_numbers_of(old self, saved) }
+  place
+}
+
+// Holds a row's one or two pages, and returns where its bytes lie. It holds neither if there's no
+// such row or a read fails, so that a delete which does nothing logs nothing.
+fn HeapFile.hold_row(edit self, id: RowId) -> RowId? {
+  require id.page < @page_count()
+  claim @counts == old @counts and @name() == old @name()
+  claim if fails or result is none { identical(self, old self) }
+  claim if succeeds and result is some(place) {
+    place.page < @page_count() and @is_in_memory(id.page) and @is_in_memory(place.page)
   }
 
-  prove every saved: List<u8> {
-    if @reads_as(saved) { @has_deleted(old self, saved, id) }
+  claim every saved: List<u8> {
+    every other: Size {
+      (not @reads_as(saved) and succeeds and (other == id.page or other == result?.page))
+        or @page_at(saved, other) == (old self).page_at(saved, other)
+    }
   }
 
+  claim every saved: List<u8> {
+    if @reads_as(saved) and not fails io.Error(_) {
+      if (old self).damage_for(saved, id) is some(position) {
+        fails DamagedPage(damage) and damage.position == position
+      } else {
+        succeeds
+          and if result is some(place) {
+            (old self).lies_at(saved, id, place)
+          } else {
+            (old self).row_at(saved, id) is none
+          }
+      }
+    }
+  }
+
+  // `locate` and then `hold` would read the home twice.
+  saved_home = if @changed.has(id.page) { none } else { @read_saved(id.page) }
+  home = if saved_home is some(found) { found } else { @changed[id.page] }
+  place = (try @locate_from(home, id)).place
+
+  if place != id { @hold(place.page) }
+  if take saved_home is some(found) { @start_changing(id.page, found) }
   place
 }
 
