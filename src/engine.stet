@@ -573,7 +573,7 @@ pub fn Engine.checkpoint(edit self) {
   @map_file.save(@folder, @map.entries) catch e { Log.line("rowroom: the map wasn't saved: {e}") }
 }
 
-// How many entries a sweep corrected, and the pages that it couldn't read.
+// How many entries a sweep corrected, and the damaged pages. A page that can't be read stops it.
 pub data Sweep { raised: Size = 0, lowered: Size = 0, damaged: List<Size> = [] }
 
 // Sets every entry from its page, and saves the map durably.

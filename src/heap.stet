@@ -95,7 +95,8 @@ pub fn HeapFile.page_count(self) -> Size { @counts.page_count }
 
 pub fn create(folder: io.Folder) { _ = log.create(folder, log.new_table) }
 
-fn HeapFile.open_file(self) -> read io.File {
+// The heap file, for code that reads a saved page or writes one.
+fn HeapFile.required_file(self) -> read io.File {
   @file else panic("a heap with no file has all of its pages in memory, and is only read")
 }
 
@@ -119,7 +120,7 @@ fn HeapFile.read_saved(self, position: Size) -> Page {
     }
   }
 
-  image = @open_file().read_exact(position * page_size, page_size)
+  image = @required_file().read_exact(position * page_size, page_size)
     else fail DamagedPage { position }
   page.decode(position, image) else fail DamagedPage { position }
 }

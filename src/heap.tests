@@ -38,7 +38,7 @@ test "a page that a checkpoint tore is restored from the log" {
   _ = heap.insert(0, "three")
   heap.commit(here())
 
-  heap.open_file().write_at(0, "torn")
+  heap.required_file().write_at(0, "torn")
   expect rows(reopen()) == ["one", "two", "three"]
 }
 
@@ -73,7 +73,7 @@ test "an id that names no row changes nothing" {
 test "a damaged page is reported" {
   write_two_rows()
   var heap = reopen()
-  heap.open_file().write_at(25, "?")
+  heap.required_file().write_at(25, "?")
   expect heap.get(RowId { page: 0, number: 2 }) fails DamagedPage { position: 0 }
   expect heap.insert(0, "three") fails DamagedPage { position: 0 }
 }
@@ -88,7 +88,7 @@ test "a log that's older than the heap is refused" {
 test "a page that the file has lost the end of is damaged" {
   write_two_rows()
   heap = reopen()
-  heap.open_file().resize(page_size - 1)
+  heap.required_file().resize(page_size - 1)
   expect heap.free(0) fails DamagedPage { position: 0 }
 }
 
@@ -207,7 +207,7 @@ test "a get reads two pages, however often its row has moved" {
 test "damage to either of a moved row's pages is reported, and changes nothing" {
   var heap = with_moved_row()
   position = each(0, 1)
-  heap.open_file().write_at(position * page_size + 25, "?")
+  heap.required_file().write_at(position * page_size + 25, "?")
   expect heap.get(one) fails DamagedPage { position }
   expect heap.locate(one) fails DamagedPage { position }
   expect heap.delete(one) fails DamagedPage { position }
@@ -321,7 +321,7 @@ test "a page isn't empty if it has an empty row, a guest or a forward" {
 
 test "a trim stops at a damaged page, and removes nothing if a read fails" {
   var heap = with_empty_end()
-  heap.open_file().write_at(page_size + 9, "?")
+  heap.required_file().write_at(page_size + 9, "?")
   Fs.failing_calls = [each(0..3)]
   expect heap.trim(0) fails io.Error { .. }
   expect heap.page_count() == 4 and heap.uncommitted.is_empty()
@@ -359,7 +359,7 @@ test "a log with a trim is still refused if it's older than the heap" {
   var heap = with_empty_end()
   _ = heap.trim(0)
   heap.commit(here())
-  heap.open_file().write_at(4 * page_size, "newer")
+  heap.required_file().write_at(4 * page_size, "newer")
   expect reopen() fails ForeignLog {}
   expect io.read("heap").ends_with("newer")
 }

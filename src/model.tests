@@ -120,10 +120,10 @@ fn check_update(edit real: Engine, edit model: Model, writer: Writer, index: Siz
   model.rows[index] = Row { id: was.id, contents, moved_to }
   expect real.heap.page_count() == max(before.size, (moved_to else 0) + 1)
   if is_placed_anew {
-    used_up = (real.heap.locate(was.id) else panic("the row should be there")).place
-    expect not model.used_ids.has(used_up) and model.new_ids.add(used_up)
-    expect real.heap.get(used_up) is none
-    expect not real.update(writer, used_up, "") and not real.delete(used_up)
+    guest_slot = (real.heap.locate(was.id) else panic("the row should be there")).place
+    expect not model.used_ids.has(guest_slot) and model.new_ids.add(guest_slot)
+    expect real.heap.get(guest_slot) is none
+    expect not real.update(writer, guest_slot, "") and not real.delete(guest_slot)
   }
 
   for page, entry in real.map.entries {

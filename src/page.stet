@@ -48,7 +48,7 @@ pub type Page {
   last_guest: Size = 0,  // the highest guest number that it has had since it was read
 } where records.size <= capacity
   claim are_whole(@records)
-  claim are_numbered_below(rows_in(@records), @next_number)
+  claim are_well_numbered(rows_in(@records), @next_number)
   claim every row in rows_in(@records) { row.number < first_guest or row.number <= @last_guest }
   claim every method except [replace] { keeps_ids((old self).contents(), @contents()) }
 
@@ -143,8 +143,9 @@ spec fn six_bytes_at(records: [u8], at: Int) -> Int {
     + (records[at + 5] << 40)
 }
 
-// The row numbers rise, and so do the guest numbers among them, so no two rows have the same one.
-pub spec fn are_numbered_below(rows: [Row], next_number: Int) -> Bool {
+// Whether the row numbers are below `next_number`, and only guests have guest numbers. Each kind of
+// number also has to rise through the page, so no two slots have the same one.
+pub spec fn are_well_numbered(rows: [Row], next_number: Int) -> Bool {
   (every row in rows {
     if row.number < 1 << 47 { 1 <= row.number < next_number } else { row.slot is :guest(_) }
   })
@@ -426,7 +427,7 @@ pub spec fn stored_in(position: Size, image: [u8]) -> Contents? {
   is_healthy = image.load_le32(0) == checksum(position, image[4..end])
     and 1 <= stored.next_number < 1 << 47
     and are_whole(records)
-    and are_numbered_below(stored.rows, stored.next_number)
+    and are_well_numbered(stored.rows, stored.next_number)
 
   if is_healthy { stored } else { none }
 }
@@ -463,7 +464,7 @@ pub fn decode(position: Size, image: [u8]) -> Page? {
 // rising numbers that have all been given out.
 fn check_records(records: [u8], next_number: RowNumber) -> Size? {
   claim (result is not none)
-    == (are_whole(records) and are_numbered_below(rows_in(records), next_number))
+    == (are_whole(records) and are_well_numbered(rows_in(records), next_number))
   claim if result is some(last) {
     every row in rows_in(records) { row.number < first_guest or row.number <= last }
   }
@@ -472,7 +473,7 @@ fn check_records(records: [u8], next_number: RowNumber) -> Size? {
   while record_at(records, at) is some(record) {
     invariant at <= records.size and are_whole(records[..at])
     invariant 0 <= last_row < first_guest and last_guest >= 0
-    invariant are_numbered_below(rows_in(records[..at]), last_row + 1)
+    invariant are_well_numbered(rows_in(records[..at]), last_row + 1)
     invariant every row in rows_in(records[..at]) { row.number <= max(last_row, last_guest) }
     invariant last_row == 0 or any row in rows_in(records[..at]) { row.number == last_row }
     invariant last_guest == 0

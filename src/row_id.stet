@@ -1,4 +1,6 @@
-// Where a row is: its page, and its number in that page. It's written as PAGE:NUMBER.
+// Names a slot by its page, and its number in that page. It's written as PAGE:NUMBER. A row's id is
+// the slot that it was inserted into, and stays so if the row moves. A moved row's bytes are in a
+// guest's slot, which has a RowId too, but that one is never a row's id.
 pub data RowId { page: Size, number: Size }
 
 pub RowId is Shown {

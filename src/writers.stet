@@ -23,7 +23,7 @@ pub fn run(folder: Path, take inputs: List<io.Reader>) -> Bool {
     (_, is_complete) = tasks.all(
       () => {
         tasks.each(edit inputs, (writer, reader) => {
-          forward(edit reader, input => new_round.watch(round => {
+          pass_on_input(edit reader, input => new_round.watch(round => {
             queue.put(arrivals, Arrival { writer, input }) and round.wait() is :woke
           }))
         })
@@ -42,7 +42,7 @@ pub fn run(folder: Path, take inputs: List<io.Reader>) -> Bool {
 }
 
 // Passes on one writer's input. `send` returns false once nobody is listening.
-fn forward(edit reader: io.Reader, send: fn(take Input) -> Bool) {
+fn pass_on_input(edit reader: io.Reader, send: fn(take Input) -> Bool) {
   loop {
     input = next_input(edit reader)
     is_last = input is not :piece(_)

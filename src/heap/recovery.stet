@@ -10,7 +10,7 @@ pub fn recover(folder: io.Folder, logged: log.Loaded, backlog: Backlog = max_bac
   var heap = replay_all(file, opened_log, logged.commits, backlog)
   if not logged.commits.is_empty() {
     // New blocks whose sync once failed may never be saved, unless they're cut off first.
-    heap.open_file().resize(saved_pages * page_size)
+    heap.required_file().resize(saved_pages * page_size)
     heap.checkpoint(folder)
   }
 

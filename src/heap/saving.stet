@@ -61,7 +61,7 @@ pub fn HeapFile.checkpoint(edit self, folder: io.Folder) {
   if @changed.is_empty() and @log.is_empty() { return }
 
   if @page_count() < @log.header.counts.page_count {
-    @open_file().resize(@page_count() * page_size)
+    @required_file().resize(@page_count() * page_size)
   }
 
   positions = @changed.keys().sorted()
@@ -71,8 +71,8 @@ pub fn HeapFile.checkpoint(edit self, folder: io.Folder) {
     @write_page(position)
   }
 
-  @open_file().sync()
-  file_names.check_leads_to(folder, "heap", @open_file())
+  @required_file().sync()
+  file_names.check_leads_to(folder, "heap", @required_file())
   @log.reset(folder, @counts)
   @changed.clear()
 }
@@ -92,5 +92,5 @@ fn HeapFile.write_page(self, position: Size) {
 
   var image = @changed[position].encode(position)
   image.grow_to(page_size, 0)
-  @open_file().write_at(position * page_size, image)
+  @required_file().write_at(position * page_size, image)
 }

@@ -60,8 +60,8 @@ proof fn next_record(records: [u8], record: Record) {
 }
 
 proof fn without_row(front: [Row], gone: Row, back: [Row], next_number: Int) {
-  require are_numbered_below(front + [gone] + back, next_number)
-  claim are_numbered_below(front + back, next_number)
+  require are_well_numbered(front + [gone] + back, next_number)
+  claim are_well_numbered(front + back, next_number)
   claim (front + [gone] + back).filter(row => row.number != gone.number) == front + back
 
   rows = front + [gone] + back
@@ -71,12 +71,12 @@ proof fn without_row(front: [Row], gone: Row, back: [Row], next_number: Int) {
 }
 
 proof fn with_slot(front: [Row], was: Row, back: [Row], slot: Slot, next_number: Int) {
-  require are_numbered_below(front + [was] + back, next_number)
+  require are_well_numbered(front + [was] + back, next_number)
   require was.number < 1 << 47 or slot is :guest(_)
 
   spec before = Contents { rows: front + [was] + back, next_number }
   spec after = Contents { rows: front + [Row { number: was.number, slot }] + back, next_number }
-  claim are_numbered_below(after.rows, next_number)
+  claim are_well_numbered(after.rows, next_number)
   claim before.slot(was.number) == was.slot and after.slot(was.number) == slot
   claim every other: Int {
     other == was.number or after.slot(other) == before.slot(other)
