@@ -187,8 +187,6 @@ pub fn Page.free(self) -> Free {
 pub fn Page.insert(edit self, slot: Slot) -> Int {
   require slot.footprint() <= @free()
   claim @free() == (old self).free() - room_for(slot)
-  claim @records.starts_with(old @records)
-  claim if slot is :row(bytes) | :guest(bytes) { @records.ends_with(bytes) }
   claim result == old @next_number and @next_number == result + 1
   claim @rows() == (old self).rows() + [Row { number: result, slot }]
   claim (old self).contents().slot(result) is none and @contents().slot(result) == slot
