@@ -125,9 +125,9 @@ fn list_rows(source: HeapFile, position: Size, home: Page, edit output: Output, 
   home.each_slot((number, slot) => {
     id = RowId { page: position, number }
     match slot {
-      :row(row) => output.add_line("{id}", row)
+      :row(row) => output.add_line(id.text(), row)
       :forward(to) => {
-        gap = catch_gap(to.page, () => output.add_line("{id}", source.follow(id, to).row))
+        gap = catch_gap(to.page, () => output.add_line(id.text(), source.follow(id, to).row))
         if gap is some(met) { gaps.add(met) }
       }
       :guest(_) => {}
