@@ -20,7 +20,6 @@ A log that's lost, cut short, or damaged so that it looks torn is outside rule 2
 ## Other rules
 
 ### Taking the table
-- Any command waits up to 10 s for a table that's in use.
 - `run` reports a missing table at once. It reports one that's in use or damaged when the first byte of a request arrives, an input fails or all of its inputs have ended.
 - A table's folder may be reached through a symbolic link. A `heap` or `log` that's one stops every command, and a `map` that's one, or a pipe, can't be read or saved.
 - Hard links are only looked for as a command takes the table, so a `run` that already has it goes on.
@@ -28,7 +27,6 @@ A log that's lost, cut short, or damaged so that it looks torn is outside rule 2
 - A table whose heap file has gone stops every command with 3, unless the last checkpoint left no page in it. Only then is a new one made.
 
 ### Requests and scripts
-- Requests aren't transactions. A crash may keep some of one command's rows and not the rest.
 - A writer's turn is one read of its script, which is up to 64 KiB.
 - A writer keeps its claim while it's idle. Others may still read, update and delete rows in that page.
 - A script's last line is refused if it has no line break, since it may have been cut short. A carriage return is part of the row.
@@ -38,7 +36,7 @@ A log that's lost, cut short, or damaged so that it looks torn is outside rule 2
 - A moved row only goes home when it's updated, and an update that leaves it in the page that it has moved to doesn't set its home's entry.
 
 ### The map, sweeps and trims
-- Only the map's bytes are saved, and the tree is rebuilt from them. Recovery doesn't touch the map, and nothing sweeps unless it's asked to. `get`, `scan` and `map` never save it.
+- The tree isn't saved, but is rebuilt when the table is opened. Recovery doesn't touch the map, and nothing sweeps unless it's asked to. `get`, `scan` and `map` never save it.
 - A sweep fails if it can't save the map, whereas other requests only warn.
 - Only a trim shrinks the heap file. One that got no answer may be finished by the next command.
 - A page that's added after a trim numbers its rows from above every number that any trimmed page had given out, even if the file has never been that long.
@@ -46,16 +44,15 @@ A log that's lost, cut short, or damaged so that it looks torn is outside rule 2
 
 ### Pages that are damaged or can't be read
 - A damaged page is never written over. A sweep reports it and goes on.
-- An insert, or an update that looks for a new page, warns of each such page that the map offers, sets its entry to zero and goes on.
+- An insert, or an update that looks for a new page, warns of each such page that the map offers, sets its entry to zero and goes on. It only stops the command if it can't read the page that it has chosen.
 - If a row's home or the page that it has moved to is damaged, `get`, `update` and `delete` answer `refused: page 3 is damaged` and change nothing, even if the new bytes would fit at home. If both are damaged, they name the home.
 - If a home page points to a moved row that isn't there, as after a write that the disk lost, that row is refused and left out as if its home were damaged, whichever rows move later. The page's other rows can still be used. Two ids that an older release had already let share a row go on sharing it.
-- A sweep, a get, an update or a delete stops the command if the disk fails to read a page that it needs, so that a brief fault is never taken for damage.
+- The command stops if the disk fails to read a page for a sweep, or the row's own page for a get, an update or a delete, so that a brief fault is never taken for damage.
 - `scan` and `map` say `page 3 can't be read` of such a page, and then exit with 3 even if another was damaged. They name bad pages in the order that they first needed them, which may not be the pages' order.
 - A listing's reports and warnings come after it, each on its own line, or as soon as the output fails. Only a torn end of the log is reported first, with the table left free meanwhile.
 
 ### The log and a full disk
 - Damage to the log stops every command, unless it looks like a write that a crash tore. That's damage to the last commit, a log that's cut short, or damage to a commit's first 16 bytes with no whole commit after it. The commits from there on are dropped, and their ids may be given out again.
 - A command that finds bytes after the log's last whole commit, or after its header if there's none, says `dropped N bytes from the end of the log` on standard error. Its answers and exit code stay the same, even if standard error can't be written. A log that's cut exactly between commits has no such bytes, so it gets no warning.
-- There's no command to rescue a table whose log is lost or damaged.
 - After a crash or a failed checkpoint, `insert`, `update`, `delete`, `sweep`, `trim` and `run` need enough disk space to copy the log and finish its checkpoint. Without it, they exit with 3.
 - If `get`, `scan` or `map` can't write the table's files, for any reason, it warns that `the table's files couldn't be brought up to date`, and exits as it otherwise would. It may then show a request that never got its answer.
